@@ -1,0 +1,35 @@
+# Notes
+
+## Open questions
+The brief leaves these open. Each says what the app does today.
+
+- **Is a pair "left unplayed" if it skated once, and only missed its second turn?** That turn is carried too. It goes behind the pairs that missed their first turn, and ahead of new requests. A pair that passed its first turn is treated just like one that played it.
+- **Who is "the coach" in a club that has several?** The one who posted the session. Any other coach can take it over, and is then the only one who can mark it.
+- **Do the minutes run by the clock?** Yes, from the session's start. If the music falls behind, expected times slip and the line moves up. The coach can add minutes.
+- **Can two sessions run at once, on two rinks?** No. A club has one series of sessions, so that "the next session" always means one thing.
+
+## Rules that must always hold
+
+### Who may see and do what
+- A visitor sees only the sign-in form.
+- Someone who has joined, but isn't in a pair, sees no session, pair or turn.
+- A skater in a pair sees every session, list and pair. They request, change and withdraw turns for their own pair only.
+- A coach sees all that, and people's email addresses. Only a coach makes pairs, posts sessions, or handles requests for any pair.
+- Only a session's own coach changes, cancels or finishes it.
+- Only a session's own coach marks a turn played or passed, or takes a mark back.
+- An admin is a coach who also gives out roles.
+
+### The list
+- No pair's second turn is listed ahead of another pair's first. The same goes for third turns and second ones, and so on.
+- Among first turns, pairs left unplayed last time are at the front, in the order in which they were left. The rest go in the order in which they asked.
+- The turns above the line always fit the session, along with those already played.
+- The line is drawn at the first turn that doesn't fit. A shorter turn never jumps it.
+- The music that's marked played never adds up to more than the session's minutes.
+
+### From one session to the next
+- Every turn that's still waiting when a session is finished is carried into the next, once.
+- A turn passed by choice earns no priority. It's never carried, and it counts as that pair's turn.
+- A finished session and its turns never change.
+- Nobody is in two pairs at once.
+
+## Other rules
