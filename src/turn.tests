@@ -1,0 +1,18 @@
+import ../share/music { Length, Seconds }
+
+// The first letter of the id is the pair, so "a2" is a turn of the pair "a".
+pub fn sample_turn(id: Str, seconds: Seconds = 180, outcome: Outcome = :waiting) -> Turn {
+  Turn {
+    id,
+    pair_id: id.first_bytes(1),
+    music: Music { dance: :free, title: "", length: Length { seconds } },
+    requested_at: Moment.epoch(),
+    session_id: "monday",
+    outcome,
+  }
+}
+
+test "only a turn that's played uses up time" {
+  turns = [sample_turn("a1", 100, :played), sample_turn("b1", 20, :passed), sample_turn("c1", 3)]
+  expect played_seconds(turns) == 100
+}
