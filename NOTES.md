@@ -33,3 +33,8 @@ The brief leaves these open. Each says what the app does today.
 - Nobody is in two pairs at once.
 
 ## Other rules
+- A pair has a name that no other has, and up to two accounts. It may have none, and a coach then makes its requests.
+- A run-through is up to 5:00 long, and a session has 5 to 720 minutes. So any one turn fits an empty session.
+- A session may leave a changeover between turns, which counts toward the line.
+- A session can't be posted or moved so that it's already over, is more than two years away, or overlaps one that isn't finished. If one of a weekly series would be, none is posted.
+- "Start now" moves the next session's start to the present, and keeps its minutes.

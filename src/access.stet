@@ -43,3 +43,47 @@ pub fn State.active_pair(self, member: Member, id: Str) -> Pair {
   if pair.is_retired { fail calls.invalid("That pair has been retired.") }
   pair
 }
+
+// ## Sessions
+
+pub fn Member.runs(self, session: Session) -> Bool {
+  @is_coach and session.coach_id == @id and not session.is_finished
+}
+
+// The sessions that haven't been finished, with their ids, soonest first.
+pub fn State.open_sessions(self, _member: Member) -> List<(Text, Session)> {
+  @sessions.all_by(it => it.open).to_list()
+}
+
+pub fn State.session(self, _member: Member, id: Str) -> Session {
+  @sessions.get(id) else fail calls.not_found("There's no such session. It may have been canceled.")
+}
+
+pub fn State.open_session(self, member: Member, id: Str) -> Session {
+  session = @session(member, id)
+  if session.is_finished { fail calls.invalid("That session has been finished.") }
+  session
+}
+
+pub fn State.session_to_run(self, member: Member, id: Str) -> Session {
+  session = @open_session(member, id)
+  if not member.runs(session) {
+    fail calls.forbidden("Only this session's coach can do that.")
+  }
+
+  session
+}
+
+// The next session is the earliest that hasn't been finished. Carried turns are listed in it.
+pub fn State.is_next(self, id: Str) -> Bool {
+  @sessions.all_by(it => it.open).limit(1).keys().has(id)
+}
+
+// Sessions are run in order, or one could go by without the turns that it's owed.
+pub fn State.check_is_next(self, id: Str) {
+  if not @is_next(id) {
+    fail calls.invalid(
+      "An earlier session has to be finished first, so that its unplayed turns carry over."
+    )
+  }
+}

@@ -1,7 +1,11 @@
 // What the scenes share: a small club, and short ways to do things in it.
+import time
 import server/scenarios { TestClient }
+import ../share/music_time { Minutes, MusicTime }
+import ../share/session_details { SessionDetails }
 import ./pairs { PairDetails }
 import ./people { invited }
+import ./sessions
 import ./state { PairName }
 
 pub data Skater { client: TestClient, id: Text, pair_id: Text }
@@ -18,4 +22,18 @@ pub fn new_skater(coach: TestClient, name: Str, pair: PairName) -> Skater {
 // Adds a pair that has no accounts, and returns its id.
 pub fn new_pair(coach: TestClient, name: PairName) -> Text {
   coach.send(Server.pairs.add(PairDetails { name, skater_ids: [] }))
+}
+
+// `offset` is from 9:00 UTC on Monday, March 1, which is when a scene begins.
+pub fn details_at(offset: Duration, minutes: Minutes = 10) -> SessionDetails {
+  nine = time.parse("2027-03-01T09:00:00Z") else panic("that's a time")
+  SessionDetails {
+    title: "Practice",
+    time: MusicTime { starts: nine + offset, minutes, changeover: 0 },
+    note: "",
+  }
+}
+
+pub fn new_session(coach: TestClient, offset: Duration, minutes: Minutes = 10) -> Text {
+  coach.send(Server.sessions.post(details_at(offset, minutes), []))
 }

@@ -8,7 +8,7 @@ pub State is saved_state.Stored {
   staff_role = Role.coach.rank()  // The lowest rank for an export that takes `Staff`.
 
   fn rules(before: State, after: State, edit tx: saved_state.Tx) {
-    State { names, pairs } = after
+    State { names, pairs, sessions } = after
     is_coach = roles.is_coach(tx.role)
 
     only_own_name = names.all_changes(before.names, (member_id, _, _) => member_id == tx.user_id)
@@ -17,5 +17,23 @@ pub State is saved_state.Stored {
     same_pairs = pairs.all_changes(before.pairs, (_, _, _) => false)
     kept_pairs = tx.keeps_rule("only a coach makes or changes a pair", same_pairs or is_coach)
     proved require kept_pairs
+
+    only_own_sessions = sessions.all_changes(before.sessions, (_, was, now) => {
+      is_coach and may_change_session(tx.user_id, was, now)
+    })
+
+    kept_sessions = tx.keeps_rule("only its coach changes a session", only_own_sessions)
+    proved require kept_sessions
+
+    only_open_sessions = sessions.all_old_rows(before.sessions, session => not session.is_finished)
+    kept_finished = tx.keeps_rule("a finished session never changes", only_open_sessions)
+    proved require kept_finished
   }
+}
+
+// In these rules, `was` is none for a row that's being added, and `now` for one that's removed.
+// All that another coach can do to a session is take it over.
+fn may_change_session(user_id: Str, was: Session?, now: Session?) -> Bool {
+  previous = was else return now?.coach_id == user_id
+  previous.coach_id == user_id or now == Session { ..previous, coach_id: user_id }
 }

@@ -9,6 +9,7 @@ import server/backend { User }
 import server/members
 import server/saved_state
 import server/store
+import ../share/session_details { SessionDetails }
 import ./roles
 import ./roles { Role }
 
@@ -35,11 +36,23 @@ pub PairIndexes is store.Indexes<Text, Pair> {
   }
 }
 
+pub data Session { coach_id: Text, details: SessionDetails, is_finished: Bool = false }
+
+pub data SessionIndexes { open: store.Index<Moment>, finished: store.Index<Moment> }
+
+pub SessionIndexes is store.Indexes<Text, Session> {
+  fn add_keys(edit self, _id: Text, session: Session) {
+    starts = session.details.time.starts
+    if session.is_finished { @finished.add(starts) } else { @open.add(starts) }
+  }
+}
+
 // The club's tables say where and when young people skate, so they're private to this module.
 pub type State {
   // By user id. Others are shown these, and not email addresses.
   pub names: store.Table<Text, UserName> = store.Table(),
   pairs: store.Table<Text, Pair, store.InMemory, PairIndexes> = store.Table(),
+  sessions: store.Table<Text, Session, store.InMemory, SessionIndexes> = store.Table(),
 }
 
 pub State is store.Tables
@@ -56,3 +69,8 @@ pub const store_options: saved_state.Options = saved_state.Options {
 }
 
 pub fn State.put_pair(edit self, id: Str, take pair: Pair) { @pairs.put(id, pair) }
+pub fn State.put_session(edit self, id: Str, take session: Session) { @sessions.put(id, session) }
+
+pub fn State.add_session(edit self, id: Str, take session: Session) {
+  @sessions.insert(id, session)
+}

@@ -1,11 +1,25 @@
 // These tests break each rule in rules.stet on purpose. The mutations never do, so nothing else
 // would notice if a rule were weakened or removed.
 
-// Cora and Dan are coaches. Ann skates in the pair "a", and Bo in "b".
+import ../share/music_time { MusicTime }
+
+fn coras_session(is_finished: Bool = false) -> Session {
+  time = MusicTime { starts: Moment.epoch(), minutes: 10, changeover: 0 }
+  Session {
+    coach_id: "cora",
+    details: SessionDetails { title: "Practice", time, note: "" },
+    is_finished,
+  }
+}
+
+// Cora and Dan are coaches. Ann skates in the pair "a", and Bo in "b". Cora has finished Sunday's
+// session, and is running Monday's.
 fn sample_state() -> State {
   var sample = State {}
   sample.pairs.put("a", Pair { name: "Ann & Al", skater_ids: ["ann"] })
   sample.pairs.put("b", Pair { name: "Bo & Bea", skater_ids: ["bo"] })
+  sample.sessions.put("sunday", coras_session(is_finished: true))
+  sample.sessions.put("monday", coras_session())
   sample
 }
 
@@ -30,4 +44,19 @@ test "only a coach makes or changes a pair" {
   expect broken_by("cora", db => db.pairs.put(id, pair)) is none
   expect broken_by(each("ann", "mal"), db => db.pairs.put(id, pair))
     == "only a coach makes or changes a pair"
+}
+
+test "only its coach changes a session" {
+  rule = "only its coach changes a session"
+  var dans = Session { ..coras_session(), coach_id: "dan" }
+  expect broken_by("dan", db => db.sessions.put("monday", dans)) is none
+  dans.details.title = "Renamed"
+  expect broken_by("dan", db => db.sessions.put("monday", dans)) == rule
+  expect broken_by("dan", db => db.sessions.put("new", coras_session())) == rule
+  expect broken_by("ann", db => db.sessions.put("new", Session { ..dans, coach_id: "ann" })) == rule
+}
+
+test "a finished session never changes" {
+  expect broken_by("cora", db => db.sessions.put("sunday", coras_session()))
+    == "a finished session never changes"
 }
