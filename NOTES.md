@@ -38,3 +38,7 @@ The brief leaves these open. Each says what the app does today.
 - A session may leave a changeover between turns, which counts toward the line.
 - A session can't be posted or moved so that it's already over, is more than two years away, or overlaps one that isn't finished. If one of a weekly series would be, none is posted.
 - "Start now" moves the next session's start to the present, and keeps its minutes.
+- A pair can't ask for another turn while it has four waiting in that session, or once the music time is over.
+- A turn keeps its place when its music is changed. Withdrawing it gives up that place, even if it was carried.
+- A session's turn at the front is taken to be on the ice since the last mark. Times slip only once it's overdue.
+- Retiring a pair withdraws its waiting turns and frees its skaters. Its past turns stay.

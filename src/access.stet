@@ -87,3 +87,53 @@ pub fn State.check_is_next(self, id: Str) {
     )
   }
 }
+
+// ## Turns
+
+pub fn Member.speaks_for(self, pair: Pair) -> Bool { @is_coach or @skates_in(pair) }
+
+pub fn State.check_speaks_for(self, member: Member, pair_id: Str) {
+  if not member.speaks_for(@active_pair(member, pair_id)) {
+    fail calls.forbidden("You can only ask for or change your own pair's turns.")
+  }
+}
+
+// A session's turns in order of priority: those that were carried into it, in the order in which
+// they were left, and then its own as they were asked for. A later turn has a greater id.
+pub fn State.turns_in(self, _member: Member, session_id: Str) -> List<Turn> {
+  claim every j in 0..result.size {
+    every i in 0..j {
+      if result[j].carried_from is not none { result[i].carried_from is not none }
+    }
+  }
+
+  var turns = @turns.all_with_key(it => it.session, session_id).values()
+  if @is_next(session_id) {
+    turns += @turns.all_with_key(it => it.session, next_session).values()
+  }
+
+  turns.sorted_by(turn => (turn.carried_from is none, turn.id[..]))
+}
+
+pub fn State.latest_turns_of(self, _member: Member, pair_id: Str, limit: Int) -> List<Turn> {
+  @turns.all_with_key(it => it.pair, pair_id).reversed().limit(limit).values()
+}
+
+pub fn State.turn(self, _member: Member, id: Str) -> Turn {
+  @turns.get(id) else fail calls.not_found("That turn has been withdrawn.")
+}
+
+pub fn State.waiting_turn(self, member: Member, id: Str) -> Turn {
+  saved = @turn(member, id)
+  match saved.outcome {
+    :waiting => saved
+    :played | :passed => fail calls.invalid("That turn has already been {saved.outcome.name}.")
+    :unplayed => fail calls.invalid("That turn has been carried into the next session.")
+  }
+}
+
+pub fn State.turn_to_change(self, member: Member, id: Str) -> Turn {
+  saved = @waiting_turn(member, id)
+  @check_speaks_for(member, saved.pair_id)
+  saved
+}

@@ -1,9 +1,12 @@
+import calls { Edit, Seen }
 import server/access_test { Customer }
-import server/scenarios { anonymous }
+import server/scenarios { TestClient, anonymous }
 import server/two_worlds
 import ./account { joined, signed_in }
+import ./club { card_of, free_dance, new_session, new_skater, request }
 import ./main { play }
 import ./people { invited }
+import ./requests
 
 // This fails if a user can see or change what's another's, or use what's only for coaches. It finds
 // each export by itself. What the whole club is meant to share is listed here.
@@ -13,6 +16,9 @@ test "each route keeps users apart" with scenarios {
     :shared("/_calls/account/join"),
     :shared("/_calls/reset/*"),
     :shared("/_calls/pairs/list"),
+    :shared("/_calls/board/*"),
+    :shared("/_calls/requests/recent_music"),
+    :shared_input("POST /_calls/requests/add", "session_id"),
   ])
 }
 
@@ -40,7 +46,8 @@ const only_for_admins = """
 // This is called for each of two users, on one server. If the test can't make an export work, it
 // prints a line to add here, and a release waits for that.
 fn set_up_users(name: Str) -> Customer {
-  (user, signed_out, admin) = (joined(name), joined("old-{name}"), signed_in("admin"))
+  (signed_out, admin) = (joined("old-{name}"), signed_in("admin"))
+  user = skater_with_a_request(admin, name)
   expect signed_out.post("/_calls/sign_out", "").status() == 204
   ((clerk, _), (leaver, leaver_id)) =
     (invited("clerk-{name}", :coach), invited("left-{name}", :coach))
@@ -55,4 +62,15 @@ fn set_up_users(name: Str) -> Customer {
     refused: [(signed_out, "/_calls/account/me"), (clerk, only_for_admins)],
     leavers: [(leaver, admin.new_call(Server.people.set_disabled(leaver_id, true)))],
   }
+}
+
+fn skater_with_a_request(coach: TestClient, name: Str) -> TestClient {
+  skater = new_skater(coach, name, PairName.of(name) else panic("that's a name"))
+  session_id = new_session(coach, if name == access_test.names[0] { 0h } else { 1h })
+  for _ in 0..2 { request(skater.client, session_id, skater.pair_id) }
+  (first, second) =
+    (card_of(skater.client, session_id, "{name}1"), card_of(skater.client, session_id, "{name}2"))
+  _ = skater.client.send(Server.requests.change(first.id, Edit.of(first.music, free_dance(240))))
+  skater.client.send(Server.requests.withdraw(Seen.of(second)))
+  skater.client
 }

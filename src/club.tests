@@ -1,10 +1,13 @@
 // What the scenes share: a small club, and short ways to do things in it.
 import time
 import server/scenarios { TestClient }
+import ../share/music { Length, Music, Seconds }
 import ../share/music_time { Minutes, MusicTime }
 import ../share/session_details { SessionDetails }
+import ./board { ListedTurn, TurnCard }
 import ./pairs { PairDetails }
 import ./people { invited }
+import ./requests
 import ./sessions
 import ./state { PairName }
 
@@ -36,4 +39,27 @@ pub fn details_at(offset: Duration, minutes: Minutes = 10) -> SessionDetails {
 
 pub fn new_session(coach: TestClient, offset: Duration, minutes: Minutes = 10) -> Text {
   coach.send(Server.sessions.post(details_at(offset, minutes), []))
+}
+
+pub fn free_dance(seconds: Seconds) -> Music {
+  Music { dance: :free, title: "", length: Length { seconds } }
+}
+
+pub fn request(who: TestClient, session_id: Str, pair_id: Str, seconds: Seconds = 180) {
+  who.send(Server.requests.add(session_id, pair_id, free_dance(seconds)))
+}
+
+// The second turn of the pair "A" is "A2".
+fn label(listed: ListedTurn) -> Text { "{listed.pair}{listed.round}" }
+
+// The waiting turns, with a bar for the line, as in "A1 B1 | A2".
+pub fn list_of(who: TestClient, session_id: Str) -> Text {
+  shown = who.send(Server.board.of_session(session_id))
+  (shown.above.map(label) + ["|"] + shown.below.map(label)).join(" ")
+}
+
+pub fn card_of(who: TestClient, session_id: Str, wanted: Str) -> TurnCard {
+  shown = who.send(Server.board.of_session(session_id))
+  (shown.above + shown.below + shown.done).first_where(it => label(it) == wanted)?.card
+    else panic("that turn isn't listed")
 }

@@ -8,7 +8,7 @@ pub State is saved_state.Stored {
   staff_role = Role.coach.rank()  // The lowest rank for an export that takes `Staff`.
 
   fn rules(before: State, after: State, edit tx: saved_state.Tx) {
-    State { names, pairs, sessions } = after
+    State { names, pairs, sessions, turns } = after
     is_coach = roles.is_coach(tx.role)
 
     only_own_name = names.all_changes(before.names, (member_id, _, _) => member_id == tx.user_id)
@@ -28,6 +28,13 @@ pub State is saved_state.Stored {
     only_open_sessions = sessions.all_old_rows(before.sessions, session => not session.is_finished)
     kept_finished = tx.keeps_rule("a finished session never changes", only_open_sessions)
     proved require kept_finished
+
+    only_own_turns = turns.all_changes(before.turns, (_, was, now) => {
+      is_coach or (is_own_turn(before, tx.user_id, was) and is_own_turn(before, tx.user_id, now))
+    })
+
+    kept_turns = tx.keeps_rule("only its pair or a coach changes a turn", only_own_turns)
+    proved require kept_turns
   }
 }
 
@@ -36,4 +43,9 @@ pub State is saved_state.Stored {
 fn may_change_session(user_id: Str, was: Session?, now: Session?) -> Bool {
   previous = was else return now?.coach_id == user_id
   previous.coach_id == user_id or now == Session { ..previous, coach_id: user_id }
+}
+
+fn is_own_turn(db: State, user_id: Str, row: Turn?) -> Bool {
+  saved = row else return true
+  db.pairs.get(saved.pair_id) is some(pair) and pair.skater_ids.has(user_id)
 }

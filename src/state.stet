@@ -12,6 +12,7 @@ import server/store
 import ../share/session_details { SessionDetails }
 import ./roles
 import ./roles { Role }
+import ./turn { Turn }
 
 // A form shows the message that follows each `where`.
 pub type UserName = Text
@@ -47,12 +48,25 @@ pub SessionIndexes is store.Indexes<Text, Session> {
   }
 }
 
+pub data TurnIndexes { session: store.Index<Text>, pair: store.Index<Text> }
+
+// The index key of the turns that are waiting for whichever session is next.
+const next_session = ""
+
+pub TurnIndexes is store.Indexes<Text, Turn> {
+  fn add_keys(edit self, _id: Text, turn: Turn) {
+    @session.add(turn.session_id else next_session)
+    @pair.add(turn.pair_id)
+  }
+}
+
 // The club's tables say where and when young people skate, so they're private to this module.
 pub type State {
   // By user id. Others are shown these, and not email addresses.
   pub names: store.Table<Text, UserName> = store.Table(),
   pairs: store.Table<Text, Pair, store.InMemory, PairIndexes> = store.Table(),
   sessions: store.Table<Text, Session, store.InMemory, SessionIndexes> = store.Table(),
+  turns: store.Table<Text, Turn, store.InMemory, TurnIndexes> = store.Table(),
 }
 
 pub State is store.Tables
@@ -68,9 +82,21 @@ pub const store_options: saved_state.Options = saved_state.Options {
   },
 }
 
+// ## Changing rows
+
 pub fn State.put_pair(edit self, id: Str, take pair: Pair) { @pairs.put(id, pair) }
 pub fn State.put_session(edit self, id: Str, take session: Session) { @sessions.put(id, session) }
 
 pub fn State.add_session(edit self, id: Str, take session: Session) {
   @sessions.insert(id, session)
+}
+
+pub fn State.add_turn(edit self, turn: Turn) { @turns.insert(turn.id, turn) }
+pub fn State.put_turn(edit self, id: Str, take turn: Turn) { @turns.put(id, turn) }
+pub fn State.remove_turn(edit self, id: Str) { @turns.remove(id) }
+
+pub fn State.remove_waiting_turns_of(edit self, pair_id: Str) {
+  for id in @turns.all_with_key(it => it.pair, pair_id).keys() {
+    if @turns.get(id)?.outcome == :waiting { @turns.remove(id) }
+  }
 }

@@ -2,6 +2,7 @@
 // would notice if a rule were weakened or removed.
 
 import ../share/music_time { MusicTime }
+import ./turn { sample_turn }
 
 fn coras_session(is_finished: Bool = false) -> Session {
   time = MusicTime { starts: Moment.epoch(), minutes: 10, changeover: 0 }
@@ -13,13 +14,14 @@ fn coras_session(is_finished: Bool = false) -> Session {
 }
 
 // Cora and Dan are coaches. Ann skates in the pair "a", and Bo in "b". Cora has finished Sunday's
-// session, and is running Monday's.
+// session, and is running Monday's, where Ann's turn is waiting.
 fn sample_state() -> State {
   var sample = State {}
   sample.pairs.put("a", Pair { name: "Ann & Al", skater_ids: ["ann"] })
   sample.pairs.put("b", Pair { name: "Bo & Bea", skater_ids: ["bo"] })
   sample.sessions.put("sunday", coras_session(is_finished: true))
   sample.sessions.put("monday", coras_session())
+  sample.add_turn(sample_turn("a1"))
   sample
 }
 
@@ -59,4 +61,12 @@ test "only its coach changes a session" {
 test "a finished session never changes" {
   expect broken_by("cora", db => db.sessions.put("sunday", coras_session()))
     == "a finished session never changes"
+}
+
+test "only its pair or a coach changes a turn" {
+  rule = "only its pair or a coach changes a turn"
+  expect broken_by(each("ann", "dan"), db => db.remove_turn("a1")) is none
+  expect broken_by("bo", db => db.remove_turn("a1")) == rule
+  expect broken_by("bo", db => db.add_turn(sample_turn("a2"))) == rule
+  expect broken_by("bo", db => db.put_turn("a1", sample_turn("b1"))) == rule
 }

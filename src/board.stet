@@ -1,0 +1,102 @@
+// A session and its list, as one member sees them.
+import server/backend { Now, User }
+import ../share/music { Music }
+import ../share/session_details { SessionDetails }
+import ./account
+import ./lineup { line_up }
+import ./order { Entry }
+import ./state { Member, Session, State }
+import ./turn { Outcome, Turn }
+
+// A turn as someone saw it when they chose to mark or withdraw it. Their screen may be out of date,
+// so the page sends this back, and the mutation refuses if any of it has changed.
+pub data TurnCard { key id: Text, music: Music, outcome: Outcome }
+
+pub fn TurnCard.new(turn: Turn) -> TurnCard {
+  TurnCard { id: turn.id, music: turn.music, outcome: turn.outcome }
+}
+
+pub data ListedTurn {
+  card: TurnCard,
+  pair: Text,
+  round: Int,
+  at: Moment?,  // when it's expected, or when it was marked
+  is_carried: Bool,
+  is_mine: Bool,
+  may_change: Bool,
+}
+
+pub type Stage = upcoming | under_way | out_of_time | finished
+pub data PairChoice { key id: Text, name: Text }
+
+pub data Board {
+  key id: Text,
+  details: SessionDetails,
+  coach: Text,
+  stage: Stage,
+  above: List<ListedTurn>,
+  below: List<ListedTurn>,
+  done: List<ListedTurn>,
+  may_request_for: List<PairChoice>,
+  may_run: Bool,
+  may_take_over: Bool,
+  is_next: Bool,
+}
+
+export query of_session(user: User, db: State, now: Now, id: Text) -> Board {
+  board_of(db, db.member(user), id, now)
+}
+
+pub fn board_of(db: State, member: Member, id: Str, now: Moment) -> Board {
+  session = db.session(member, id)
+  (time, stage) = (session.details.time, stage_of(session, now))
+  lineup = line_up(db.turns_in(member, id), time, now)
+  var above = List<ListedTurn>(), below = List<ListedTurn>()
+  for i, entry in lineup.waiting {
+    shown = listed(db, member, entry)
+    match lineup.starts.get(i) {
+      some(start) => above.push(ListedTurn { ..shown, at: time.after(start) })
+      none => below.push(shown)
+    }
+  }
+
+  Board {
+    id,
+    details: session.details,
+    coach: account.name_of(db, session.coach_id),
+    stage,
+    above,
+    below,
+    done: lineup.done.map(entry => listed(db, member, entry)),
+    may_request_for: if stage is :upcoming | :under_way { pair_choices(db, member) } else { [] },
+    may_run: member.runs(session),
+    may_take_over: member.is_coach and not member.runs(session) and not session.is_finished,
+    is_next: db.is_next(id),
+  }
+}
+
+fn stage_of(session: Session, now: Moment) -> Stage {
+  if session.is_finished { return :finished }
+  if now < session.details.time.starts { return :upcoming }
+  if now < session.details.time.ends() { :under_way } else { :out_of_time }
+}
+
+fn listed(db: State, member: Member, entry: Entry) -> ListedTurn {
+  Entry { turn, round } = entry
+  pair = db.pair(member, turn.pair_id)
+  ListedTurn {
+    card: TurnCard(turn),
+    pair: pair.name,
+    round,
+    at: turn.marked_at,
+    is_carried: turn.carried_from is not none,
+    is_mine: member.skates_in(pair),
+    may_change: member.speaks_for(pair) and turn.outcome is :waiting,
+  }
+}
+
+fn pair_choices(db: State, member: Member) -> List<PairChoice> {
+  db.active_pairs(member)
+    .filter(((_, pair)) => member.speaks_for(pair))
+    .map(((id, pair)) => PairChoice { id, name: pair.name })
+}
