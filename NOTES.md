@@ -42,3 +42,6 @@ The brief leaves these open. Each says what the app does today.
 - A turn keeps its place when its music is changed. Withdrawing it gives up that place, even if it was carried.
 - A session's turn at the front is taken to be on the ice since the last mark. Times slip only once it's overdue.
 - Retiring a pair withdraws its waiting turns and frees its skaters. Its past turns stay.
+- Turns are marked only once a session has started, and every earlier session has been finished or canceled. They can still be marked after its time is over.
+- The coach may mark pairs out of order, even below the line, but each pair's own turns go in order. Only a pair's latest mark can be undone.
+- A session can't be moved once a turn is marked, or cut to fewer minutes than have been played.

@@ -74,6 +74,13 @@ pub fn State.session_to_run(self, member: Member, id: Str) -> Session {
   session
 }
 
+pub fn State.session_under_way(self, member: Member, id: Str, now: Moment) -> Session {
+  session = @session_to_run(member, id)
+  if now < session.details.time.starts { fail calls.invalid("This session hasn't started yet.") }
+  @check_is_next(id)
+  session
+}
+
 // The next session is the earliest that hasn't been finished. Carried turns are listed in it.
 pub fn State.is_next(self, id: Str) -> Bool {
   @sessions.all_by(it => it.open).limit(1).keys().has(id)

@@ -6,7 +6,7 @@ import ./account
 import ./lineup { line_up }
 import ./order { Entry }
 import ./state { Member, Session, State }
-import ./turn { Outcome, Turn }
+import ./turn { Outcome, Turn, is_last_marked_of_pair, is_next_of_pair }
 
 // A turn as someone saw it when they chose to mark or withdraw it. Their screen may be out of date,
 // so the page sends this back, and the mutation refuses if any of it has changed.
@@ -24,6 +24,8 @@ pub data ListedTurn {
   is_carried: Bool,
   is_mine: Bool,
   may_change: Bool,
+  may_mark: Bool,
+  may_undo: Bool,
 }
 
 pub type Stage = upcoming | under_way | out_of_time | finished
@@ -50,10 +52,12 @@ export query of_session(user: User, db: State, now: Now, id: Text) -> Board {
 pub fn board_of(db: State, member: Member, id: Str, now: Moment) -> Board {
   session = db.session(member, id)
   (time, stage) = (session.details.time, stage_of(session, now))
-  lineup = line_up(db.turns_in(member, id), time, now)
+  turns = db.turns_in(member, id)
+  lineup = line_up(turns, time, now)
+  is_marking = member.runs(session) and stage is not :upcoming and db.is_next(id)
   var above = List<ListedTurn>(), below = List<ListedTurn>()
   for i, entry in lineup.waiting {
-    shown = listed(db, member, entry)
+    shown = listed(db, member, entry, turns, is_marking)
     match lineup.starts.get(i) {
       some(start) => above.push(ListedTurn { ..shown, at: time.after(start) })
       none => below.push(shown)
@@ -67,7 +71,7 @@ pub fn board_of(db: State, member: Member, id: Str, now: Moment) -> Board {
     stage,
     above,
     below,
-    done: lineup.done.map(entry => listed(db, member, entry)),
+    done: lineup.done.map(entry => listed(db, member, entry, turns, is_marking)),
     may_request_for: if stage is :upcoming | :under_way { pair_choices(db, member) } else { [] },
     may_run: member.runs(session),
     may_take_over: member.is_coach and not member.runs(session) and not session.is_finished,
@@ -81,7 +85,7 @@ fn stage_of(session: Session, now: Moment) -> Stage {
   if now < session.details.time.ends() { :under_way } else { :out_of_time }
 }
 
-fn listed(db: State, member: Member, entry: Entry) -> ListedTurn {
+fn listed(db: State, member: Member, entry: Entry, turns: [Turn], is_marking: Bool) -> ListedTurn {
   Entry { turn, round } = entry
   pair = db.pair(member, turn.pair_id)
   ListedTurn {
@@ -92,6 +96,8 @@ fn listed(db: State, member: Member, entry: Entry) -> ListedTurn {
     is_carried: turn.carried_from is not none,
     is_mine: member.skates_in(pair),
     may_change: member.speaks_for(pair) and turn.outcome is :waiting,
+    may_mark: is_marking and is_next_of_pair(turns, turn),
+    may_undo: is_marking and is_last_marked_of_pair(turns, turn) and not pair.is_retired,
   }
 }
 

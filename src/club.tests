@@ -1,10 +1,12 @@
 // What the scenes share: a small club, and short ways to do things in it.
+import calls { Seen }
 import time
 import server/scenarios { TestClient }
 import ../share/music { Length, Music, Seconds }
 import ../share/music_time { Minutes, MusicTime }
 import ../share/session_details { SessionDetails }
 import ./board { ListedTurn, TurnCard }
+import ./marks { Mark }
 import ./pairs { PairDetails }
 import ./people { invited }
 import ./requests
@@ -62,4 +64,12 @@ pub fn card_of(who: TestClient, session_id: Str, wanted: Str) -> TurnCard {
   shown = who.send(Server.board.of_session(session_id))
   (shown.above + shown.below + shown.done).first_where(it => label(it) == wanted)?.card
     else panic("that turn isn't listed")
+}
+
+pub fn mark_as(who: TestClient, session_id: Str, wanted: Str, chosen: Mark) {
+  who.send(Server.marks.mark(session_id, Seen.of(card_of(who, session_id, wanted)), chosen))
+}
+
+pub fn undo_mark(who: TestClient, session_id: Str, wanted: Str) {
+  who.send(Server.marks.undo(session_id, Seen.of(card_of(who, session_id, wanted))))
 }

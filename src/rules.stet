@@ -35,6 +35,24 @@ pub State is saved_state.Stored {
 
     kept_turns = tx.keeps_rule("only its pair or a coach changes a turn", only_own_turns)
     proved require kept_turns
+
+    only_own_marks = turns.all_changes(before.turns, (_, was, now) => {
+      may_mark(before, tx.user_id, is_coach, was) and may_mark(before, tx.user_id, is_coach, now)
+    })
+
+    kept_marks = tx.keeps_rule("only an unfinished session's coach marks a turn", only_own_marks)
+    proved require kept_marks
+  }
+
+  fn invariants(before: State, after: State, edit checks: saved_state.Checks) {
+    State { sessions, turns, .. } = after
+
+    music_fits = sessions.all_changes(before.sessions, (id, _, _) => played_music_fits(after, id))
+      and turns.all_changes(
+        before.turns,
+        (_, _, now) => played_music_fits(after, now?.session_id else next_session),
+      )
+    checks.guard_rule("the music that's played fits its session", music_fits)
   }
 }
 
@@ -48,4 +66,18 @@ fn may_change_session(user_id: Str, was: Session?, now: Session?) -> Bool {
 fn is_own_turn(db: State, user_id: Str, row: Turn?) -> Bool {
   saved = row else return true
   db.pairs.get(saved.pair_id) is some(pair) and pair.skater_ids.has(user_id)
+}
+
+// Whether the user may give a turn the outcome that this one has, or take it away.
+fn may_mark(db: State, user_id: Str, is_coach: Bool, row: Turn?) -> Bool {
+  saved = row else return true
+  if saved.outcome is :waiting { return true }
+  session = db.sessions.get(saved.session_id else return false) else return false
+  is_coach and session.coach_id == user_id and not session.is_finished
+}
+
+fn played_music_fits(db: State, session_id: Str) -> Bool {
+  session = db.sessions.get(session_id) else return true
+  turns = db.turns.all_with_key(it => it.session, session_id).values()
+  played_seconds(turns) <= session.details.time.minutes * 60
 }

@@ -4,6 +4,7 @@ import server/backend { Tx, User }
 import ../share/music_time { MusicTime }
 import ../share/session_details { SessionDetails }
 import ./state { Member, Session, State }
+import ./turn { played_seconds }
 
 // The page works these out, since a week isn't 168 hours when its clocks change.
 pub type Repeats = List<Moment> where it.size <= 52, "Post up to a year of sessions at a time."
@@ -54,7 +55,19 @@ export mutation start_now(user: User, edit db: State, edit tx: Tx, id: Text) {
 
 fn save_details(edit db: State, coach: Member, id: Str, details: SessionDetails, now: Moment) {
   session = db.session_to_run(coach, id)
-  if details.time.starts != session.details.time.starts { check_ahead(details.time, now) }
+  turns = db.turns_in(coach, id)
+  if details.time.starts != session.details.time.starts {
+    if turns.any(turn => turn.is_marked()) {
+      fail calls.invalid("A session can't be moved once a turn has been marked.")
+    }
+
+    check_ahead(details.time, now)
+  }
+
+  if played_seconds(turns) > details.time.seconds() {
+    fail calls.invalid("More music than that has already been played.")
+  }
+
   check_ice_is_free(db, coach, id, details.time)
   db.put_session(id, Session { ..session, details })
 }

@@ -12,7 +12,7 @@ import server/store
 import ../share/session_details { SessionDetails }
 import ./roles
 import ./roles { Role }
-import ./turn { Turn }
+import ./turn { Turn, played_seconds }
 
 // A form shows the message that follows each `where`.
 pub type UserName = Text

@@ -14,7 +14,7 @@ fn coras_session(is_finished: Bool = false) -> Session {
 }
 
 // Cora and Dan are coaches. Ann skates in the pair "a", and Bo in "b". Cora has finished Sunday's
-// session, and is running Monday's, where Ann's turn is waiting.
+// session, and is running Monday's, where Ann's turn is waiting. Bo has played two and passed one.
 fn sample_state() -> State {
   var sample = State {}
   sample.pairs.put("a", Pair { name: "Ann & Al", skater_ids: ["ann"] })
@@ -22,6 +22,8 @@ fn sample_state() -> State {
   sample.sessions.put("sunday", coras_session(is_finished: true))
   sample.sessions.put("monday", coras_session())
   sample.add_turn(sample_turn("a1"))
+  for id in ["b1", "b2"] { sample.add_turn(sample_turn(id, 180, :played)) }
+  sample.add_turn(sample_turn("b3", 180, :passed))
   sample
 }
 
@@ -69,4 +71,22 @@ test "only its pair or a coach changes a turn" {
   expect broken_by("bo", db => db.remove_turn("a1")) == rule
   expect broken_by("bo", db => db.add_turn(sample_turn("a2"))) == rule
   expect broken_by("bo", db => db.put_turn("a1", sample_turn("b1"))) == rule
+}
+
+test "only an unfinished session's coach marks a turn" {
+  rule = "only an unfinished session's coach marks a turn"
+  marked = sample_turn("a1", outcome: each(:played, :passed))
+  expect broken_by("cora", db => db.put_turn("a1", marked)) is none
+  expect broken_by(each("ann", "dan"), db => db.put_turn("a1", marked)) == rule
+  expect broken_by("cora", db => db.put_turn("a1", Turn { ..marked, session_id: "sunday" })) == rule
+  expect broken_by("bo", db => db.put_turn("b1", sample_turn("b1"))) == rule
+}
+
+test "the music that's played fits its session" {
+  rule = "the music that's played fits its session"
+  expect broken_by("cora", db => db.add_turn(sample_turn("a2", 240, :played))) is none
+  expect broken_by("cora", db => db.add_turn(sample_turn("a2", 241, :played))) == rule
+  var shorter = coras_session()
+  shorter.details.time.minutes = 5
+  expect broken_by("cora", db => db.put_session("monday", shorter)) == rule
 }

@@ -23,3 +23,14 @@ pub fn Turn.seconds(self) -> Int { @music.length.seconds }
 pub fn played_seconds(turns: [Turn]) -> Int {
   turns.sum(turn => if turn.outcome is :played { turn.seconds() } else { 0 })
 }
+
+pub fn Turn.is_marked(self) -> Bool { @outcome is :played | :passed }
+
+// For these two, `turns` are a session's, in order of priority.
+pub fn is_next_of_pair(turns: [Turn], turn: Turn) -> Bool {
+  turns.first_where(it => it.pair_id == turn.pair_id and it.outcome is :waiting)?.id == turn.id
+}
+
+pub fn is_last_marked_of_pair(turns: [Turn], turn: Turn) -> Bool {
+  turns.last_where(it => it.pair_id == turn.pair_id and it.is_marked())?.id == turn.id
+}

@@ -1,0 +1,53 @@
+// The coach marks each turn played or passed, and can take a mark back.
+import calls { Seen }
+import server/backend { Tx, User }
+import ./board { TurnCard }
+import ./state { State }
+import ./turn { Outcome, Turn, is_last_marked_of_pair, is_next_of_pair, played_seconds }
+
+pub type Mark = played | passed
+
+export mutation mark(
+  user: User,
+  edit db: State,
+  edit tx: Tx,
+  session_id: Text,
+  seen: Seen<TurnCard>,
+  chosen: Mark,
+) {
+  coach = db.coach(user)
+  time = db.session_under_way(coach, session_id, tx.now).details.time
+  (id, turns) = (seen.value.id, db.turns_in(coach, session_id))
+  saved = db.waiting_turn(coach, id)
+  seen.check_unchanged(TurnCard(saved))
+
+  // Otherwise a pair could skate their second turn, and still have a first ahead of other pairs'.
+  if not is_next_of_pair(turns, saved) {
+    fail calls.invalid("That isn't this pair's next turn in this session.")
+  }
+
+  if chosen is :played and played_seconds(turns) + saved.seconds() > time.seconds() {
+    fail calls.invalid("There isn't enough music time left. Add minutes to the session first.")
+  }
+
+  outcome: Outcome = if chosen is :played { :played } else { :passed }
+  db.put_turn(id, Turn { ..saved, session_id, outcome, marked_at: tx.now })
+}
+
+// The turn goes back to the place that it had.
+export mutation undo(user: User, edit db: State, session_id: Text, seen: Seen<TurnCard>) {
+  coach = db.coach(user)
+  _ = db.session_to_run(coach, session_id)
+  id = seen.value.id
+  saved = db.turn(coach, id)
+  seen.check_unchanged(TurnCard(saved))
+  _ = db.active_pair(coach, saved.pair_id)
+  if saved.session_id != session_id
+      or not is_last_marked_of_pair(db.turns_in(coach, session_id), saved) {
+    fail calls.invalid("Only a pair's latest mark in this session can be undone.")
+  }
+
+  var waiting = Turn { ..saved, outcome: :waiting, marked_at: none }
+  if waiting.carried_from is not none { waiting.session_id = none }
+  db.put_turn(id, waiting)
+}
