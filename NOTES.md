@@ -45,3 +45,6 @@ The brief leaves these open. Each says what the app does today.
 - Turns are marked only once a session has started, and every earlier session has been finished or canceled. They can still be marked after its time is over.
 - The coach may mark pairs out of order, even below the line, but each pair's own turns go in order. Only a pair's latest mark can be undone.
 - A session can't be moved once a turn is marked, or cut to fewer minutes than have been played.
+- Turns are carried when the coach finishes a session, and not when its time runs out. They're listed in the earliest session that isn't finished, and wait if there's none.
+- A carried turn doesn't replace one that the pair has already asked for. That one becomes their second turn.
+- Only a session with no marks can be canceled. Its own requests are dropped, and turns that were carried into it move on to the next.

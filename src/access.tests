@@ -59,6 +59,7 @@ fn set_up_users(name: Str) -> Customer {
       "/_calls/pairs/* except /_calls/pairs/list",
       "/_calls/sessions/*",
       "/_calls/marks/*",
+      "/_calls/closing/*",
     ],
     refused: [(signed_out, "/_calls/account/me"), (clerk, only_for_admins)],
     leavers: [(leaver, admin.new_call(Server.people.set_disabled(leaver_id, true)))],

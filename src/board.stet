@@ -16,6 +16,14 @@ pub fn TurnCard.new(turn: Turn) -> TurnCard {
   TurnCard { id: turn.id, music: turn.music, outcome: turn.outcome }
 }
 
+// The same for a session that's being finished or canceled.
+pub data SessionCard { key id: Text, details: SessionDetails, waiting_ids: List<Text> }
+
+pub fn SessionCard.new(id: Str, session: Session, turns: [Turn]) -> SessionCard {
+  waiting = turns.filter(turn => turn.outcome is :waiting)
+  SessionCard { id, details: session.details, waiting_ids: waiting.map(turn => turn.id) }
+}
+
 pub data ListedTurn {
   card: TurnCard,
   pair: Text,
@@ -32,8 +40,7 @@ pub type Stage = upcoming | under_way | out_of_time | finished
 pub data PairChoice { key id: Text, name: Text }
 
 pub data Board {
-  key id: Text,
-  details: SessionDetails,
+  session: SessionCard,
   coach: Text,
   stage: Stage,
   above: List<ListedTurn>,
@@ -65,8 +72,7 @@ pub fn board_of(db: State, member: Member, id: Str, now: Moment) -> Board {
   }
 
   Board {
-    id,
-    details: session.details,
+    session: SessionCard(id, session, turns),
     coach: account.name_of(db, session.coach_id),
     stage,
     above,

@@ -5,7 +5,8 @@ import server/scenarios { TestClient }
 import ../share/music { Length, Music, Seconds }
 import ../share/music_time { Minutes, MusicTime }
 import ../share/session_details { SessionDetails }
-import ./board { ListedTurn, TurnCard }
+import ./board { ListedTurn, SessionCard, TurnCard }
+import ./closing
 import ./marks { Mark }
 import ./pairs { PairDetails }
 import ./people { invited }
@@ -72,4 +73,16 @@ pub fn mark_as(who: TestClient, session_id: Str, wanted: Str, chosen: Mark) {
 
 pub fn undo_mark(who: TestClient, session_id: Str, wanted: Str) {
   who.send(Server.marks.undo(session_id, Seen.of(card_of(who, session_id, wanted))))
+}
+
+pub fn seen_session(who: TestClient, id: Str) -> Seen<SessionCard> {
+  Seen.of(who.send(Server.board.of_session(id)).session)
+}
+
+pub fn finish_session(who: TestClient, id: Str) {
+  who.send(Server.closing.finish(seen_session(who, id)))
+}
+
+pub fn cancel_session(who: TestClient, id: Str) {
+  who.send(Server.closing.cancel(seen_session(who, id)))
 }

@@ -42,6 +42,26 @@ pub State is saved_state.Stored {
 
     kept_marks = tx.keeps_rule("only an unfinished session's coach marks a turn", only_own_marks)
     proved require kept_marks
+
+    only_missed_turns = turns.all_changes(before.turns, (_, was, now) => {
+      source = now?.carried_from else return true
+      was?.carried_from == source or turns.get(source)?.outcome == :unplayed
+    })
+
+    kept_priority =
+      tx.keeps_rule("only a turn that was left unplayed is carried", only_missed_turns)
+    proved require kept_priority
+
+    all_carried = turns.all_changes(before.turns, (id, was, now) => {
+      now?.outcome != :unplayed
+        or (was?.outcome == :waiting and turns.count_by(it => it.carried_from, id) == 1)
+    })
+
+    none_left = sessions.all_changes(before.sessions, (id, _, now) => {
+      now?.is_finished != true or not saved_turns(after, id).any(it => it.outcome is :waiting)
+    })
+
+    tx.guard_rule("finishing carries each waiting turn, once", all_carried and none_left)
   }
 
   fn invariants(before: State, after: State, edit checks: saved_state.Checks) {
@@ -78,6 +98,9 @@ fn may_mark(db: State, user_id: Str, is_coach: Bool, row: Turn?) -> Bool {
 
 fn played_music_fits(db: State, session_id: Str) -> Bool {
   session = db.sessions.get(session_id) else return true
-  turns = db.turns.all_with_key(it => it.session, session_id).values()
-  played_seconds(turns) <= session.details.time.minutes * 60
+  played_seconds(saved_turns(db, session_id)) <= session.details.time.minutes * 60
+}
+
+fn saved_turns(db: State, session_id: Str) -> List<Turn> {
+  db.turns.all_with_key(it => it.session, session_id).values()
 }

@@ -48,7 +48,11 @@ pub SessionIndexes is store.Indexes<Text, Session> {
   }
 }
 
-pub data TurnIndexes { session: store.Index<Text>, pair: store.Index<Text> }
+pub data TurnIndexes {
+  session: store.Index<Text>,
+  pair: store.Index<Text>,
+  carried_from: store.Index<Text>,
+}
 
 // The index key of the turns that are waiting for whichever session is next.
 const next_session = ""
@@ -57,6 +61,7 @@ pub TurnIndexes is store.Indexes<Text, Turn> {
   fn add_keys(edit self, _id: Text, turn: Turn) {
     @session.add(turn.session_id else next_session)
     @pair.add(turn.pair_id)
+    if turn.carried_from is some(source) { @carried_from.add_unique(source) }
   }
 }
 
@@ -95,8 +100,17 @@ pub fn State.add_turn(edit self, turn: Turn) { @turns.insert(turn.id, turn) }
 pub fn State.put_turn(edit self, id: Str, take turn: Turn) { @turns.put(id, turn) }
 pub fn State.remove_turn(edit self, id: Str) { @turns.remove(id) }
 
+pub fn State.remove_session(edit self, id: Str) {
+  @remove_waiting_turns(@turns.all_with_key(it => it.session, id).keys())
+  @sessions.remove(id)
+}
+
 pub fn State.remove_waiting_turns_of(edit self, pair_id: Str) {
-  for id in @turns.all_with_key(it => it.pair, pair_id).keys() {
+  @remove_waiting_turns(@turns.all_with_key(it => it.pair, pair_id).keys())
+}
+
+fn State.remove_waiting_turns(edit self, ids: [Text]) {
+  for id in ids {
     if @turns.get(id)?.outcome == :waiting { @turns.remove(id) }
   }
 }

@@ -90,3 +90,26 @@ test "the music that's played fits its session" {
   shorter.details.time.minutes = 5
   expect broken_by("cora", db => db.put_session("monday", shorter)) == rule
 }
+
+fn carried_from(id: Str) -> Turn {
+  Turn { ..sample_turn("{id} again"), session_id: none, carried_from: id }
+}
+
+fn carry(edit db: State, id: Str) {
+  db.put_turn(id, sample_turn(id, outcome: :unplayed))
+  db.add_turn(carried_from(id))
+}
+
+test "only a turn that was left unplayed is carried" {
+  expect broken_by("cora", db => carry(edit db, "a1")) is none
+  source = each("a1", "b1", "b3", "missing")
+  expect broken_by("cora", db => db.add_turn(carried_from(source)))
+    == "only a turn that was left unplayed is carried"
+}
+
+test "finishing carries each waiting turn, once" {
+  rule = "finishing carries each waiting turn, once"
+  expect broken_by("cora", db => db.put_session("monday", coras_session(is_finished: true))) == rule
+  expect broken_by("cora", db => db.put_turn("a1", sample_turn("a1", outcome: :unplayed))) == rule
+  expect broken_by("cora", db => carry(edit db, "b3")) == rule
+}
