@@ -6,8 +6,12 @@ part of state
 // one, so a query can't skip the check.
 pub check Member { pub readonly id: Text, pub readonly is_coach: Bool }
 
+pub fn State.is_in_a_pair(self, user_id: Str) -> Bool {
+  @pairs.find(it => it.skater, user_id) is not none
+}
+
 pub fn State.is_member(self, user: User) -> Bool {
-  roles.is_coach(user.role) or @pairs.find(it => it.skater, user.id) is not none
+  roles.is_coach(user.role) or @is_in_a_pair(user.id)
 }
 
 pub fn State.member(self, user: User) -> Member {
@@ -53,6 +57,11 @@ pub fn Member.runs(self, session: Session) -> Bool {
 // The sessions that haven't been finished, with their ids, soonest first.
 pub fn State.open_sessions(self, _member: Member) -> List<(Text, Session)> {
   @sessions.all_by(it => it.open).to_list()
+}
+
+// The latest comes first.
+pub fn State.finished_session_ids(self, _member: Member, limit: Int) -> List<Text> {
+  @sessions.all_by(it => it.finished).reversed().limit(limit).keys()
 }
 
 pub fn State.session(self, _member: Member, id: Str) -> Session {

@@ -1,12 +1,36 @@
 // The club's pairs. Putting someone in a pair is how a coach lets them in.
 import calls { Edit, Seen }
+import fields
 import unicode
-import server/backend { Tx, User }
+import server/backend { Staff, Tx, User }
 import ./account
-import ./state { Member, Pair, PairName, SkaterIds, State }
+import ./roles
+import ./state { database, Member, Pair, PairName, State }
+import ./turn { Turn, played_seconds }
+
+pub type SkaterIds = state.SkaterIds
 
 pub data PairDetails { name: PairName, skater_ids: SkaterIds }
-pub data ListedPair { key id: Text, details: PairDetails, skaters: List<Text>, is_mine: Bool }
+pub data Share { played: Int, passed: Int, unplayed: Int, seconds: Int }
+
+pub data ListedPair {
+  key id: Text,
+  details: PairDetails,
+  skaters: Text,
+  share: Share,
+  is_mine: Bool,
+}
+
+pub ListedPair is fields.Fields
+
+fn Share.new(turns: [Turn]) -> Share {
+  Share {
+    played: turns.count(turn => turn.outcome is :played),
+    passed: turns.count(turn => turn.outcome is :passed),
+    unplayed: turns.count(turn => turn.outcome is :unplayed),
+    seconds: played_seconds(turns),
+  }
+}
 
 fn PairDetails.new(pair: Pair) -> PairDetails {
   PairDetails { name: pair.name, skater_ids: pair.skater_ids }
@@ -14,11 +38,26 @@ fn PairDetails.new(pair: Pair) -> PairDetails {
 
 export query list(user: User, db: State) -> List<ListedPair> {
   member = db.member(user)
+  recent = db.finished_session_ids(member, limit: 10).flat_map(id => db.turns_in(member, id))
   db.active_pairs(member).map(((id, pair)) => ListedPair {
     id,
     details: PairDetails(pair),
-    skaters: pair.skater_ids.map(skater_id => account.name_of(db, skater_id)),
+    skaters: pair.skater_ids.map(skater_id => account.name_of(db, skater_id)).join(" and "),
+    share: Share(recent.filter(turn => turn.pair_id == id)),
     is_mine: member.skates_in(pair),
+  })
+}
+
+pub data Unpaired { id: Text, name: Text, is_coach: Bool }
+
+// Those who could be put in a pair.
+export query unpaired(_: Staff) -> List<Unpaired> {
+  accounts = database.members().list().items
+  free = accounts.filter(it => not it.disabled and not database.state().is_in_a_pair(it.id))
+  free.map(it => Unpaired {
+    id: it.id,
+    name: account.name_of(database.state(), it.id),
+    is_coach: roles.is_coach(it.role),
   })
 }
 

@@ -1,7 +1,9 @@
+import test_tabs { css }
 import server/scenarios { anonymous }
 import ./account { joined }
-import ./club { new_coach, new_pair, new_skater }
+import ./club { finish_session, mark_as, new_coach, new_pair, new_session, new_skater, request }
 import ./main { play }
+import ./people
 
 with scenarios
 
@@ -51,5 +53,64 @@ test "two pairs can't share a name or a skater" {
     for (details, message) in mistakes {
       expect cora.send(Server.pairs.add(details)) fails e and e.message == message
     }
+  })
+}
+
+test "withdrawing an invitation takes that skater out of their pair" {
+  play(() => {
+    cora = new_coach()
+    cora.send(Server.people.invite("Ann", "ann@example.com", :skater))
+    ann_ids = cora.send(Server.pairs.unpaired()).filter(it => it.name == "Ann").map(it => it.id)
+    _ = cora.send(Server.pairs.add(PairDetails { name: "A", skater_ids: [ann_ids[0]] }))
+    cora.send(Server.people.withdraw(ann_ids[0]))
+    expect cora.send(Server.pairs.list())[0].details.skater_ids.is_empty()
+  })
+}
+
+// ## Through the page
+
+test "a coach pairs two newcomers, renames the pair, and retires it" with test_tabs {
+  play(() => {
+    _ = (joined("ann"), joined("bo"), joined("cy"))
+    tab = new_coach().open_tab("/")
+    expect tab.texts(css(".alert")) == ["Waiting to be put in a pair: ann, bo, and cy"]
+    tab.click("Add a pair")
+    tab.type("Name on the list", "Ann & Bo")
+    for name in ["ann", "bo"] {
+      tab.type("Their accounts", name)
+      tab.click("{name} ({name}@example.com)")
+    }
+
+    tab.type("Their accounts", "cy")
+    expect tab.has_text(css("dialog"), "A pair has two skaters.")
+    tab.type("Their accounts", "")
+    tab.click("Add pair")
+    expect tab.texts(css(".alert")) == ["Waiting to be put in a pair: cy"]
+
+    tab.click("More for Ann & Bo")
+    tab.click("Edit pair")
+    tab.type("Name on the list", "Annie & Bo")
+    tab.click("Save")
+    expect tab.texts(css(".two-lines > *")) == ["Annie & Bo", "ann and bo"]
+
+    tab.click("More for Annie & Bo")
+    tab.click("Retire pair")
+    tab.click("Retire")
+    expect tab.is_visible("There are no pairs yet.")
+  })
+}
+
+test "each pair's share counts what happened in finished sessions" with test_tabs {
+  play(() => {
+    cora = new_coach()
+    (a, b, id) = (new_pair(cora, "A"), new_pair(cora, "B"), new_session(cora, 0m))
+    for _ in 0..3 { request(cora, id, a, 125) }
+    for _ in 0..4 { request(cora, id, b) }
+    for label in ["A1", "A2"] { mark_as(cora, id, label, :played) }
+    mark_as(cora, id, "B1", :passed)
+    finish_session(cora, id)
+    tab = cora.open_tab("/")
+    figures = tab.texts(css("tbody td:not(:first-child):not(:last-child)"))
+    expect figures == ["2", "0", "1", "4:10", "0", "1", "3", "0:00"]
   })
 }

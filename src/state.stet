@@ -100,6 +100,11 @@ pub fn State.add_turn(edit self, turn: Turn) { @turns.insert(turn.id, turn) }
 pub fn State.put_turn(edit self, id: Str, take turn: Turn) { @turns.put(id, turn) }
 pub fn State.remove_turn(edit self, id: Str) { @turns.remove(id) }
 
+pub fn State.remove_from_pair(edit self, user_id: Str) {
+  (id, pair) = @pairs.find(it => it.skater, user_id) else return
+  @pairs.put(id, Pair { ..pair, skater_ids: pair.skater_ids.filter(other => other != user_id) })
+}
+
 pub fn State.remove_session(edit self, id: Str) {
   @remove_waiting_turns(@turns.all_with_key(it => it.session, id).keys())
   @sessions.remove(id)
