@@ -3,7 +3,11 @@
 /* The blue of a rink's lines. The build works out the page's other colors from it. */
 @palette { color: #1d5fc4; gray: cool }
 
-:root { --radius: 0.7rem; --font-size: 15px }
+:root { --radius: 0.7rem; --font-size: 15px; --gold: #f2b632 }
+
+/* Gold always means the reader's own pair. */
+.badge.you { background: var(--gold); color: #33230a }
+.ice { color: #fff; background: radial-gradient(120% 160% at 100% 0, #2478cc, transparent 65%), #102c5e }
 
 .me { display: flex; align-items: center; gap: 0.5rem; color: inherit; text-decoration: none }
 .tight { --gap: 0.4rem }

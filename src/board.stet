@@ -6,7 +6,7 @@ import ./account
 import ./lineup { line_up }
 import ./order { Entry }
 import ./state { Member, Session, State }
-import ./turn { Outcome, Turn, is_last_marked_of_pair, is_next_of_pair }
+import ./turn { Outcome, Turn, is_last_marked_of_pair, is_next_of_pair, played_seconds }
 
 // A turn as someone saw it when they chose to mark or withdraw it. Their screen may be out of date,
 // so the page sends this back, and the mutation refuses if any of it has changed.
@@ -46,6 +46,7 @@ pub data Board {
   above: List<ListedTurn>,
   below: List<ListedTurn>,
   done: List<ListedTurn>,
+  seconds_gone: Int,
   may_request_for: List<PairChoice>,
   may_run: Bool,
   may_take_over: Bool,
@@ -78,6 +79,7 @@ pub fn board_of(db: State, member: Member, id: Str, now: Moment) -> Board {
     above,
     below,
     done: lineup.done.map(entry => listed(db, member, entry, turns, is_marking)),
+    seconds_gone: max(played_seconds(turns), time.seconds_at(now)).clamp(0, time.seconds()),
     may_request_for: if stage is :upcoming | :under_way { pair_choices(db, member) } else { [] },
     may_run: member.runs(session),
     may_take_over: member.is_coach and not member.runs(session) and not session.is_finished,

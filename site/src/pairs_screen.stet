@@ -82,7 +82,7 @@ view PairTable(listed: List<ListedPair>, may_change: Bool) {
 view PairName(pair: ListedPair) {
   <div class="two-lines">
     <strong>
-      {pair.details.name} if pair.is_mine { " " <span class="badge primary">"You"</span> }
+      {pair.details.name} if pair.is_mine { " " <span class="badge you">"You"</span> }
     </strong>
     <small>
       if pair.skaters.is_empty() { "No accounts" } else { {pair.skaters} }

@@ -1,0 +1,74 @@
+// A session's turns: those that are waiting, with the line between them, and those that are done.
+import icons { Icon }
+import locale
+import ../../share/music { describe }
+import ../../src/board { Board, ListedTurn }
+import ./wording { turn_name }
+
+pub view WaitingList(shown: Board) {
+  live ends = locale.moment_time(shown.session.details.time.ends())
+  live is_playing = shown.stage is :under_way and shown.is_next
+
+  <section class="wide">
+    <h2>"Running order"</h2>
+    if shown.session.waiting_ids.is_empty() {
+      <p class="empty"><Icon name={icons.music}/>"No turns are waiting."</p>
+    } else {
+      <div>
+        <ol class="turns above" aria-label="Above the line">
+          for i, listed in shown.above key listed.card.id {
+            <TurnRow listed={listed} class.front={i == 0 and @is_playing}/>
+          }
+        </ol>
+        <p class="line">"Time runs out at {@ends}"</p>
+        <ol class="turns below" aria-label="Below the line">
+          for listed in shown.below key listed.card.id { <TurnRow listed={listed}/> }
+        </ol>
+        <p class="under-line">
+          if shown.below.is_empty() {
+            "Every turn fits."
+          } else {
+            "Turns that aren't reached are carried into the next session."
+          }
+        </p>
+      </div>
+    }
+  </section>
+}
+
+pub view DoneList(shown: Board) {
+  <section>
+    <h2>
+      if shown.stage is :finished { "How it went" } else { "Done" }
+    </h2>
+    if shown.done.is_empty() { <p class="empty">"Nobody asked for a turn."</p> }
+    <ol class="turns done">
+      for listed in shown.done key listed.card.id { <TurnRow listed={listed}/> }
+    </ol>
+  </section>
+}
+
+view TurnRow(listed: ListedTurn, ...li) {
+  live piece = listed.card.music
+
+  <li class.mine={listed.is_mine} tabindex="-1" ...>
+    <span class="when">
+      if listed.at is some(at) { {locale.moment_time(at)} } else { "–" }
+    </span>
+    <div class="two-lines">
+      <div class="name"><strong>{listed.pair}</strong><Badges listed={listed}/></div>
+      <small>"{describe(@piece)} · {@piece.length}"</small>
+    </div>
+  </li>
+}
+
+view Badges(listed: ListedTurn) {
+  if listed.is_mine { <span class="badge you">"You"</span> }
+  if listed.round > 1 { <span class="badge">{turn_name(listed.round)}</span> }
+  match listed.card.outcome {
+    :waiting => if listed.is_carried { <span class="badge primary">"Carried over"</span> }
+    :played => <span class="badge success">"Played"</span>
+    :passed => <span class="badge">"Passed"</span>
+    :unplayed => <span class="badge warning">"Left unplayed"</span>
+  }
+}
