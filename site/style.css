@@ -11,6 +11,7 @@
 
 .me { display: flex; align-items: center; gap: 0.5rem; color: inherit; text-decoration: none }
 .tight { --gap: 0.4rem }
+.two-fields { display: grid; grid-template-columns: repeat(auto-fit, minmax(10rem, 1fr)); gap: 1rem }
 .two-lines { display: grid; gap: 0.1rem; min-width: 0; overflow-wrap: anywhere }
 .two-lines > small { color: var(--muted-foreground); font-weight: normal }
 td > .two-lines { padding-block: 0.3rem }

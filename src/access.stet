@@ -131,6 +131,10 @@ pub fn State.turns_in(self, _member: Member, session_id: Str) -> List<Turn> {
   turns.sorted_by(turn => (turn.carried_from is none, turn.id[..]))
 }
 
+pub fn State.carried_count(self, _member: Member) -> Int {
+  @turns.count_by(it => it.session, next_session)
+}
+
 pub fn State.latest_turns_of(self, _member: Member, pair_id: Str, limit: Int) -> List<Turn> {
   @turns.all_with_key(it => it.pair, pair_id).reversed().limit(limit).values()
 }

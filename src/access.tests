@@ -3,10 +3,13 @@ import server/access_test { Customer }
 import server/scenarios { TestClient, anonymous }
 import server/two_worlds
 import ./account { joined, signed_in }
-import ./club { card_of, free_dance, new_session, new_skater, request }
+import ./club {
+  card_of, finish_session, free_dance, mark_as, new_session, new_skater, request, undo_mark,
+}
 import ./main { play }
 import ./people { invited }
 import ./requests
+import ./sessions
 
 // This fails if a user can see or change what's another's, or use what's only for coaches. It finds
 // each export by itself. What the whole club is meant to share is listed here.
@@ -17,6 +20,7 @@ test "each route keeps users apart" with scenarios {
     :shared("/_calls/reset/*"),
     :shared("/_calls/pairs/list"),
     :shared("/_calls/board/*"),
+    :shared("/_calls/schedule/*"),
     :shared("/_calls/requests/recent_music"),
     :shared_input("POST /_calls/requests/add", "session_id"),
   ])
@@ -47,12 +51,11 @@ const only_for_admins = """
 // prints a line to add here, and a release waits for that.
 fn set_up_users(name: Str) -> Customer {
   (signed_out, admin) = (joined("old-{name}"), signed_in("admin"))
-  user = skater_with_a_request(admin, name)
   expect signed_out.post("/_calls/sign_out", "").status() == 204
   ((clerk, _), (leaver, leaver_id)) =
     (invited("clerk-{name}", :coach), invited("left-{name}", :coach))
   Customer {
-    people: [user],
+    people: [skater_with_turns(admin, name)],
     staff: [copy admin, copy clerk],  // They may see every user's data.
     staff_only: [
       "/_calls/people/*",
@@ -66,13 +69,24 @@ fn set_up_users(name: Str) -> Customer {
   }
 }
 
-fn skater_with_a_request(coach: TestClient, name: Str) -> TestClient {
+fn skater_with_turns(coach: TestClient, name: Str) -> TestClient {
   skater = new_skater(coach, name, PairName.of(name) else panic("that's a name"))
-  session_id = new_session(coach, if name == access_test.names[0] { 0h } else { 1h })
+  run_a_session(coach, skater.pair_id, "{name}1")
+  session_id = new_session(coach, if name == access_test.names[0] { 24h } else { 48h })
   for _ in 0..2 { request(skater.client, session_id, skater.pair_id) }
   (first, second) =
     (card_of(skater.client, session_id, "{name}1"), card_of(skater.client, session_id, "{name}2"))
   _ = skater.client.send(Server.requests.change(first.id, Edit.of(first.music, free_dance(240))))
   skater.client.send(Server.requests.withdraw(Seen.of(second)))
   skater.client
+}
+
+fn run_a_session(coach: TestClient, pair_id: Str, turn_label: Str) {
+  id = new_session(coach, 1h)
+  coach.send(Server.sessions.start_now(id))
+  request(coach, id, pair_id)
+  mark_as(coach, id, turn_label, :passed)
+  undo_mark(coach, id, turn_label)
+  mark_as(coach, id, turn_label, :played)
+  finish_session(coach, id)
 }

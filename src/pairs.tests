@@ -72,7 +72,7 @@ test "withdrawing an invitation takes that skater out of their pair" {
 test "a coach pairs two newcomers, renames the pair, and retires it" with test_tabs {
   play(() => {
     _ = (joined("ann"), joined("bo"), joined("cy"))
-    tab = new_coach().open_tab("/")
+    tab = new_coach().open_tab("/pairs")
     expect tab.texts(css(".alert")) == ["Waiting to be put in a pair: ann, bo, and cy"]
     tab.click("Add a pair")
     tab.type("Name on the list", "Ann & Bo")
@@ -109,7 +109,7 @@ test "each pair's share counts what happened in finished sessions" with test_tab
     for label in ["A1", "A2"] { mark_as(cora, id, label, :played) }
     mark_as(cora, id, "B1", :passed)
     finish_session(cora, id)
-    tab = cora.open_tab("/")
+    tab = cora.open_tab("/pairs")
     figures = tab.texts(css("tbody td:not(:first-child):not(:last-child)"))
     expect figures == ["2", "0", "1", "4:10", "0", "1", "3", "0:00"]
   })

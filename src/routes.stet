@@ -10,6 +10,7 @@ import ./pairs
 import ./people
 import ./requests
 import ./reset
+import ./schedule
 import ./sessions
 import ./state { database }
 
@@ -29,6 +30,7 @@ pub fn add(edit router: backend.Router) {
   people.add_routes(edit router)
   requests.add_routes(edit router)
   reset.add_routes(edit router)
+  schedule.add_routes(edit router)
   sessions.add_routes(edit router)
   backend.add_sign_out(edit router, database)
   router.background(() => account_mail.send_codes(database))

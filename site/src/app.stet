@@ -5,6 +5,7 @@ import ./account_screen
 import ./pairs_screen
 import ./people_screen
 import ./reset_screens
+import ./schedule_screen
 import ./session_screen
 import ./sign_in { SignInForm }
 

@@ -29,25 +29,13 @@ pub view Lobby(children: view()) in Layout { <main class="flow narrow">children(
 // Goes around the screens that need an account.
 pub view Shell(children: view()) in Layout {
   live me = await Server.account.me()
-  live section = router.segments().first() else ""
 
   task live { await Server.follow_changes() }
 
   <div class="shell">
     <header>
       <a class="brand" href="/"><Icon name={icons.disc_3}/>"Whose Music Plays Next"</a>
-      if @me.is_member {
-        <nav>
-          <a href="/" aria-current={if @section == "" { "page" }}>
-            <Icon name={icons.users}/>"Pairs"
-          </a>
-          if @me.is_coach {
-            <a href="/people" aria-current={if @section == "people" { "page" }}>
-              <Icon name={icons.contact}/>"People"
-            </a>
-          }
-        </nav>
-      }
+      if @me.is_member { <MainNav is_coach={@me.is_coach}/> }
       <div class="row end">
         <a href="/account" class="me" aria-label="Your account">
           <Avatar name={@me.name}/><span class="wide-only">{@me.name}</span>
@@ -64,6 +52,24 @@ pub view Shell(children: view()) in Layout {
     </header>
     <main class="flow">children()</main>
   </div>
+}
+
+view MainNav(is_coach: Bool) {
+  live section = router.segments().first() else "sessions"
+
+  <nav>
+    <a href="/" aria-current={if @section == "sessions" { "page" }}>
+      <Icon name={icons.list_music}/>"Sessions"
+    </a>
+    <a href="/pairs" aria-current={if @section == "pairs" { "page" }}>
+      <Icon name={icons.users}/>"Pairs"
+    </a>
+    if is_coach {
+      <a href="/people" aria-current={if @section == "people" { "page" }}>
+        <Icon name={icons.contact}/>"People"
+      </a>
+    }
+  </nav>
 }
 
 // An input and its label. If what's typed is refused, Stet puts the reason after the label, inside

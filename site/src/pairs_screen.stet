@@ -11,7 +11,7 @@ import ../../src/pairs { ListedPair }
 import ./layout { Shell }
 import ./pair_form { PairDialog }
 
-view PairsScreen() at "/" in Shell {
+view PairsScreen() at "/pairs" in Shell {
   live me = await Server.account.me()
   live listed = await Server.pairs.list()
   var is_adding = false

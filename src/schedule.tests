@@ -1,0 +1,82 @@
+import test_tabs { BrowserTab, css, open_blank_tab }
+import server/scenarios { becomes_true }
+import ./account { sign_in_by_form }
+import ./club { finish_session, new_coach, new_pair, new_session, new_skater, request }
+import ./main { play }
+import ./pairs { PairDetails }
+import ./people { invited }
+
+with scenarios, test_tabs
+
+fn fill_in_session(tab: BrowserTab, starts: Str) {
+  tab.click("Post a session")
+  tab.type("Name", "Morning ice")
+  tab.type("Music starts", starts)
+}
+
+test "a weekly session keeps its time of day when the clocks change" {
+  play(() => {
+    (_, tab) = (new_coach(), open_blank_tab())
+    tab.set_time_zone("America/New_York")
+    tab.visit("/")
+    sign_in_by_form(tab, "cora", "a-password")
+    fill_in_session(tab, "2027-03-09T06:30")
+    tab.type("Minutes for music", "45")
+    tab.type("Repeat", "Weekly for 2 weeks")
+    tab.click("Post")
+    expect tab.is_visible("Tuesday, Mar 9 · 6:30 AM to 7:15 AM · Cora")
+    tab.click("Sessions")
+    expect tab.texts(css(".later .two-lines > *"))
+      == ["Tuesday, Mar 16 · Morning ice", "6:30 AM to 7:15 AM · Cora · No turns waiting"]
+  })
+}
+
+test "a mistake in a new session is explained, and what was typed stays" {
+  play(() => {
+    tab = new_coach().open_tab("/")
+    fill_in_session(tab, "2027-02-27T06:30")
+    tab.click("Post")
+    expect tab.is_visible("That time has already passed.") and tab.value("Name") == "Morning ice"
+    tab.type("Minutes for music", "0")
+    tab.click("Post")
+    expect tab.is_visible("Enter from 5 to 720 minutes.")
+  })
+}
+
+test "a skater sees the sessions by date, how full each is, and where they stand" {
+  play(() => {
+    cora = new_coach()
+    (a, bo) = (new_pair(cora, "A"), new_skater(cora, "Bo", "B"))
+    for id in [new_session(cora, 24h, 5), new_session(cora, 1h)] {
+      for pair_id in [a, a, bo.pair_id] { request(cora, id, pair_id) }
+    }
+
+    tab = bo.client.open_tab("/")
+    expect tab.texts(css(".next li > *")) == ["10:00 AM", "A", "10:03 AM", "B", "10:06 AM", "A"]
+    expect tab.texts(css(".fullness")) == ["3 turns waiting"]
+    expect tab.texts(css(".later small"))
+      == ["9:00 AM to 9:05 AM · Cora · 3 turns waiting, 2 below the line"]
+    expect tab.texts(css(".you")) == ["You skate at 10:03 AM", "You're below the line"]
+    expect not tab.is_visible("Post a session")
+  })
+}
+
+test "turns that have no session to go to are counted" {
+  play(() => {
+    cora = new_coach()
+    id = new_session(cora, 0m)
+    request(cora, id, new_pair(cora, "A"))
+    finish_session(cora, id)
+    expect cora.open_tab("/").is_visible("1 unplayed turn will be carried into the next one.")
+  })
+}
+
+test "a newcomer is told what to do, and sees the sessions once they're in a pair" {
+  play(() => {
+    (ann, id) = invited("Ann")
+    tab = ann.open_tab("/")
+    expect tab.is_visible("Ask your coach to put you in a pair first.")
+    _ = new_coach().send(Server.pairs.add(PairDetails { name: "A", skater_ids: [id] }))
+    expect becomes_true(15s, () => tab.is_visible("No session is coming up."))
+  })
+}
