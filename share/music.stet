@@ -18,7 +18,7 @@ pub Length is Shown {
 }
 
 pub Length is FromText {
-  misfit = "Enter minutes and seconds, such as 2:50, up to 5:00."
+  misfit = "must be minutes and seconds, such as 2:50, up to 5:00"
 
   // A number by itself is whole minutes.
   fn read(text: Str) -> Length? {

@@ -10,6 +10,7 @@
 .ice { color: #fff; background: radial-gradient(120% 160% at 100% 0, #2478cc, transparent 65%), #102c5e }
 
 .me { display: flex; align-items: center; gap: 0.5rem; color: inherit; text-decoration: none }
+.recent { justify-content: start; height: auto; text-align: start; white-space: normal }
 .tight { --gap: 0.4rem }
 .two-fields { display: grid; grid-template-columns: repeat(auto-fit, minmax(10rem, 1fr)); gap: 1rem }
 .two-lines { display: grid; gap: 0.1rem; min-width: 0; overflow-wrap: anywhere }

@@ -55,7 +55,7 @@ test "an open screen follows the coach's marks, and the clock" {
     wait(6m)
     expect tab.texts(css(".below strong")) == ["C", "B", "A"]
     wait(3m)
-    expect tab.is_visible("Time is up") and tab.count(css(".above li")) == 0
+    expect tab.is_visible("Time is up") and tab.count(css(".above")) == 0
     expect tab.attribute(css("rect.gone"), "width") == "720"
   })
 }

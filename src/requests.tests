@@ -1,3 +1,4 @@
+import test_tabs { css }
 import server/scenarios { wait }
 import ./account { joined }
 import ./club { card_of, free_dance, list_of, new_coach, new_session, new_skater, request }
@@ -63,5 +64,54 @@ test "retiring a pair withdraws its waiting turns" {
     cora.send(Server.pairs.retire(ann.pair_id, Seen.of(cora.send(Server.pairs.list())[0].details)))
     expect list_of(cora, id) == "B1 |"
     expect request(cora, id, ann.pair_id) fails e and e.message == "That pair has been retired."
+  })
+}
+
+// ## Through the page
+
+test "a skater requests a turn, repeats it, changes one and withdraws the other" with test_tabs {
+  play(() => {
+    cora = new_coach()
+    tab = new_skater(cora, "Ann", "A").client.open_tab("/sessions/{new_session(cora, 1h)}")
+    expect tab.is_visible("No turns are waiting.")
+    tab.click("Request a turn")
+    tab.type("Music", "Bolero")
+    tab.type("Length (min:sec)", "2.50")
+    tab.click("Add to the list")
+    expect tab.is_visible("This must be minutes and seconds, such as 2:50, up to 5:00.")
+    tab.type("Length (min:sec)", "2:50")
+    tab.click("Add to the list")
+
+    tab.click("Request a turn")
+    tab.click(css(".recent"))
+    tab.click("Add to the list")
+    tab.click("More for A, turn 2")
+    tab.click("Change the music")
+    tab.type("Dance", "Exhibition")
+    tab.click("Save")
+    expect tab.texts(css(".above small"))
+      == ["Rhythm dance · Bolero · 2:50", "Exhibition · Bolero · 2:50"]
+
+    tab.click("More for A, turn 1")
+    tab.click("Withdraw the turn")
+    tab.click("Withdraw")
+    expect tab.texts(css(".above small")) == ["Exhibition · Bolero · 2:50"]
+  })
+}
+
+test "a coach's request for a pair is added once, whatever the network does" with test_tabs {
+  play(() => {
+    cora = new_coach()
+    (ann, _, id) =
+      (new_skater(cora, "Ann", "A"), new_skater(cora, "Bo", "B"), new_session(cora, 1h))
+    tab = cora.open_tab("/sessions/{id}")
+    tab.click("Request a turn")
+    tab.type("Pair", "B")
+    tab.type("Length (min:sec)", "3")
+    tab.set_network(each(:lost_request(1), :lost_reply(1), :repeat(5s)))
+    tab.click("Add to the list")
+    wait(45s)
+    expect list_of(cora, id) == "B1 |" and tab.is_visible("More for B, turn 1")
+    expect not ann.client.open_tab("/sessions/{id}").is_visible("More for B, turn 1")
   })
 }

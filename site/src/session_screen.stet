@@ -3,6 +3,7 @@ import icons { Icon }
 import ../../src/board { Board, Stage }
 import ./layout { Shell }
 import ./my_turns { MyTurns }
+import ./session_actions { SessionActions }
 import ./time_bar { TimeBar }
 import ./turn_list { DoneList, WaitingList }
 import ./wording { StageBadge, day_of, hours_of }
@@ -17,6 +18,7 @@ view SessionScreen(id: Text) at "/sessions/{id}" in Shell {
       <h1>{@details.title} " " <StageBadge stage={@shown.stage}/></h1>
       <p>"{day_of(@details.time.starts)} · {hours_of(@details.time)} · {@shown.coach}"</p>
     </hgroup>
+    <SessionActions shown={@shown}/>
   </header>
   <Notices shown={@shown}/>
   <MyTurns shown={@shown}/>

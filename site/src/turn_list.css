@@ -15,6 +15,7 @@
 .front strong { font-size: 1.35em }
 
 /* This is drawn like the red line across a rink. */
-.line { display: flex; align-items: center; gap: 0.75rem; margin: 0.6rem 0; color: var(--destructive); font-weight: 650 }
+.turns > .line, .turns > .line + li { border-top: 0 }
+.turns > .line { padding-inline: 0; color: var(--destructive); font-weight: 650 }
 .line::before, .line::after { content: ""; flex: 1; border-top: 4px solid; border-radius: 2px }
 .under-line { margin: 0.5rem 0 0; text-align: center; font-size: 0.87em; color: var(--muted-foreground) }

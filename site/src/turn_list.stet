@@ -2,12 +2,15 @@
 import icons { Icon }
 import locale
 import ../../share/music { describe }
+import ../../share/music_time { MusicTime }
 import ../../src/board { Board, ListedTurn }
+import ./turn_actions { TurnActions }
 import ./wording { turn_name }
 
 pub view WaitingList(shown: Board) {
-  live ends = locale.moment_time(shown.session.details.time.ends())
-  live is_playing = shown.stage is :under_way and shown.is_next
+  live time = shown.session.details.time
+  live line_at = shown.above.size
+  live is_playing = shown.stage is :under_way and shown.is_next and @line_at > 0
 
   <section class="wide">
     <h2>"Running order"</h2>
@@ -15,14 +18,17 @@ pub view WaitingList(shown: Board) {
       <p class="empty"><Icon name={icons.music}/>"No turns are waiting."</p>
     } else {
       <div>
-        <ol class="turns above" aria-label="Above the line">
-          for i, listed in shown.above key listed.card.id {
-            <TurnRow listed={listed} class.front={i == 0 and @is_playing}/>
+        // It's one list, so that a row keeps its open menu or form when the line moves past it.
+        <ol class="turns">
+          for i, listed in shown.above + shown.below key listed.card.id {
+            if i == @line_at { <TheLine time={@time}/> }
+            <TurnRow
+              listed={listed}
+              class={if i < @line_at { "above" } else { "below" }}
+              class.front={i == 0 and @is_playing}
+            />
           }
-        </ol>
-        <p class="line">"Time runs out at {@ends}"</p>
-        <ol class="turns below" aria-label="Below the line">
-          for listed in shown.below key listed.card.id { <TurnRow listed={listed}/> }
+          if shown.below.is_empty() { <TheLine time={@time}/> }
         </ol>
         <p class="under-line">
           if shown.below.is_empty() {
@@ -34,6 +40,10 @@ pub view WaitingList(shown: Board) {
       </div>
     }
   </section>
+}
+
+view TheLine(time: MusicTime) {
+  <li class="line">"Time runs out at {locale.moment_time(time.ends())}"</li>
 }
 
 pub view DoneList(shown: Board) {
@@ -59,6 +69,7 @@ view TurnRow(listed: ListedTurn, ...li) {
       <div class="name"><strong>{listed.pair}</strong><Badges listed={listed}/></div>
       <small>"{describe(@piece)} · {@piece.length}"</small>
     </div>
+    <TurnActions listed={listed}/>
   </li>
 }
 
