@@ -1,5 +1,6 @@
 import calls { Edit }
-import server/scenarios { anonymous }
+import test_tabs { css }
+import server/scenarios { anonymous, becomes_true, wait }
 import ./club {
   card_of, details_at, list_of, mark_as, new_coach, new_pair, new_session, new_skater, request,
   undo_mark,
@@ -82,5 +83,69 @@ test "no more is played than the session has minutes for" {
       and e.message == "More music than that has already been played."
     _ = cora.send(Server.sessions.change(id, Edit.of(details_at(0m), details_at(0m, 15))))
     mark_as(cora, id, "A3", :played)
+  })
+}
+
+// ## Through the page
+
+test "a coach starts a session, marks turns, adds minutes and finishes it" with test_tabs {
+  play(() => {
+    cora = new_coach()
+    (ann, id) = (new_skater(cora, "Ann", "A"), new_session(cora, 1h, 5))
+    for pair_id in [ann.pair_id, new_pair(cora, "B"), new_pair(cora, "C")] {
+      request(cora, id, pair_id)
+    }
+
+    wait(21s)
+    tab = cora.open_tab("/sessions/{id}")
+    expect not tab.is_visible("Played: A, turn 1")
+    tab.click("Start now")
+    tab.click("Start")
+    expect not ann.client.open_tab("/sessions/{id}").is_visible("Played: A, turn 1")
+    for button in [
+      "Passed: A, turn 1", "Undo A, turn 1", "Played: A, turn 1", "More for C, turn 1",
+      "Mark as passed",
+    ] {
+      wait(1s)
+      tab.click(button)
+    }
+
+    expect tab.texts(css(".done .name > *")) == ["A", "Played", "C", "Passed"]
+    expect list_of(cora, id) == "| B1"
+    tab.click("More for this session")
+    tab.click("Edit or add minutes")
+    tab.type("Minutes for music", "6")
+    tab.click("Save")
+    expect list_of(cora, id) == "B1 |"
+
+    tab.click("Finish")
+    expect tab.has_text(css("dialog"), "1 turn will be carried")
+    tab.click("Finish it")
+    expect tab.is_visible("Left unplayed") and not tab.is_visible("Undo A, turn 1")
+  })
+}
+
+test "a double click marks just one turn" with test_tabs {
+  play(() => {
+    cora = new_coach()
+    id = new_session(cora, 0m)
+    for pair_id in [new_pair(cora, "A"), new_pair(cora, "B")] { request(cora, id, pair_id) }
+    tab = cora.open_tab("/sessions/{id}")
+    tab.double_click("Passed: A, turn 1")
+    expect tab.texts(css(".done .name > *")) == ["A", "Passed"]
+  })
+}
+
+test "a mark that's overtaken by a withdrawal is refused, and the coach is told" with test_tabs {
+  play(() => {
+    cora = new_coach()
+    (ann, id) = (new_skater(cora, "Ann", "A"), new_session(cora, 0m))
+    for _ in 0..2 { request(ann.client, id, ann.pair_id) }
+    tab = cora.open_tab("/sessions/{id}")
+    tab.set_network(:late_request(2s))
+    tab.click("Played: A, turn 1")
+    ann.client.send(Server.requests.withdraw(Seen.of(card_of(cora, id, "A1"))))
+    expect becomes_true(5s, () => tab.has_text(css("body"), "That turn has been withdrawn."))
+    expect list_of(cora, id) == "A1 |"
   })
 }

@@ -1,3 +1,4 @@
+import test_tabs
 import server/scenarios { wait }
 import ./club { details_at, new_coach, new_session, new_skater }
 import ./main { play }
@@ -58,5 +59,24 @@ test "a session can't be started ahead of an earlier one" {
     wait(2h)
     expect cora.send(Server.sessions.start_now(second)) fails e
       and e.message.contains("earlier session")
+  })
+}
+
+test "a coach takes over a session on its screen, and cancels it" with test_tabs {
+  play(() => {
+    id = new_session(new_coach(), 1h)
+    tab = new_coach("Dan").open_tab("/sessions/{id}")
+    expect not tab.is_visible("More for this session")
+    for button in [
+      "Take over",
+      "Take it over",
+      "More for this session",
+      "Cancel the session",
+      "Cancel it",
+    ] {
+      tab.click(button)
+    }
+
+    expect tab.address() == "/" and tab.is_visible("No session is coming up.")
   })
 }

@@ -7,7 +7,7 @@ import ../../src/pairs { ListedPair, PairDetails, SkaterIds }
 import ../../src/people { Person }
 import ./layout { Field, FormButtons }
 
-pub view PairDialog(pair: ListedPair?, on.close) {
+pub view PairDialog(pair: read ListedPair?, on.close) {
   live heading = if pair is none { "Add a pair" } else { "Edit this pair" }
 
   <dialog.Dialog aria-label={@heading} on.close={on.close()}>

@@ -6,6 +6,7 @@ import router
 import time
 import widgets/dialog
 import ../../share/session_details { SessionDetails }
+import ../../src/board { SessionCard }
 import ../../src/sessions { Repeats }
 import ./layout { Field, FormButtons }
 
@@ -37,6 +38,25 @@ pub view PostSessionDialog(on.close) {
         </select>
       </label>
       <FormButtons label="Post" on.cancel={on.close()}/>
+    </form>
+  </dialog.Dialog>
+}
+
+pub view EditSessionDialog(session: SessionCard, on.close) {
+  var draft = Draft.of(session.details)
+
+  <dialog.Dialog aria-label="Edit this session" on.close={on.close()}>
+    <h2>"Edit this session"</h2>
+    <form
+      edits={edit @draft}
+      key={session.id}
+      on.submit={
+        await Server.sessions.change(session.id, form)
+        await on.close()
+      }
+    >
+      <SessionFields details={edit @draft}/>
+      <FormButtons label="Save" on.cancel={on.close()}/>
     </form>
   </dialog.Dialog>
 }

@@ -4,13 +4,20 @@ import icons { Icon }
 import widgets/dialog
 import widgets/menus
 import ../../src/board { ListedTurn }
+import ../../src/marks { Mark }
 import ../../src/requests
 import ./request_form { ChangeMusicDialog }
 
-pub view TurnActions(listed: ListedTurn) {
+pub view TurnActions(session_id: Text, listed: ListedTurn, is_front: Bool) {
   live decision = calls.deciding_on(listed.card)
   live which = "{listed.pair}, turn {listed.round}"
   var is_changing = false
+
+  action mark(chosen: Mark) {
+    skip if running
+
+    await Server.marks.mark(session_id, @decision.seen, chosen)
+  }
 
   action withdraw() {
     skip if running
@@ -26,9 +33,32 @@ pub view TurnActions(listed: ListedTurn) {
     }
   }
 
+  if listed.may_mark and is_front {
+    <div class="marks">
+      <button class="primary" aria-label="Played: {@which}" on.click={mark(:played)}>
+        <Icon name={icons.check}/>"Played"
+      </button>
+      <button aria-label="Passed: {@which}" on.click={mark(:passed)}>
+        <Icon name={icons.skip_forward}/>"Passed"
+      </button>
+    </div>
+  }
+  if listed.may_undo {
+    <button
+      class="ghost small"
+      aria-label="Undo {@which}"
+      on.click={await Server.marks.undo(session_id, @decision.seen)}
+    >
+      "Undo"
+    </button>
+  }
   if listed.may_change {
     <menus.Menu class="ghost icon" aria-label="More for {@which}">
       view label() { <Icon name={icons.ellipsis}/> }
+      if listed.may_mark and not is_front {
+        <menus.MenuItem on.click={mark(:played)}>"Mark as played"</menus.MenuItem>
+        <menus.MenuItem on.click={mark(:passed)}>"Mark as passed"</menus.MenuItem>
+      }
       <menus.MenuItem on.click={@is_changing = true}>"Change the music"</menus.MenuItem>
       <menus.MenuItem on.click={withdraw()}>"Withdraw the turn"</menus.MenuItem>
     </menus.Menu>

@@ -23,9 +23,10 @@ pub view WaitingList(shown: Board) {
           for i, listed in shown.above + shown.below key listed.card.id {
             if i == @line_at { <TheLine time={@time}/> }
             <TurnRow
+              session_id={shown.session.id}
               listed={listed}
               class={if i < @line_at { "above" } else { "below" }}
-              class.front={i == 0 and @is_playing}
+              is_front={i == 0 and (@is_playing or listed.may_mark)}
             />
           }
           if shown.below.is_empty() { <TheLine time={@time}/> }
@@ -53,15 +54,17 @@ pub view DoneList(shown: Board) {
     </h2>
     if shown.done.is_empty() { <p class="empty">"Nobody asked for a turn."</p> }
     <ol class="turns done">
-      for listed in shown.done key listed.card.id { <TurnRow listed={listed}/> }
+      for listed in shown.done key listed.card.id {
+        <TurnRow session_id={shown.session.id} listed={listed}/>
+      }
     </ol>
   </section>
 }
 
-view TurnRow(listed: ListedTurn, ...li) {
+view TurnRow(session_id: Text, listed: ListedTurn, is_front: Bool = false, ...li) {
   live piece = listed.card.music
 
-  <li class.mine={listed.is_mine} tabindex="-1" ...>
+  <li class.front={is_front} class.mine={listed.is_mine} tabindex="-1" ...>
     <span class="when">
       if listed.at is some(at) { {locale.moment_time(at)} } else { "–" }
     </span>
@@ -69,7 +72,7 @@ view TurnRow(listed: ListedTurn, ...li) {
       <div class="name"><strong>{listed.pair}</strong><Badges listed={listed}/></div>
       <small>"{describe(@piece)} · {@piece.length}"</small>
     </div>
-    <TurnActions listed={listed}/>
+    <TurnActions session_id={session_id} listed={listed} is_front={is_front}/>
   </li>
 }
 

@@ -1,0 +1,8 @@
+/* These are pressed with a gloved hand. */
+.marks { display: flex; gap: 0.5rem }
+.marks > button { min-height: 3rem; padding-inline: 1.1rem; font-size: 1.05em }
+
+@media (max-width: 40rem) {
+  .marks { order: 1; flex-basis: 100% }
+  .marks > button { flex: 1 }
+}
