@@ -9,6 +9,8 @@
 .badge.you { background: var(--gold); color: #33230a }
 .ice { color: #fff; background: radial-gradient(120% 160% at 100% 0, #2478cc, transparent 65%), #102c5e }
 
+.alert, .empty { max-width: none }
+.badge { letter-spacing: normal }
 .me { display: flex; align-items: center; gap: 0.5rem; color: inherit; text-decoration: none }
 .recent { justify-content: start; height: auto; text-align: start; white-space: normal }
 .tight { --gap: 0.4rem }

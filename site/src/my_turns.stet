@@ -22,7 +22,7 @@ pub view MyTurns(shown: Board) {
               <strong>{locale.moment_time(at)}</strong>
             }
             none => {
-              <small>"Carried over if it isn't reached"</small>
+              <small>"May carry over"</small>
               <strong>"Below the line"</strong>
             }
           }

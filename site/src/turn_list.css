@@ -12,10 +12,11 @@
 
 .turns > .front { padding-block: 1.1rem; border-radius: var(--radius); background: var(--selected) }
 .turns > .front + li { border-top: 0 }
+.front .badge:not(.you) { background: var(--card) }
 .front strong { font-size: 1.35em }
 
 /* This is drawn like the red line across a rink. */
 .turns > .line, .turns > .line + li { border-top: 0 }
 .turns > .line { padding-inline: 0; color: var(--destructive); font-weight: 650 }
 .line::before, .line::after { content: ""; flex: 1; border-top: 4px solid; border-radius: 2px }
-.under-line { margin: 0.5rem 0 0; text-align: center; font-size: 0.87em; color: var(--muted-foreground) }
+.under-line { max-width: none; margin: 0.5rem 0 0; text-align: center; font-size: 0.87em; color: var(--muted-foreground) }
