@@ -23,7 +23,7 @@ pub data ListedPair {
 
 pub ListedPair is fields.Fields
 
-fn Share.new(turns: [Turn]) -> Share {
+pub fn Share.new(turns: [Turn]) -> Share {
   Share {
     played: turns.count(turn => turn.outcome is :played),
     passed: turns.count(turn => turn.outcome is :passed),

@@ -1,7 +1,7 @@
 import test_tabs { BrowserTab, css, open_blank_tab }
 import server/scenarios { becomes_true }
 import ./account { sign_in_by_form }
-import ./club { finish_session, new_coach, new_pair, new_session, new_skater, request }
+import ./club { finish_session, mark_as, new_coach, new_pair, new_session, new_skater, request }
 import ./main { play }
 import ./pairs { PairDetails }
 import ./people { invited }
@@ -78,5 +78,47 @@ test "a newcomer is told what to do, and sees the sessions once they're in a pai
     expect tab.is_visible("Ask your coach to put you in a pair first.")
     _ = new_coach().send(Server.pairs.add(PairDetails { name: "A", skater_ids: [id] }))
     expect becomes_true(15s, () => tab.is_visible("No session is coming up."))
+  })
+}
+
+test "the rinkside screen follows the list, and moves on to the next session" {
+  play(() => {
+    cora = new_coach()
+    (a, b, id, _) =
+      (new_pair(cora, "A"), new_pair(cora, "B"), new_session(cora, 0m, 22), new_session(cora, 24h))
+    for pair_id in [a, a, a, a, b, b, b, b] { request(cora, id, pair_id) }
+    tab = cora.open_tab("/rinkside")
+    expect tab.texts(css("h1, li strong")) == ["A", "B", "A", "B", "A", "B"]
+    expect tab.texts(css("li span")) == [
+      "9:03 AM",
+      "9:06 AM",
+      "9:09 AM",
+      "9:12 AM",
+      "9:15 AM",
+      "and 1 more",
+      "Time runs out at 9:22 AM",
+    ]
+    mark_as(cora, id, "A1", :played)
+    expect becomes_true(3s, () => tab.texts(css("h1")) == ["B"])
+    finish_session(cora, id)
+    expect becomes_true(3s, () => tab.has_text(css(".front"), "Tuesday, Mar 2"))
+  })
+}
+
+test "the history has each finished session's totals, latest first" {
+  play(() => {
+    cora = new_coach()
+    (a, first) = (new_pair(cora, "A"), new_session(cora, -5m))
+    for _ in 0..3 { request(cora, first, a) }
+    mark_as(cora, first, "A1", :played)
+    finish_session(cora, first)
+    second = new_session(cora, 0m)
+    for label in ["A1", "A2"] { mark_as(cora, second, label, :passed) }
+    finish_session(cora, second)
+    tab = cora.open_tab("/history")
+    expect tab.texts(css("tbody td")).chunks(7).map(row => row.join(" | ")) == [
+      "Practice | Mar 1, 2027, 9:00 AM | Cora | 0 | 2 | 0 | 0:00",
+      "Practice | Mar 1, 2027, 8:55 AM | Cora | 1 | 0 | 2 | 3:00",
+    ]
   })
 }

@@ -2,9 +2,11 @@
 import calls { CallError }
 import ./layout { Layout }
 import ./account_screen
+import ./history_screen
 import ./pairs_screen
 import ./people_screen
 import ./reset_screens
+import ./rinkside_screen
 import ./schedule_screen
 import ./session_screen
 import ./sign_in { SignInForm }

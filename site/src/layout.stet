@@ -64,6 +64,10 @@ view MainNav(is_coach: Bool) {
     <a href="/pairs" aria-current={if @section == "pairs" { "page" }}>
       <Icon name={icons.users}/>"Pairs"
     </a>
+    <a href="/history" aria-current={if @section == "history" { "page" }}>
+      <Icon name={icons.history}/>"History"
+    </a>
+    <a href="/rinkside"><Icon name={icons.monitor}/>"Rinkside"</a>
     if is_coach {
       <a href="/people" aria-current={if @section == "people" { "page" }}>
         <Icon name={icons.contact}/>"People"
