@@ -1,5 +1,5 @@
 // Joining, signing in, and a user's own account.
-import calls
+import calls { Edit }
 import server/backend { Password, Session, User }
 import ../share/joining { anyone_may_join }
 import ./account_mail
@@ -11,15 +11,25 @@ pub type UserName = state.UserName
 pub fn name_of(db: State, user_id: Str) -> Text { db.names.get(user_id) else "" }
 
 // `is_member` is false for someone who is waiting to be put in a pair.
-pub data Me { name: Text, is_member: Bool, is_coach: Bool, is_admin: Bool }
+pub data Me { name: UserName, is_member: Bool, is_coach: Bool, is_admin: Bool }
 
 export query me(user: User, db: State) -> Me {
   Me {
-    name: name_of(db, user.id),
+    name: own_name(db, user),
     is_member: db.is_member(user),
     is_coach: roles.is_coach(user.role),
     is_admin: roles.with_rank(user.role) is :admin,
   }
+}
+
+export mutation rename(user: User, edit db: State, edited: Edit<UserName>) -> UserName {
+  name = edited.over(own_name(db, user))
+  db.names.put(user.id, name)
+  name
+}
+
+fn own_name(db: State, user: User) -> UserName {
+  db.names.get(user.id) else panic("every account is given a name")
 }
 
 // The page calls this twice: the first call mails a code, and the second brings it. Without that, a

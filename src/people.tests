@@ -25,6 +25,7 @@ test "an admin invites someone as a coach, demotes them, and disables them"
   play(() => {
     (office, since) = (signed_in("admin").open_tab("/account"), checkpoint())
     office.click("People")
+    office.click("Invite someone")
     office.type("Their name", "ann")
     office.type("Their email", "ann@example.com")
     office.type("Their role", "coach")
@@ -33,9 +34,9 @@ test "an admin invites someone as a coach, demotes them, and disables them"
 
     ann = signed_in("ann")
     expect ann.send(Server.people.list()).size == 2
-    office.click("Make ann@example.com skater")
+    for button in ["More for ann@example.com", "Make skater"] { office.click(button) }
     expect ann.send(Server.people.list()) fails e and e.kind is :forbidden
-    office.click("Disable ann@example.com")
+    for button in ["More for ann@example.com", "Disable"] { office.click(button) }
     expect ann.send(Server.people.list()) fails e and e.kind is :signed_out
   })
 }

@@ -10,20 +10,21 @@ import ./rinkside_screen
 import ./schedule_screen
 import ./session_screen
 import ./sign_in { SignInForm }
+import ./welcome { Welcome }
 
 // This takes a screen's place if there's no such address, or if a query that the screen awaits is
 // refused.
 view ErrorPage(error: CallError) at else in Layout {
-  // If a session has just ended, the layout is already offering a sign-in.
-  if error.kind is :signed_out and not Server.session_ended {
-    <SignInForm/>
-  } else {
-    <main class="flow narrow">
-      <h1>{error.message}</h1>
+  <Welcome>
+    // If a sign-in has just ended, the layout is already offering another.
+    if error.kind is :signed_out and not Server.session_ended {
+      <SignInForm/>
+    } else {
+      <h2>{error.message}</h2>
       <div class="row">
         <a class="button primary" href="/">"Go to the sessions"</a>
         <button class="ghost" on.click={Server.sign_out("/")}>"Sign out"</button>
       </div>
-    </main>
-  }
+    }
+  </Welcome>
 }
