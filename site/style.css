@@ -19,6 +19,11 @@
 .two-lines > small { color: var(--muted-foreground); font-weight: normal }
 td > .two-lines { padding-block: 0.3rem }
 
+.me > .roomy-only { max-width: 9rem; overflow: hidden; white-space: nowrap; text-overflow: ellipsis }
+
+/* On a tablet, the links need all of the top bar. */
+@media (min-width: 40rem) and (max-width: 68rem) { .roomy-only { display: none } }
+
 .sign-in { width: 100%; max-width: 24rem; margin-inline: auto }
 .signed-out { visibility: hidden }
 .sign-in-again { width: 26rem; border: 0; background: none; box-shadow: none }

@@ -34,11 +34,13 @@ pub view Shell(children: view()) in Layout {
 
   <div class="shell">
     <header>
-      <a class="brand" href="/"><Icon name={icons.disc_3}/>"Whose Music Plays Next"</a>
+      <a class="brand" href="/" aria-label="Whose Music Plays Next">
+        <Icon name={icons.disc_3}/><span class="roomy-only">"Whose Music Plays Next"</span>
+      </a>
       if @me.is_member { <MainNav is_coach={@me.is_coach}/> }
       <div class="row end">
         <a href="/account" class="me" aria-label="Your account">
-          <Avatar name={@me.name}/><span class="wide-only">{@me.name}</span>
+          <Avatar name={@me.name}/><span class="wide-only roomy-only">{@me.name}</span>
         </a>
         <button
           class="ghost icon"
