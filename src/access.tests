@@ -4,7 +4,8 @@ import server/scenarios { TestClient, anonymous }
 import server/two_worlds
 import ./account { joined, signed_in }
 import ./club {
-  card_of, finish_session, free_dance, mark_as, new_session, new_skater, request, undo_mark,
+  card_of, finish_session, free_dance, mark_as, new_pair, new_session, new_skater, request,
+  undo_mark,
 }
 import ./main { play }
 import ./people { invited }
@@ -39,6 +40,26 @@ test "only a coach can tell what a member's email address is" with scenarios {
       () => admin.post_call(Server.people.invite("Ann", "amy@example.com", :skater)),
     )
   })
+}
+
+test "someone who isn't in a pair can't tell that there's a pair, a session or a turn"
+    with scenarios {
+  set_time_limit(5m)
+
+  // Its cookie is random, and differs here only because the secret's ids used up random numbers.
+  signing_in = "POST /_calls/account/sign_in"
+  two_worlds.run(
+    play,
+    worlds => {
+      (admin, stranger) = (signed_in("admin"), joined("mal"))
+      _ = worlds.secretly(owner: admin, outsiders: [stranger, anonymous()], () => {
+        pair_id = new_pair(admin, "A")
+        run_a_session(admin, pair_id, "A1")
+        admin.post_call(Server.requests.add(new_session(admin, 24h), pair_id, free_dance(180)))
+      })
+    },
+    except: [signing_in],
+  )
 }
 
 // List what a lower role may use after `except`, so that a route that's added later is refused too.

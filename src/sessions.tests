@@ -1,4 +1,5 @@
 import test_tabs
+import time
 import server/scenarios { wait }
 import ./club { details_at, new_coach, new_session, new_skater }
 import ./main { play }
@@ -21,6 +22,14 @@ test "a session can't be in the past, years away, or on top of another" {
     }
 
     _ = (new_session(cora, 50m), new_session(cora, 70m))
+  })
+}
+
+test "a start at either end of time is refused" {
+  play(() => {
+    var details = details_at(0m)
+    details.time.starts = Moment.from_ms(each(time.min_millis, time.max_millis))
+    expect new_coach().send(Server.sessions.post(details, [])) fails e and e.kind is :invalid
   })
 }
 
