@@ -76,3 +76,38 @@ test "a finished session shows how each turn went, and the next shows those that
     expect tab.texts(css(".above .name > *")) == ["C", "Carried over", "B", "You", "Carried over"]
   })
 }
+
+test "each person is offered just what they may do" {
+  play(() => {
+    (cora, dan) = (new_coach(), new_coach("Dan"))
+    (bo, id) = full_session(cora)
+    wait(1h)
+    expect offered(cora, id) == "ask ABC, change ABCBA, mark ABC, run true, take over false"
+    expect offered(dan, id) == "ask ABC, change ABCBA, mark , run false, take over true"
+    expect offered(bo, id) == "ask B, change BB, mark , run false, take over false"
+    wait(1h)
+    expect offered(cora, id) == "ask , change ABCBA, mark ABC, run true, take over false"
+    finish_session(cora, id)
+    expect offered(dan, id) == "ask , change , mark , run false, take over false"
+  })
+}
+
+fn offered(who: TestClient, id: Str) -> Text {
+  shown = who.send(Server.board.of_session(id))
+  turns = shown.above + shown.below + shown.done
+  ask = shown.may_request_for.map(it => it.name).join("")
+  change = turns.filter(it => it.may_change).map(it => it.pair).join("")
+  mark = turns.filter(it => it.may_mark).map(it => it.pair).join("")
+  "ask {ask}, change {change}, mark {mark}, run {shown.may_run}, take over {shown.may_take_over}"
+}
+
+test "a passed turn isn't counted as music that was played" {
+  play(() => {
+    cora = new_coach()
+    (bo, id) = full_session(cora)
+    wait(1h)
+    mark_as(cora, id, "A1", :passed)
+    expect bo.open_tab("/sessions/{id}").texts(css(".totals dd"))
+      == ["12:00", "0:00", "8:40", "0:00"]
+  })
+}

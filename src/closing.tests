@@ -106,3 +106,20 @@ test "only its coach ends a session, and not from a screen that has missed a req
     }
   })
 }
+
+test "after marks are undone, canceling still keeps the carried turns and drops the rest" {
+  play(() => {
+    cora = new_coach()
+    (monday, pairs) = busy_session(cora)
+    finish_session(cora, monday)
+    (extra, tuesday) = (new_session(cora, 0m), new_session(cora, 24h))
+    request(cora, extra, pairs[1])
+    for label in ["D1", "B1"] {
+      mark_as(cora, extra, label, :played)
+      undo_mark(cora, extra, label)
+    }
+
+    cancel_session(cora, extra)
+    expect list_of(cora, tuesday) == "D1 C1 A1 |"
+  })
+}

@@ -67,6 +67,20 @@ test "withdrawing an invitation takes that skater out of their pair" {
   })
 }
 
+test "a share leaves out all but the last ten sessions" {
+  play(() => {
+    cora = new_coach()
+    (a, first) = (new_pair(cora, "A"), new_session(cora, -5m))
+    request(cora, first, a)
+    mark_as(cora, first, "A1", :played)
+    finish_session(cora, first)
+    for later in 1..=10 {
+      finish_session(cora, new_session(cora, 0m))
+      expect cora.send(Server.pairs.list())[0].share.played == if later < 10 { 1 } else { 0 }
+    }
+  })
+}
+
 // ## Through the page
 
 test "a coach pairs two newcomers, renames the pair, and retires it" with test_tabs {

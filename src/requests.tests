@@ -67,6 +67,16 @@ test "retiring a pair withdraws its waiting turns" {
   })
 }
 
+test "a program is suggested once, with its latest length" {
+  play(() => {
+    cora = new_coach()
+    (ann, id) = (new_skater(cora, "Ann", "A"), new_session(cora, 1h))
+    request(ann.client, id, ann.pair_id, 200)
+    request(ann.client, id, ann.pair_id, 240)
+    expect ann.client.send(Server.requests.recent_music(ann.pair_id)) == [free_dance(240)]
+  })
+}
+
 // ## Through the page
 
 test "a skater requests a turn, repeats it, changes one and withdraws the other" with test_tabs {
