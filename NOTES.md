@@ -48,3 +48,5 @@ The brief leaves these open. Each says what the app does today.
 - Turns are carried when the coach finishes a session, and not when its time runs out. They're listed in the earliest session that isn't finished, and wait if there's none.
 - A carried turn doesn't replace one that the pair has already asked for. That one becomes their second turn.
 - Only a session with no marks can be canceled. Its own requests are dropped, and turns that were carried into it move on to the next.
+- Times are shown in the device's time zone. A weekly series keeps its time of day in the zone of the coach who posted it.
+- A pair's share covers the last ten finished sessions, and the history lists the last hundred.

@@ -12,11 +12,14 @@ export mutation finish(user: User, edit db: State, edit tx: Tx, seen: Seen<Sessi
   turns = db.turns_in(coach, id)
   seen.check_unchanged(SessionCard(id, session, turns))
 
+  // Reading from this shows the prover that the loop never picks up a turn that it has just added.
+  original = copy db
+
   // New ids sort in the order that they're made, so whoever was nearest the front stays there.
   for entry in in_rounds(turns) {
     if entry.turn.outcome is not :waiting { continue }
     left_id = entry.turn.id
-    left = db.waiting_turn(coach, left_id)
+    left = original.waiting_turn(coach, left_id)
     db.put_turn(left_id, Turn { ..left, session_id: id, outcome: :unplayed })
     db.add_turn(Turn {
       ..left,

@@ -32,6 +32,8 @@ pub fn in_rounds(turns: [Turn]) -> List<Entry> {
   var listed = numbered(turns)
   spec unsorted = listed
   listed.sort_by(entry => entry.round)
+
+  // A turn is a repeat exactly when its round is above 1, and the rounds are sorted.
   proof permutation_all_pairs(listed, unsorted, are_distinct)
   prove every i in 0..listed.size {
     if is_repeat(listed, i) { listed[i].round > 1 }
@@ -50,6 +52,7 @@ pub fn in_rounds(turns: [Turn]) -> List<Entry> {
   listed
 }
 
+// Gives each turn its round. The claims here are what the proofs above rest on.
 fn numbered(turns: [Turn]) -> List<Entry> {
   claim identical(result.map(entry => entry.turn), turns)
   claim every entry in result { entry.round >= 1 }

@@ -7,6 +7,7 @@ pub State is saved_state.Stored {
   keeps_jobs = true
   staff_role = Role.coach.rank()  // The lowest rank for an export that takes `Staff`.
 
+  // `was` is none for a row that's being added, and `now` for one that's being removed.
   fn rules(before: State, after: State, edit tx: saved_state.Tx) {
     State { names, pairs, sessions, turns } = after
     is_coach = roles.is_coach(tx.role)
@@ -48,13 +49,18 @@ pub State is saved_state.Stored {
       was?.carried_from == source or turns.get(source)?.outcome == :unplayed
     })
 
-    kept_priority =
-      tx.keeps_rule("only a turn that was left unplayed is carried", only_missed_turns)
+    only_from_waiting = turns.all_changes(before.turns, (_, was, now) => {
+      now?.outcome != :unplayed or was?.outcome == :waiting
+    })
+
+    kept_priority = tx.keeps_rule(
+      "only a turn that was left unplayed is carried",
+      only_missed_turns and only_from_waiting,
+    )
     proved require kept_priority
 
-    all_carried = turns.all_changes(before.turns, (id, was, now) => {
-      now?.outcome != :unplayed
-        or (was?.outcome == :waiting and turns.count_by(it => it.carried_from, id) == 1)
+    all_carried = turns.all_changes(before.turns, (id, _, now) => {
+      now?.outcome != :unplayed or turns.count_by(it => it.carried_from, id) == 1
     })
 
     none_left = sessions.all_changes(before.sessions, (id, _, now) => {
@@ -76,7 +82,6 @@ pub State is saved_state.Stored {
   }
 }
 
-// In these rules, `was` is none for a row that's being added, and `now` for one that's removed.
 // All that another coach can do to a session is take it over.
 fn may_change_session(user_id: Str, was: Session?, now: Session?) -> Bool {
   previous = was else return now?.coach_id == user_id

@@ -102,6 +102,8 @@ fn carry(edit db: State, id: Str) {
 
 test "only a turn that was left unplayed is carried" {
   expect broken_by("cora", db => carry(edit db, "a1")) is none
+  expect broken_by("cora", db => carry(edit db, "b3"))
+    == "only a turn that was left unplayed is carried"
   source = each("a1", "b1", "b3", "missing")
   expect broken_by("cora", db => db.add_turn(carried_from(source)))
     == "only a turn that was left unplayed is carried"
@@ -111,5 +113,4 @@ test "finishing carries each waiting turn, once" {
   rule = "finishing carries each waiting turn, once"
   expect broken_by("cora", db => db.put_session("monday", coras_session(is_finished: true))) == rule
   expect broken_by("cora", db => db.put_turn("a1", sample_turn("a1", outcome: :unplayed))) == rule
-  expect broken_by("cora", db => carry(edit db, "b3")) == rule
 }
