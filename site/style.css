@@ -22,7 +22,7 @@ td > .two-lines { padding-block: 0.3rem }
 .me > .roomy-only { max-width: 9rem; overflow: hidden; white-space: nowrap; text-overflow: ellipsis }
 
 /* On a tablet, the links need all of the top bar. */
-@media (min-width: 40rem) and (max-width: 68rem) { .roomy-only { display: none } }
+@media (48rem < width <= 68rem) { .roomy-only { display: none } }
 
 .sign-in { width: 100%; max-width: 24rem; margin-inline: auto }
 .signed-out { visibility: hidden }
