@@ -20,14 +20,22 @@ pub fn in_rounds(turns: [Turn]) -> List<Entry> {
     }
   }
 
-  // Within a round, turns keep their order of priority.
+  // A round is the count of the pair's turns so far, so the same goes for third turns and so on.
+  claim every j in 0..result.size {
+    result[j].round == count_of_pair(result[..j], result[j].turn.pair_id) + 1
+  }
+
+  // The turns of one round keep their order of priority, and so do those of one pair.
   claim every j in 0..result.size {
     every i in 0..j {
-      if result[i].round == result[j].round {
+      if result[i].round == result[j].round or same_pair(result[i], result[j]) {
         appears_before(turns, result[i].turn, result[j].turn)
       }
     }
   }
+
+  // A pair that's owed a turn has nobody ahead of its first but other pairs that are owed one.
+  claim if has_carried_first(turns) { has_owed_pairs_first(result) }
 
   var listed = numbered(turns)
   spec unsorted = listed
@@ -49,6 +57,12 @@ pub fn in_rounds(turns: [Turn]) -> List<Entry> {
     if listed[i].round > 1 { is_repeat(listed, i) }
   }
 
+  prove every j in 0..listed.size {
+    listed[j].round == count_of_pair(listed[..j], listed[j].turn.pair_id) + 1
+  } by {
+    round_is_count(listed, j)
+  }
+
   listed
 }
 
@@ -56,13 +70,10 @@ pub fn in_rounds(turns: [Turn]) -> List<Entry> {
 fn numbered(turns: [Turn]) -> List<Entry> {
   claim identical(result.map(entry => entry.turn), turns)
   claim every entry in result { entry.round >= 1 }
+  claim skips_no_round(result)
   claim every j in 0..result.size {
-    every i in 0..j { are_distinct(result[i], result[j]) }
-  }
-
-  claim every entry in result {
-    if entry.round > 1 {
-      any other in result { precedes(other, entry) }
+    every i in 0..j {
+      if same_pair(result[i], result[j]) { precedes(result[i], result[j]) }
     }
   }
 
@@ -88,4 +99,59 @@ spec fn are_distinct(a: Entry, b: Entry) -> Bool { not same_pair(a, b) or a.roun
 // Whether the pair at this place in the list has a turn further up it.
 spec fn is_repeat(entries: [Entry], at: Int) -> Bool {
   0 <= at < entries.size and any i in 0..at { same_pair(entries[i], entries[at]) }
+}
+
+pub spec fn has_carried_first(turns: [Turn]) -> Bool {
+  every j in 0..turns.size {
+    every i in 0..j {
+      if turns[j].carried_from is not none { turns[i].carried_from is not none }
+    }
+  }
+}
+
+// Whether the pair has a turn that was carried from the last session.
+spec fn is_owed(entries: [Entry], pair_id: Str) -> Bool {
+  any entry in entries {
+    entry.turn.pair_id == pair_id and entry.turn.carried_from is not none
+  }
+}
+
+pub spec fn has_owed_pairs_first(entries: [Entry]) -> Bool {
+  every j in 0..entries.size {
+    if entries[j].round == 1 and is_owed(entries, entries[j].turn.pair_id) {
+      every i in 0..=j {
+        entries[i].round == 1 and entries[i].turn.carried_from is not none
+      }
+    }
+  }
+}
+
+spec fn count_of_pair(entries: [Entry], pair_id: Str) -> Int {
+  entries.count(entry => entry.turn.pair_id == pair_id)
+}
+
+spec fn skips_no_round(entries: [Entry]) -> Bool {
+  every entry in entries {
+    if entry.round > 1 {
+      any other in entries { same_pair(other, entry) and other.round == entry.round - 1 }
+    }
+  }
+}
+
+// By induction: a pair's previous turn in a sorted list is in the previous round.
+proof fn round_is_count(entries: [Entry], at: Int) {
+  require 0 <= at < entries.size
+  require skips_no_round(entries), every entry in entries { entry.round >= 1 }
+  require every j in 0..entries.size {
+    every i in 0..j {
+      entries[i].round <= entries[j].round and are_distinct(entries[i], entries[j])
+    }
+  }
+
+  claim entries[at].round == count_of_pair(entries[..at], entries[at].turn.pair_id) + 1
+  decreases at
+
+  if entries[..at].find_last_where(other => same_pair(other, entries[at])) is some(previous) {
+    round_is_count(entries, previous)
+  }
 }
