@@ -12,7 +12,13 @@ pub fn MusicTime.after(self, seconds: Int) -> Moment { @starts + 1s * seconds }
 pub fn MusicTime.ends(self) -> Moment { @after(@seconds()) }
 
 // This is negative before the start.
-pub fn MusicTime.seconds_at(self, moment: Moment) -> Int { (moment - @starts).ms() / 1000 }
+pub fn MusicTime.seconds_at(self, moment: Moment) -> Int {
+  // The line and its claims both call this, so only this claim would notice a mistake in it.
+  spec micros = moment.micros() - @starts.micros()
+  claim if micros >= 0 { result == micros / 1_000_000 } else { result <= 0 }
+
+  (moment - @starts).ms() / 1000
+}
 
 pub fn MusicTime.overlaps(self, other: MusicTime) -> Bool {
   @starts < other.ends() and other.starts < @ends()

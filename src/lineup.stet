@@ -16,12 +16,37 @@ pub fn line_up(turns: [Turn], time: MusicTime, now: Moment) -> Lineup {
       <= time.minutes * 60
 
   // Drawing the line doesn't drop a waiting turn, or move one.
-  claim identical(result.waiting, in_rounds(turns).filter(is_waiting))
+  claim identical(result.waiting, in_rounds(turns).filter(it => it.turn.outcome is :waiting))
+  claim identical(result.done, in_rounds(turns).filter(it => it.turn.outcome is not :waiting))
+
+  // Each turn above the line is within the session, and begins a changeover after the one before.
+  claim every i in 0..result.starts.size {
+    result.starts[i] >= 0 and result.end_of(i) <= time.minutes * 60
+  }
+
+  claim every i in 1..result.starts.size {
+    result.starts[i] == result.end_of(i - 1) + time.changeover
+  }
+
+  // The front turn begins as soon as it can.
+  claim if result.starts.first() is some(start) {
+    may_begin(turns, time, now, start) and not may_begin(turns, time, now, start - 1)
+  }
+
+  // The line is no higher than it has to be: the turn just below it couldn't end in time.
+  spec line = result.starts.size
+  claim if result.waiting.get(line) is some(missed) {
+    latest = time.minutes * 60 - missed.turn.seconds()
+    if line == 0 {
+      not may_begin(turns, time, now, latest)
+    } else {
+      result.end_of(line - 1) + time.changeover > latest
+    }
+  }
 
   listed = in_rounds(turns)
   waiting = listed.filter(is_waiting)
-  changeovers = turns.count(turn => turn.outcome is :played) * time.changeover
-  begins = max(played_seconds(turns) + changeovers, start_by_the_clock(listed, time, now))
+  begins = max(ice_used(turns, time), start_by_the_clock(listed, time, now))
   starts = start_times(waiting, time, begins)
   Lineup { done: listed.filter(entry => not is_waiting(entry)), waiting, starts }
 }
@@ -30,9 +55,17 @@ fn is_waiting(entry: Entry) -> Bool { entry.turn.outcome is :waiting }
 
 pub fn total_seconds(entries: [Entry]) -> Int { entries.sum(entry => entry.turn.seconds()) }
 
+fn ice_used(turns: [Turn], time: MusicTime) -> Int {
+  claim result == played_with_changeovers(turns, time) and result >= played_seconds(turns)
+
+  played_seconds(turns) + turns.count(turn => turn.outcome is :played) * time.changeover
+}
+
 // A coach marks a turn as it ends, so the one at the front is taken to have begun once the ice was
 // free. If it should have ended by now, the session is running late.
 fn start_by_the_clock(listed: [Entry], time: MusicTime, now: Moment) -> Int {
+  claim every start: Int { clock_allows(listed, time, now, start) == (start >= result) }
+
   place = listed.find_where(is_waiting) else return 0
   front = listed[place].turn
   var start = max(time.seconds_at(front.requested_at), time.seconds_at(now) - front.seconds())
@@ -57,6 +90,12 @@ fn start_times(waiting: [Entry], time: MusicTime, begins: Int) -> List<Int> {
       and result[i] + waiting[i].turn.seconds() <= time.minutes * 60
   }
 
+  claim every i in 1..result.size {
+    result[i] == result[i - 1] + waiting[i - 1].turn.seconds() + time.changeover
+  }
+
+  claim result.is_empty() or begins + total_seconds(waiting[..result.size]) <= time.minutes * 60
+
   // The line is no higher than it has to be.
   claim if result.size < waiting.size {
     start_of(waiting, time, begins, result.size) + waiting[result.size].turn.seconds()
@@ -71,6 +110,42 @@ fn start_times(waiting: [Entry], time: MusicTime, begins: Int) -> List<Int> {
   }
 
   starts
+}
+
+// ## What the claims mean
+
+spec fn Lineup.end_of(self, place: Int) -> Int {
+  require 0 <= place < @starts.size <= @waiting.size
+
+  @starts[place] + @waiting[place].turn.music.length.seconds
+}
+
+// Whether nothing stops the first waiting turn from beginning at `start`.
+spec fn may_begin(turns: [Turn], time: MusicTime, now: Moment, start: Int) -> Bool {
+  start >= played_with_changeovers(turns, time) and clock_allows(in_rounds(turns), time, now, start)
+}
+
+spec fn played_with_changeovers(turns: [Turn], time: MusicTime) -> Int {
+  turns.sum(it => if it.outcome is :played { it.music.length.seconds + time.changeover } else { 0 })
+}
+
+// The turn has been asked for, isn't over already, and follows each mark that holds it up.
+spec fn clock_allows(listed: [Entry], time: MusicTime, now: Moment, start: Int) -> Bool {
+  place = listed.find_where(is_waiting) else return start >= 0
+  front = listed[place].turn
+  start >= time.seconds_at(front.requested_at)
+    and start + front.music.length.seconds >= time.seconds_at(now)
+    and every i in 0..listed.size { follows_mark(listed[i].turn, i < place, time, start) }
+}
+
+spec fn follows_mark(turn: Turn, is_ahead: Bool, time: MusicTime, start: Int) -> Bool {
+  marked_at = turn.marked_at else return true
+  marked = time.seconds_at(marked_at)
+  if turn.outcome is :played {
+    start >= marked + time.changeover
+  } else {
+    not is_ahead or start >= marked
+  }
 }
 
 spec fn start_of(waiting: [Entry], time: MusicTime, begins: Int, place: Int) -> Int {
