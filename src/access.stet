@@ -92,7 +92,27 @@ pub fn State.session_under_way(self, member: Member, id: Str, now: Moment) -> Se
 
 // The next session is the earliest that hasn't been finished. Carried turns are listed in it.
 pub fn State.is_next(self, id: Str) -> Bool {
+  claim if result {
+    @open_start(id) is some(starts) and every other: Text {
+      if @open_start(other) is some(later) { starts <= later }
+    }
+  }
+
+  claim if @is_earliest(id) { result }
+
   @sessions.all_by(it => it.open).limit(1).keys().has(id)
+}
+
+// When a session starts, or none if it's finished or there's no such session.
+pub spec fn State.open_start(self, id: Str) -> Moment? {
+  session = @sessions.row(id) else return none
+  if session.is_finished { none } else { session.details.time.starts }
+}
+
+pub spec fn State.is_earliest(self, id: Str) -> Bool {
+  @open_start(id) is some(starts) and every other: Text {
+    if other != id and @open_start(other) is some(later) { starts < later }
+  }
 }
 
 // Sessions are run in order, or one could go by without the turns that it's owed.
@@ -117,18 +137,68 @@ pub fn State.check_speaks_for(self, member: Member, pair_id: Str) {
 // A session's turns in order of priority: those that were carried into it, in the order in which
 // they were left, and then its own as they were asked for. A later turn has a greater id.
 pub fn State.turns_in(self, _member: Member, session_id: Str) -> List<Turn> {
+  claim has_carried_first(result)
   claim every j in 0..result.size {
     every i in 0..j {
-      if result[j].carried_from is not none { result[i].carried_from is not none }
+      if (result[i].carried_from is none) == (result[j].carried_from is none) {
+        result[i].id <= result[j].id
+      }
     }
   }
 
-  var turns = @turns.all_with_key(it => it.session, session_id).values()
-  if @is_next(session_id) {
-    turns += @turns.all_with_key(it => it.session, next_session).values()
+  // It has each of the session's turns once, and no others.
+  claim every id: Text {
+    if @turns.row(id) is some(saved) and @is_listed_in(saved, session_id) { result.has(saved) }
   }
 
-  turns.sorted_by(turn => (turn.carried_from is none, turn.id[..]))
+  claim every found in result {
+    @is_listed_in(found, session_id) and any id: Text { @turns.row(id) == found }
+  }
+
+  claim if @has_turns_by_id() and session_id != next_session { has_no_repeats(result) }
+
+  var turns = @turns_under(session_id)
+  if @is_next(session_id) { turns += @turns_under(next_session) }
+  spec unsorted = turns
+  sorted = turns.sorted_by(turn => (turn.carried_from is none, turn.id[..]))
+  proof permutation_all_pairs(sorted, unsorted, (a, b) => a.id != b.id)
+  sorted
+}
+
+// The turns that have this key in the index by session.
+fn State.turns_under(self, key: Str) -> List<Turn> {
+  claim every id: Text {
+    if @turns.row(id) is some(saved) and (saved.session_id else next_session) == key {
+      result.has(saved)
+    }
+  }
+
+  claim every found in result {
+    (found.session_id else next_session) == key and any id: Text { @turns.row(id) == found }
+  }
+
+  claim if @has_turns_by_id() { has_no_repeats(result) }
+
+  // A proof knows that `to_list` has each row once, but not that `values` does.
+  @turns.all_with_key(it => it.session, key).to_list().map(row => row.1)
+}
+
+spec fn State.has_turns_by_id(self) -> Bool {
+  every id: Text {
+    if @turns.row(id) is some(saved) { saved.id == id }
+  }
+}
+
+spec fn has_no_repeats(turns: [Turn]) -> Bool {
+  every j in 0..turns.size {
+    every i in 0..j { turns[i].id != turns[j].id }
+  }
+}
+
+// A turn that has no session is listed in the next one.
+pub spec fn State.is_listed_in(self, saved: Turn, session_id: Str) -> Bool {
+  home = saved.session_id else next_session
+  home == session_id or (home == next_session and @is_next(session_id))
 }
 
 pub fn State.carried_count(self, _member: Member) -> Int {

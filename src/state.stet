@@ -10,6 +10,7 @@ import server/members
 import server/saved_state
 import server/store
 import ../share/session_details { SessionDetails }
+import ./order { has_carried_first }
 import ./roles
 import ./roles { Role }
 import ./turn { Turn, played_seconds }
