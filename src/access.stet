@@ -155,7 +155,7 @@ pub fn State.turns_in(self, _member: Member, session_id: Str) -> List<Turn> {
     @is_listed_in(found, session_id) and any id: Text { @turns.row(id) == found }
   }
 
-  claim if @has_turns_by_id() and session_id != next_session { has_no_repeats(result) }
+  claim if @is_valid() and session_id != next_session { has_no_repeats(result) }
 
   var turns = @turns_under(session_id)
   if @is_next(session_id) { turns += @turns_under(next_session) }
@@ -177,16 +177,10 @@ fn State.turns_under(self, key: Str) -> List<Turn> {
     (found.session_id else next_session) == key and any id: Text { @turns.row(id) == found }
   }
 
-  claim if @has_turns_by_id() { has_no_repeats(result) }
+  claim if @is_valid() { has_no_repeats(result) }
 
   // A proof knows that `to_list` has each row once, but not that `values` does.
   @turns.all_with_key(it => it.session, key).to_list().map(row => row.1)
-}
-
-spec fn State.has_turns_by_id(self) -> Bool {
-  every id: Text {
-    if @turns.row(id) is some(saved) { saved.id == id }
-  }
 }
 
 spec fn has_no_repeats(turns: [Turn]) -> Bool {

@@ -16,7 +16,18 @@ export mutation finish(user: User, edit db: State, edit tx: Tx, seen: Seen<Sessi
   original = copy db
 
   // New ids sort in the order that they're made, so whoever was nearest the front stays there.
-  for entry in in_rounds(turns) {
+  listed = in_rounds(turns)
+  for done, entry in listed {
+    invariant if original.is_valid() { db.is_valid() }
+    invariant every key: Text {
+      if original.is_valid()
+          and db.saved_turn(key) is some(saved)
+          and saved.outcome is :waiting
+          and saved.session_id == id {
+        any i in done..listed.size { listed[i].turn == saved }
+      }
+    }
+
     if entry.turn.outcome is not :waiting { continue }
     left_id = entry.turn.id
     left = original.waiting_turn(coach, left_id)

@@ -44,6 +44,12 @@ pub State is saved_state.Stored {
     kept_marks = tx.keeps_rule("only an unfinished session's coach marks a turn", only_own_marks)
     proved require kept_marks
 
+    only_open_turns = turns.all_changes(before.turns, (_, was, now) => {
+      not is_in_finished_session(before, was) and not is_in_finished_session(before, now)
+    })
+
+    tx.guard_rule("a finished session's turns never change", only_open_turns)
+
     only_missed_turns = turns.all_changes(before.turns, (_, was, now) => {
       source = now?.carried_from else return true
       was?.carried_from == source or turns.get(source)?.outcome == :unplayed
@@ -64,10 +70,16 @@ pub State is saved_state.Stored {
     })
 
     none_left = sessions.all_changes(before.sessions, (id, _, now) => {
-      now?.is_finished != true or not saved_turns(after, id).any(it => it.outcome is :waiting)
+      now?.is_finished != true or not after.turns_under(id).any(it => it.outcome is :waiting)
     })
 
     tx.guard_rule("finishing carries each waiting turn, once", all_carried and none_left)
+
+    // These proofs rest on what `invariants` has made sure of.
+    if not tx.skips_proof {
+      proved require if before.is_valid() { only_open_turns }
+      proved require if before.is_valid() { after.is_valid() }
+    }
   }
 
   fn invariants(before: State, after: State, edit checks: saved_state.Checks) {
@@ -79,7 +91,42 @@ pub State is saved_state.Stored {
         (_, _, now) => played_music_fits(after, now?.session_id else next_session),
       )
     checks.guard_rule("the music that's played fits its session", music_fits)
+
+    all_placed = turns.all_changes(before.turns, (id, _, now) => {
+      is_well_placed(after, id, now else return true)
+    })
+
+    none_stranded = sessions.all_changes(before.sessions, (id, _, now) => {
+      now?.is_finished == false or not after.turns_under(id).any(it => it.outcome is :waiting)
+    })
+
+    checks.guard_rule(
+      "a waiting turn is carried, or is in an open session",
+      all_placed and none_stranded,
+    )
+    proved require if before.is_valid() and checks.have_passed() { after.is_valid() }
   }
+}
+
+// What's true of all the saved turns. Other proofs rest on this.
+pub spec fn State.is_valid(self) -> Bool {
+  every id: Text {
+    if @turns.row(id) is some(saved) { is_well_placed(self, id, saved) }
+  }
+}
+
+pub proof fn new_state_is_valid() { claim State {}.is_valid() }
+
+// A turn is saved under its own id. While it waits, it's somewhere that a list will show it.
+fn is_well_placed(db: State, id: Str, saved: Turn) -> Bool {
+  if saved.id != id { return false }
+  if saved.outcome is not :waiting { return true }
+  session_id = saved.session_id else return saved.carried_from is not none
+  saved.carried_from is none and db.sessions.get(session_id)?.is_finished == false
+}
+
+fn is_in_finished_session(db: State, row: Turn?) -> Bool {
+  row?.session_id is some(id) and db.sessions.get(id)?.is_finished == true
 }
 
 // All that another coach can do to a session is take it over.
@@ -103,9 +150,5 @@ fn may_mark(db: State, user_id: Str, is_coach: Bool, row: Turn?) -> Bool {
 
 fn played_music_fits(db: State, session_id: Str) -> Bool {
   session = db.sessions.get(session_id) else return true
-  played_seconds(saved_turns(db, session_id)) <= session.details.time.minutes * 60
-}
-
-fn saved_turns(db: State, session_id: Str) -> List<Turn> {
-  db.turns.all_with_key(it => it.session, session_id).values()
+  played_seconds(db.turns_under(session_id)) <= session.details.time.minutes * 60
 }

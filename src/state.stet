@@ -88,6 +88,11 @@ pub const store_options: saved_state.Options = saved_state.Options {
   },
 }
 
+// ## Rows for claims
+// These are never compiled, so they show nothing to a query.
+
+pub spec fn State.saved_turn(self, id: Str) -> Turn? { @turns.row(id) }
+
 // ## Changing rows
 
 pub fn State.put_pair(edit self, id: Str, take pair: Pair) { @pairs.put(id, pair) }

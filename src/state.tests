@@ -114,3 +114,19 @@ test "finishing carries each waiting turn, once" {
   expect broken_by("cora", db => db.put_session("monday", coras_session(is_finished: true))) == rule
   expect broken_by("cora", db => db.put_turn("a1", sample_turn("a1", outcome: :unplayed))) == rule
 }
+
+test "a finished session's turns never change" {
+  rule = "a finished session's turns never change"
+  late = Turn { ..sample_turn(each("a1", "a2")), session_id: "sunday" }
+  expect broken_by(each("ann", "cora", "dan"), db => db.put_turn(late.id, late)) == rule
+}
+
+test "a waiting turn is carried, or is in an open session" {
+  rule = "a waiting turn is carried, or is in an open session"
+  lost = Turn { ..sample_turn("a2"), session_id: each(none, some("canceled")) }
+  expect broken_by("ann", db => db.add_turn(sample_turn("a2"))) is none
+  expect broken_by("ann", db => db.add_turn(lost)) == rule
+  expect broken_by("ann", db => db.put_turn("a2", sample_turn("a3"))) == rule
+  expect broken_by("cora", db => db.remove_session("monday")) is none
+  expect broken_by("cora", db => db.sessions.remove("monday")) == rule
+}
