@@ -65,6 +65,21 @@ pub State is saved_state.Stored {
     )
     proved require kept_priority
 
+    only_own_priority = turns.all_changes(before.turns, (_, was, now) => {
+      keeps_priority_with_pair(before, was, now else return true)
+    })
+
+    kept_pair =
+      tx.keeps_rule("a carried turn belongs to the pair that missed it", only_own_priority)
+    proved require kept_pair
+
+    only_on_finishing = turns.all_changes(before.turns, (_, _, now) => {
+      now?.outcome != :unplayed or is_in_finished_session(after, now)
+    })
+
+    kept_unplayed = tx.keeps_rule("only finishing leaves a turn unplayed", only_on_finishing)
+    proved require kept_unplayed
+
     all_carried = turns.all_changes(before.turns, (id, _, now) => {
       now?.outcome != :unplayed or turns.count_by(it => it.carried_from, id) == 1
     })
@@ -137,7 +152,7 @@ fn may_change_session(user_id: Str, was: Session?, now: Session?) -> Bool {
 
 fn is_own_turn(db: State, user_id: Str, row: Turn?) -> Bool {
   saved = row else return true
-  db.pairs.get(saved.pair_id) is some(pair) and pair.skater_ids.has(user_id)
+  db.pairs.get(saved.pair_id) is some(pair) and not pair.is_retired and pair.skater_ids.has(user_id)
 }
 
 // Whether the user may give a turn the outcome that this one has, or take it away.
@@ -146,6 +161,19 @@ fn may_mark(db: State, user_id: Str, is_coach: Bool, row: Turn?) -> Bool {
   if saved.outcome is :waiting { return true }
   session = db.sessions.get(saved.session_id else return false) else return false
   is_coach and session.coach_id == user_id and not session.is_finished
+}
+
+// A turn never changes hands, or gains or loses its priority. A new carried turn takes the place of
+// one that its pair had waiting until this change, so an old one can't be claimed a second time.
+fn keeps_priority_with_pair(before: State, was: Turn?, now: Turn) -> Bool {
+  if was is some(previous) {
+    return now.pair_id == previous.pair_id and now.carried_from == previous.carried_from
+  }
+
+  source = now.carried_from else return true
+  before.turns.get(source) is some(missed)
+    and missed.outcome is :waiting
+    and missed.pair_id == now.pair_id
 }
 
 fn played_music_fits(db: State, session_id: Str) -> Bool {

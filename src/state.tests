@@ -15,12 +15,15 @@ fn coras_session(is_finished: Bool = false) -> Session {
 
 // Cora and Dan are coaches. Ann skates in the pair "a", and Bo in "b". Cora has finished Sunday's
 // session, and is running Monday's, where Ann's turn is waiting. Bo has played two and passed one.
+// Ann missed a turn on Sunday, and withdrew the one that was carried. Cy's pair "c" has retired.
 fn sample_state() -> State {
   var sample = State {}
   sample.pairs.put("a", Pair { name: "Ann & Al", skater_ids: ["ann"] })
   sample.pairs.put("b", Pair { name: "Bo & Bea", skater_ids: ["bo"] })
+  sample.pairs.put("c", Pair { name: "Cy & Cat", skater_ids: ["cy"], is_retired: true })
   sample.sessions.put("sunday", coras_session(is_finished: true))
   sample.sessions.put("monday", coras_session())
+  sample.add_turn(Turn { ..sample_turn("a0", outcome: :unplayed), session_id: "sunday" })
   sample.add_turn(sample_turn("a1"))
   for id in ["b1", "b2"] { sample.add_turn(sample_turn(id, 180, :played)) }
   sample.add_turn(sample_turn("b3", 180, :passed))
@@ -71,6 +74,7 @@ test "only its pair or a coach changes a turn" {
   expect broken_by("bo", db => db.remove_turn("a1")) == rule
   expect broken_by("bo", db => db.add_turn(sample_turn("a2"))) == rule
   expect broken_by("bo", db => db.put_turn("a1", sample_turn("b1"))) == rule
+  expect broken_by("cy", db => db.add_turn(sample_turn("c1"))) == rule
 }
 
 test "only an unfinished session's coach marks a turn" {
@@ -95,7 +99,9 @@ fn carried_from(id: Str) -> Turn {
   Turn { ..sample_turn("{id} again"), session_id: none, carried_from: id }
 }
 
+// Finishes Monday's session, and carries this turn.
 fn carry(edit db: State, id: Str) {
+  db.put_session("monday", coras_session(is_finished: true))
   db.put_turn(id, sample_turn(id, outcome: :unplayed))
   db.add_turn(carried_from(id))
 }
@@ -109,10 +115,38 @@ test "only a turn that was left unplayed is carried" {
     == "only a turn that was left unplayed is carried"
 }
 
+test "a carried turn belongs to the pair that missed it" {
+  rule = "a carried turn belongs to the pair that missed it"
+  given_to_bo = broken_by("cora", db => {
+    carry(edit db, "a1")
+    db.put_turn("a1 again", Turn { ..carried_from("a1"), pair_id: "b" })
+  })
+
+  expect given_to_bo == rule
+  expect broken_by("cora", db => db.put_turn("a1", Turn { ..sample_turn("a1"), pair_id: "b" }))
+    == rule
+  reclaimed = Turn { ..carried_from("a0"), id: each("a1", "a2") }
+  expect broken_by(each("ann", "cora"), db => db.put_turn(reclaimed.id, reclaimed)) == rule
+}
+
+test "only finishing leaves a turn unplayed" {
+  broken = broken_by("cora", db => {
+    carry(edit db, "a1")
+    db.put_session("monday", coras_session())
+  })
+
+  expect broken == "only finishing leaves a turn unplayed"
+}
+
 test "finishing carries each waiting turn, once" {
   rule = "finishing carries each waiting turn, once"
   expect broken_by("cora", db => db.put_session("monday", coras_session(is_finished: true))) == rule
-  expect broken_by("cora", db => db.put_turn("a1", sample_turn("a1", outcome: :unplayed))) == rule
+  never_carried = broken_by("cora", db => {
+    carry(edit db, "a1")
+    db.remove_turn("a1 again")
+  })
+
+  expect never_carried == rule
 }
 
 test "a finished session's turns never change" {
