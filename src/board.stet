@@ -1,10 +1,12 @@
 // A session and its list, as one member sees them.
+part board_claims
+
 import server/backend { Now, User }
 import ../share/music { Music }
 import ../share/session_details { SessionDetails }
 import ./account
-import ./lineup { line_up }
-import ./order { Entry }
+import ./lineup { Lineup, line_up, total_seconds }
+import ./order { Entry, has_owed_pairs_first, in_rounds }
 import ./state { Member, Session, State }
 import ./turn { Outcome, Turn, is_last_marked_of_pair, is_next_of_pair, played_seconds }
 
@@ -54,10 +56,37 @@ pub data Board {
 }
 
 export query of_session(user: User, db: State, now: Now, id: Text) -> Board {
+  claim if succeeds { identical(result, board_of(db, db.member(user), id, now)) }
+
   board_of(db, db.member(user), id, now)
 }
 
 pub fn board_of(db: State, member: Member, id: Str, now: Moment) -> Board {
+  claim if succeeds {
+    result.session.id == id and db.saved_session(id)?.details == result.session.details
+  }
+
+  claim if succeeds {
+    result.shows(db, line_up(db.turns_in(member, id), result.session.details.time, now))
+  }
+
+  claim if succeeds { result.has_rounds_in_order() }
+  claim if succeeds { result.keeps_to_time(now) }
+  claim if succeeds and not result.above.is_empty() {
+    result.seconds_planned() <= result.session.details.time.minutes * 60
+  }
+
+  // No waiting turn is left off, and a pair that was left unplayed last time is at the front.
+  claim every key: Text {
+    if succeeds
+        and db.is_valid()
+        and db.saved_turn(key) is some(saved)
+        and saved.outcome is :waiting
+        and db.is_listed_in(saved, id) {
+      result.has_in_place(db, saved)
+    }
+  }
+
   session = db.session(member, id)
   (time, stage) = (session.details.time, stage_of(session, now))
   turns = db.turns_in(member, id)
@@ -65,6 +94,10 @@ pub fn board_of(db: State, member: Member, id: Str, now: Moment) -> Board {
   is_marking = member.runs(session) and stage is not :upcoming and db.is_next(id)
   var above = List<ListedTurn>(), below = List<ListedTurn>()
   for i, entry in lineup.waiting {
+    invariant above.size == min(i, lineup.starts.size)
+    invariant shows_all(db, above + below, lineup.waiting[..i])
+    invariant every j in 0..above.size { above[j].at == time.starts + 1s * lineup.starts[j] }
+
     shown = listed(db, member, entry, turns, is_marking)
     match lineup.starts.get(i) {
       some(start) => above.push(ListedTurn { ..shown, at: time.after(start) })
@@ -72,7 +105,7 @@ pub fn board_of(db: State, member: Member, id: Str, now: Moment) -> Board {
     }
   }
 
-  Board {
+  board = Board {
     session: SessionCard(id, session, turns),
     coach: account.name_of(db, session.coach_id),
     stage,
@@ -85,6 +118,12 @@ pub fn board_of(db: State, member: Member, id: Str, now: Moment) -> Board {
     may_take_over: member.is_coach and not member.runs(session) and not session.is_finished,
     is_next: db.is_next(id),
   }
+
+  prove board.shows(db, lineup)
+  proof times_are_kept(db, board, turns, now)
+  proof seconds_are_kept(db, board, lineup)
+  proof waiting_turns_are_placed(db, board, turns, in_rounds(turns))
+  board
 }
 
 fn stage_of(session: Session, now: Moment) -> Stage {
@@ -94,6 +133,8 @@ fn stage_of(session: Session, now: Moment) -> Stage {
 }
 
 fn listed(db: State, member: Member, entry: Entry, turns: [Turn], is_marking: Bool) -> ListedTurn {
+  claim if succeeds { result.shows(db, entry) }
+
   Entry { turn, round } = entry
   pair = db.pair(member, turn.pair_id)
   ListedTurn {

@@ -18,10 +18,11 @@ pub fn line_up(turns: [Turn], time: MusicTime, now: Moment) -> Lineup {
   // Drawing the line doesn't drop a waiting turn, or move one.
   claim identical(result.waiting, in_rounds(turns).filter(it => it.turn.outcome is :waiting))
   claim identical(result.done, in_rounds(turns).filter(it => it.turn.outcome is not :waiting))
+  claim played_seconds(result.done.map(entry => entry.turn)) == played_seconds(turns)
 
   // Each turn above the line is within the session, and begins a changeover after the one before.
   claim every i in 0..result.starts.size {
-    result.starts[i] >= 0 and result.end_of(i) <= time.minutes * 60
+    result.starts[i] >= 0 and time.seconds_at(now) <= result.end_of(i) <= time.minutes * 60
   }
 
   claim every i in 1..result.starts.size {
@@ -47,6 +48,10 @@ pub fn line_up(turns: [Turn], time: MusicTime, now: Moment) -> Lineup {
   listed = in_rounds(turns)
   waiting = listed.filter(is_waiting)
   begins = max(ice_used(turns, time), start_by_the_clock(listed, time, now))
+  prove every start: Int { may_begin(turns, time, now, start) == (start >= begins) }
+  prove begins >= 0
+  prove if waiting.first() is some(front) { begins + front.turn.seconds() >= time.seconds_at(now) }
+  proof done_has_all_played(listed)
   starts = start_times(waiting, time, begins)
   Lineup { done: listed.filter(entry => not is_waiting(entry)), waiting, starts }
 }
@@ -94,12 +99,23 @@ fn start_times(waiting: [Entry], time: MusicTime, begins: Int) -> List<Int> {
     result[i] == result[i - 1] + waiting[i - 1].turn.seconds() + time.changeover
   }
 
+  claim every i in 0..result.size {
+    result[i] >= begins
+      and result[i] + waiting[i].turn.seconds() >= begins + waiting[0].turn.seconds()
+  }
+
   claim result.is_empty() or begins + total_seconds(waiting[..result.size]) <= time.minutes * 60
 
   // The line is no higher than it has to be.
-  claim if result.size < waiting.size {
-    start_of(waiting, time, begins, result.size) + waiting[result.size].turn.seconds()
-      > time.minutes * 60
+  spec line = result.size
+  claim if line < waiting.size {
+    free = if line == 0 {
+      begins
+    } else {
+      result[line - 1] + waiting[line - 1].turn.seconds() + time.changeover
+    }
+
+    free + waiting[line].turn.seconds() > time.minutes * 60
   }
 
   var starts = List<Int>(), start = begins
@@ -152,4 +168,11 @@ spec fn start_of(waiting: [Entry], time: MusicTime, begins: Int, place: Int) -> 
   require 0 <= place <= waiting.size
 
   begins + total_seconds(waiting[..place]) + place * time.changeover
+}
+
+proof fn done_has_all_played(listed: [Entry]) {
+  spec done = listed.filter(it => it.turn.outcome is not :waiting)
+  claim played_seconds(done.map(it => it.turn)) == played_seconds(listed.map(it => it.turn))
+
+  if listed.size > 0 { done_has_all_played(listed[..listed.size - 1]) }
 }

@@ -10,6 +10,13 @@ import ./state { State }
 pub data Schedule { sessions: List<Board>, carried_count: Int }
 
 export query upcoming(user: User, db: State, now: Now) -> Schedule {
+  // So the claims on `board_of` cover the rinkside display too.
+  claim if succeeds {
+    every shown in result.sessions {
+      identical(shown, board_of(db, db.member(user), shown.session.id, now))
+    }
+  }
+
   member = db.member(user)
   Schedule {
     sessions: db.open_sessions(member).map(((id, _)) => board_of(db, member, id, now)),

@@ -91,6 +91,8 @@ pub const store_options: saved_state.Options = saved_state.Options {
 // ## Rows for claims
 // These are never compiled, so they show nothing to a query.
 
+pub spec fn State.saved_pair(self, id: Str) -> Pair? { @pairs.row(id) }
+pub spec fn State.saved_session(self, id: Str) -> Session? { @sessions.row(id) }
 pub spec fn State.saved_turn(self, id: Str) -> Turn? { @turns.row(id) }
 
 // ## Changing rows
