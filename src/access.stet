@@ -6,15 +6,23 @@ part of state
 // one, so a query can't skip the check.
 pub check Member { pub readonly id: Text, pub readonly is_coach: Bool }
 
-pub fn State.is_in_a_pair(self, user_id: Str) -> Bool {
+fn State.has_skater(self, user_id: Str) -> Bool {
   @pairs.find(it => it.skater, user_id) is not none
 }
 
 pub fn State.is_member(self, user: User) -> Bool {
-  roles.is_coach(user.role) or @is_in_a_pair(user.id)
+  claim result
+    == (user.role >= 1 or any id: Text {
+      @pairs.row(id) is some(pair) and not pair.is_retired and pair.skater_ids.has(user.id)
+    })
+
+  roles.is_coach(user.role) or @has_skater(user.id)
 }
 
 pub fn State.member(self, user: User) -> Member {
+  claim succeeds == @is_member(user)
+  claim if succeeds { result.id == user.id and result.is_coach == (user.role >= 1) }
+
   if not @is_member(user) {
     fail calls.forbidden("Ask your coach to put you in a pair first.")
   }
@@ -28,6 +36,8 @@ pub fn State.coach(self, user: User) -> Member {
 }
 
 // ## Pairs
+
+pub fn State.is_in_a_pair(self, _member: Member, user_id: Str) -> Bool { @has_skater(user_id) }
 
 pub fn Member.skates_in(self, pair: Pair) -> Bool {
   not pair.is_retired and pair.skater_ids.has(@id)
@@ -86,12 +96,14 @@ pub fn State.session_to_run(self, member: Member, id: Str) -> Session {
 pub fn State.session_under_way(self, member: Member, id: Str, now: Moment) -> Session {
   session = @session_to_run(member, id)
   if now < session.details.time.starts { fail calls.invalid("This session hasn't started yet.") }
-  @check_is_next(id)
+  @check_is_next(member, id)
   session
 }
 
 // The next session is the earliest that hasn't been finished. Carried turns are listed in it.
-pub fn State.is_next(self, id: Str) -> Bool {
+pub fn State.is_next(self, _member: Member, id: Str) -> Bool { @is_first_open(id) }
+
+fn State.is_first_open(self, id: Str) -> Bool {
   claim if result {
     @open_start(id) is some(starts) and every other: Text {
       if @open_start(other) is some(later) { starts <= later }
@@ -116,8 +128,8 @@ pub spec fn State.is_earliest(self, id: Str) -> Bool {
 }
 
 // Sessions are run in order, or one could go by without the turns that it's owed.
-pub fn State.check_is_next(self, id: Str) {
-  if not @is_next(id) {
+pub fn State.check_is_next(self, member: Member, id: Str) {
+  if not @is_next(member, id) {
     fail calls.invalid(
       "An earlier session has to be finished first, so that its unplayed turns carry over."
     )
@@ -158,7 +170,7 @@ pub fn State.turns_in(self, _member: Member, session_id: Str) -> List<Turn> {
   claim if @is_valid() and session_id != next_session { has_no_repeats(result) }
 
   var turns = @turns_under(session_id)
-  if @is_next(session_id) { turns += @turns_under(next_session) }
+  if @is_first_open(session_id) { turns += @turns_under(next_session) }
   spec unsorted = turns
   sorted = turns.sorted_by(turn => (turn.carried_from is none, turn.id[..]))
   proof permutation_all_pairs(sorted, unsorted, (a, b) => a.id != b.id)
@@ -192,7 +204,7 @@ spec fn has_no_repeats(turns: [Turn]) -> Bool {
 // A turn that has no session is listed in the next one.
 pub spec fn State.is_listed_in(self, saved: Turn, session_id: Str) -> Bool {
   home = saved.session_id else next_session
-  home == session_id or (home == next_session and @is_next(session_id))
+  home == session_id or (home == next_session and @is_first_open(session_id))
 }
 
 pub fn State.carried_count(self, _member: Member) -> Int {

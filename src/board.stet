@@ -91,7 +91,7 @@ pub fn board_of(db: State, member: Member, id: Str, now: Moment) -> Board {
   (time, stage) = (session.details.time, stage_of(session, now))
   turns = db.turns_in(member, id)
   lineup = line_up(turns, time, now)
-  is_marking = member.runs(session) and stage is not :upcoming and db.is_next(id)
+  is_marking = member.runs(session) and stage is not :upcoming and db.is_next(member, id)
   var above = List<ListedTurn>(), below = List<ListedTurn>()
   for i, entry in lineup.waiting {
     invariant above.size == min(i, lineup.starts.size)
@@ -116,7 +116,7 @@ pub fn board_of(db: State, member: Member, id: Str, now: Moment) -> Board {
     may_request_for: if stage is :upcoming | :under_way { pair_choices(db, member) } else { [] },
     may_run: member.runs(session),
     may_take_over: member.is_coach and not member.runs(session) and not session.is_finished,
-    is_next: db.is_next(id),
+    is_next: db.is_next(member, id),
   }
 
   prove board.shows(db, lineup)

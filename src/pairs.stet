@@ -51,9 +51,10 @@ export query list(user: User, db: State) -> List<ListedPair> {
 pub data Unpaired { id: Text, name: Text, is_coach: Bool }
 
 // Those who could be put in a pair.
-export query unpaired(_: Staff) -> List<Unpaired> {
+export query unpaired(staff: Staff) -> List<Unpaired> {
+  coach = database.state().coach(User.of_staff(staff))
   accounts = database.members().list().items
-  free = accounts.filter(it => not it.disabled and not database.state().is_in_a_pair(it.id))
+  free = accounts.filter(it => not it.disabled and not database.state().is_in_a_pair(coach, it.id))
   free.map(it => Unpaired {
     id: it.id,
     name: account.name_of(database.state(), it.id),

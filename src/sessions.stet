@@ -49,7 +49,7 @@ export mutation change(
 export mutation start_now(user: User, edit db: State, edit tx: Tx, id: Text) {
   coach = db.coach(user)
   details = db.session_to_run(coach, id).details
-  db.check_is_next(id)
+  db.check_is_next(coach, id)
   save_details(edit db, coach, id, moved_to(details, tx.now), tx.now)
 }
 
