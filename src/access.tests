@@ -8,6 +8,7 @@ import ./club {
   undo_mark,
 }
 import ./main { play }
+import ./pairs { PairDetails }
 import ./people { invited }
 import ./requests
 import ./sessions
@@ -33,12 +34,19 @@ test "only a coach can tell what a member's email address is" with scenarios {
   set_time_limit(5m)
   two_worlds.run(play, worlds => {
     (admin, (bo, _)) = (signed_in("admin"), invited("bo"))
+    skater = skater_with_turns(admin, "cy")
     _ = worlds.secretly_either(
       owner: admin,
-      outsiders: [bo, anonymous()],
+      outsiders: [bo, skater, anonymous()],
       () => admin.post_call(Server.people.invite("Ann", "ann@example.com", :skater)),
       () => admin.post_call(Server.people.invite("Ann", "amy@example.com", :skater)),
     )
+
+    // Ann is now on the lists that Cy may read.
+    ann = admin.send(Server.people.list()).first_where(person => person.name == "Ann")
+      else panic("she was invited")
+    pair_id = admin.send(Server.pairs.add(PairDetails { name: "A", skater_ids: [ann.id] }))
+    run_a_session(admin, pair_id, "A1")
   })
 }
 
