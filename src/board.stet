@@ -56,12 +56,17 @@ pub data Board {
 }
 
 export query of_session(user: User, db: State, now: Now, id: Text) -> Board {
+  claim if db.is_valid() {
+    succeeds == (db.is_member(user) and db.saved_session(id) is not none)
+  }
+
   claim if succeeds { identical(result, board_of(db, db.member(user), id, now)) }
 
   board_of(db, db.member(user), id, now)
 }
 
 pub fn board_of(db: State, member: Member, id: Str, now: Moment) -> Board {
+  claim if db.is_valid() { succeeds == (db.saved_session(id) is not none) }
   claim if succeeds {
     result.session.id == id and db.saved_session(id)?.details == result.session.details
   }
@@ -91,6 +96,10 @@ pub fn board_of(db: State, member: Member, id: Str, now: Moment) -> Board {
   (time, stage) = (session.details.time, stage_of(session, now))
   turns = db.turns_in(member, id)
   lineup = line_up(turns, time, now)
+  prove if db.is_valid() {
+    every entry in in_rounds(turns) { db.saved_pair(entry.turn.pair_id) is not none }
+  }
+
   is_marking = member.runs(session) and stage is not :upcoming and db.is_next(member, id)
   var above = List<ListedTurn>(), below = List<ListedTurn>()
   for i, entry in lineup.waiting {
@@ -133,6 +142,7 @@ fn stage_of(session: Session, now: Moment) -> Stage {
 }
 
 fn listed(db: State, member: Member, entry: Entry, turns: [Turn], is_marking: Bool) -> ListedTurn {
+  claim succeeds == (db.saved_pair(entry.turn.pair_id) is not none)
   claim if succeeds { result.shows(db, entry) }
 
   Entry { turn, round } = entry

@@ -98,7 +98,7 @@ pub State is saved_state.Stored {
   }
 
   fn invariants(before: State, after: State, edit checks: saved_state.Checks) {
-    State { sessions, turns, .. } = after
+    State { pairs, sessions, turns, .. } = after
 
     music_fits = sessions.all_changes(before.sessions, (id, _, _) => played_music_fits(after, id))
       and turns.all_changes(
@@ -119,6 +119,15 @@ pub State is saved_state.Stored {
       "a waiting turn is carried, or is in an open session",
       all_placed and none_stranded,
     )
+
+    // One turn with no pair would stop its session's whole list from being shown.
+    pairs_exist = turns.all_new_values(before.turns, it => it.pair_id, id => pairs.has(id))
+      and pairs.all_changes(
+        before.pairs,
+        (id, _, now) => now is not none or turns.count_by(it => it.pair, id) == 0,
+      )
+    checks.guard_rule("a turn's pair exists", pairs_exist)
+
     proved require if before.is_valid() and checks.have_passed() { after.is_valid() }
   }
 }
@@ -126,7 +135,9 @@ pub State is saved_state.Stored {
 // What's true of all the saved turns. Other proofs rest on this.
 pub spec fn State.is_valid(self) -> Bool {
   every id: Text {
-    if @turns.row(id) is some(saved) { is_well_placed(self, id, saved) }
+    if @turns.row(id) is some(saved) {
+      is_well_placed(self, id, saved) and @pairs.row(saved.pair_id) is not none
+    }
   }
 }
 

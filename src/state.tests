@@ -164,3 +164,9 @@ test "a waiting turn is carried, or is in an open session" {
   expect broken_by("cora", db => db.remove_session("monday")) is none
   expect broken_by("cora", db => db.sessions.remove("monday")) == rule
 }
+
+test "a turn's pair exists" {
+  expect broken_by("cora", db => db.add_turn(sample_turn("z1"))) == "a turn's pair exists"
+  expect broken_by("cora", db => db.pairs.remove("b")) == "a turn's pair exists"
+  expect broken_by("cora", db => db.pairs.remove("c")) is none
+}
