@@ -117,6 +117,16 @@ spec fn makes_up_for(db: State, id: Str, missed_id: Str) -> Bool {
 
 // Its own requests go with it. Turns that were carried into it wait for the session after.
 export mutation cancel(user: User, edit db: State, seen: Seen<SessionCard>) {
+  // No pair loses a turn that it's owed. An id of "" stands for the next session, so none has it.
+  claim every key: Text {
+    if (old db).is_valid()
+        and seen.value.id != ""
+        and (old db).saved_turn(key) is some(was)
+        and was.carried_from is not none {
+      db.saved_turn(key) == was
+    }
+  }
+
   (coach, id) = (db.coach(user), seen.value.id)
   session = db.session_to_run(coach, id)
   turns = db.turns_in(coach, id)

@@ -15,6 +15,14 @@ export mutation mark(
   seen: Seen<TurnCard>,
   chosen: Mark,
 ) {
+  // The rules can't see which button was pressed, so this says that it's that mark which is saved.
+  claim if succeeds {
+    db.saved_turn(seen.value.id) is some(marked)
+      and marked.session_id == session_id
+      and (chosen, marked.outcome) is (:played, :played) | (:passed, :passed)
+      and db.has_same_turns_but(old db, seen.value.id)
+  }
+
   coach = db.coach(user)
   time = db.session_under_way(coach, session_id, tx.now).details.time
   (id, turns) = (seen.value.id, db.turns_in(coach, session_id))

@@ -95,6 +95,10 @@ pub spec fn State.saved_pair(self, id: Str) -> Pair? { @pairs.row(id) }
 pub spec fn State.saved_session(self, id: Str) -> Session? { @sessions.row(id) }
 pub spec fn State.saved_turn(self, id: Str) -> Turn? { @turns.row(id) }
 
+pub spec fn State.has_same_turns_but(self, before: State, id: Str) -> Bool {
+  @turns.differs_only_at(before.turns, id)
+}
+
 // ## Changing rows
 
 pub fn State.put_pair(edit self, id: Str, take pair: Pair) { @pairs.put(id, pair) }
