@@ -1,7 +1,8 @@
 import server/scenarios { TestClient, wait }
+import ./board
 import ./club {
   cancel_session, finish_session, list_of, mark_as, new_coach, new_pair, new_session, new_skater,
-  request, seen_session, undo_mark,
+  request, retire_pair, seen_session, undo_mark,
 }
 import ./main { play }
 
@@ -72,6 +73,7 @@ test "a session that was never finished holds up the next, so that no turn is lo
     ((monday, pairs), tuesday) = (busy_session(cora), new_session(cora, 24h))
     request(cora, tuesday, pairs[1])
     wait(24h)
+    expect cora.send(Server.board.of_session(tuesday)).above.map(it => it.may_mark) == [false]
     expect mark_as(cora, tuesday, "B1", :played) fails e and e.message.contains("earlier session")
     expect finish_session(cora, tuesday) fails e and e.message.contains("earlier session")
     expect cancel_session(cora, monday) fails e and e.message.contains("finish it instead")
@@ -121,5 +123,15 @@ test "after marks are undone, canceling still keeps the carried turns and drops 
 
     cancel_session(cora, extra)
     expect list_of(cora, tuesday) == "D1 C1 A1 |"
+  })
+}
+
+test "retiring a pair withdraws its carried turns too" {
+  play(() => {
+    cora = new_coach()
+    ((monday, pairs), tuesday) = (busy_session(cora), new_session(cora, 24h))
+    finish_session(cora, monday)
+    retire_pair(cora, pairs[2])
+    expect list_of(cora, tuesday) == "D1 A1 |"
   })
 }

@@ -30,6 +30,12 @@ pub fn new_pair(coach: TestClient, name: PairName) -> Text {
   coach.send(Server.pairs.add(PairDetails { name, skater_ids: [] }))
 }
 
+pub fn retire_pair(coach: TestClient, id: Str) {
+  listed = coach.send(Server.pairs.list()).first_where(it => it.id == id)
+    else panic("that pair isn't listed")
+  coach.send(Server.pairs.retire(id, Seen.of(listed.details)))
+}
+
 // `offset` is from 9:00 UTC on Monday, March 1, which is when a scene begins.
 pub fn details_at(offset: Duration, minutes: Minutes = 10) -> SessionDetails {
   nine = time.parse("2027-03-01T09:00:00Z") else panic("that's a time")

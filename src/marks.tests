@@ -2,8 +2,8 @@ import calls { Edit }
 import test_tabs { css }
 import server/scenarios { anonymous, becomes_true, wait }
 import ./club {
-  card_of, details_at, list_of, mark_as, new_coach, new_pair, new_session, new_skater, request,
-  undo_mark,
+  cancel_session, card_of, details_at, free_dance, list_of, mark_as, new_coach, new_pair,
+  new_session, new_skater, request, retire_pair, undo_mark,
 }
 import ./main { play }
 import ./requests
@@ -83,6 +83,64 @@ test "no more is played than the session has minutes for" {
       and e.message == "More music than that has already been played."
     _ = cora.send(Server.sessions.change(id, Edit.of(details_at(0m), details_at(0m, 15))))
     mark_as(cora, id, "A3", :played)
+  })
+}
+
+test "undoing a mark puts the expected times back" {
+  play(() => {
+    cora = new_coach()
+    id = new_session(cora, 0m, 5)
+    for pair_id in [new_pair(cora, "A"), new_pair(cora, "B")] { request(cora, id, pair_id) }
+    expect list_of(cora, id) == "A1 | B1"
+    before = cora.send(Server.board.of_session(id))
+    wait(1m)
+    label = each("A1", "B1")
+    mark_as(cora, id, label, :played)
+    undo_mark(cora, id, label)
+    after = cora.send(Server.board.of_session(id))
+    expect after.above == before.above and after.below == before.below
+  })
+}
+
+test "a turn isn't marked, or a mark undone, from a screen that has missed a change to it" {
+  play(() => {
+    cora = new_coach()
+    id = new_session(cora, 0m)
+    request(cora, id, new_pair(cora, "A"))
+    asked = card_of(cora, id, "A1")
+    _ = cora.send(Server.requests.change(asked.id, Edit.of(asked.music, free_dance(240))))
+    expect cora.send(Server.marks.mark(id, Seen.of(asked), :played)) fails e
+      and e.code == "changed_elsewhere"
+
+    mark_as(cora, id, "A1", :played)
+    played = card_of(cora, id, "A1")
+    undo_mark(cora, id, "A1")
+    mark_as(cora, id, "A1", :passed)
+    expect cora.send(Server.marks.undo(id, Seen.of(played))) fails e
+      and e.code == "changed_elsewhere"
+  })
+}
+
+test "a retired pair's mark stays, and can't be undone" {
+  play(() => {
+    cora = new_coach()
+    (a, id) = (new_pair(cora, "A"), new_session(cora, 0m))
+    request(cora, id, a)
+    mark_as(cora, id, "A1", :played)
+    retire_pair(cora, a)
+    expect cora.send(Server.board.of_session(id)).done.map(it => it.may_undo) == [false]
+    expect undo_mark(cora, id, "A1") fails e and e.message == "That pair has been retired."
+  })
+}
+
+test "a pass is a mark too, so the session can't then be moved or canceled" {
+  play(() => {
+    cora = new_coach()
+    id = new_session(cora, 0m)
+    request(cora, id, new_pair(cora, "A"))
+    mark_as(cora, id, "A1", :passed)
+    expect cora.send(Server.sessions.start_now(id)) fails e and e.message.contains("can't be moved")
+    expect cancel_session(cora, id) fails e and e.message.contains("finish it instead")
   })
 }
 

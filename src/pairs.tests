@@ -56,6 +56,15 @@ test "two pairs can't share a name or a skater" {
   })
 }
 
+test "a pair's second skater can't be in another pair either" {
+  play(() => {
+    (cora, ann_id, bo_id) = (new_coach(), people.invited("Ann").1, people.invited("Bo").1)
+    _ = cora.send(Server.pairs.add(PairDetails { name: "A", skater_ids: [ann_id, bo_id] }))
+    expect cora.send(Server.pairs.add(PairDetails { name: "B", skater_ids: [bo_id] })) fails e
+      and e.message == "Bo already skates in A."
+  })
+}
+
 test "withdrawing an invitation takes that skater out of their pair" {
   play(() => {
     cora = new_coach()

@@ -1,9 +1,12 @@
 import test_tabs { css }
 import server/scenarios { wait }
 import ./account { joined }
-import ./club { card_of, free_dance, list_of, new_coach, new_session, new_skater, request }
+import ./club {
+  card_of, free_dance, list_of, mark_as, new_coach, new_session, new_skater, request, retire_pair,
+}
 import ./main { play }
-import ./pairs
+import ./pairs { PairDetails }
+import ./people { invited }
 
 with scenarios
 
@@ -50,6 +53,8 @@ test "a pair can't have a fifth turn waiting, or ask once the time is over" {
       (new_skater(cora, "Ann", "A"), new_skater(cora, "Bo", "B"), new_session(cora, 0m))
     for _ in 0..4 { request(ann.client, id, ann.pair_id) }
     expect request(ann.client, id, ann.pair_id) fails e and e.message.contains("up to 4 turns")
+    mark_as(cora, id, "A1", :played)
+    expect request(ann.client, id, ann.pair_id) succeeds
     wait(10m)
     expect request(bo.client, id, bo.pair_id) fails e and e.message.contains("time is over")
   })
@@ -61,9 +66,24 @@ test "retiring a pair withdraws its waiting turns" {
     (ann, bo, id) =
       (new_skater(cora, "Ann", "A"), new_skater(cora, "Bo", "B"), new_session(cora, 1h))
     for pair_id in [ann.pair_id, bo.pair_id] { request(cora, id, pair_id) }
-    cora.send(Server.pairs.retire(ann.pair_id, Seen.of(cora.send(Server.pairs.list())[0].details)))
+    retire_pair(cora, ann.pair_id)
     expect list_of(cora, id) == "B1 |"
     expect request(cora, id, ann.pair_id) fails e and e.message == "That pair has been retired."
+  })
+}
+
+test "either skater speaks for a pair, and one with a new partner has left the old pair" {
+  play(() => {
+    cora = new_coach()
+    (ann, (bo, bo_id), id) = (new_skater(cora, "Ann", "A"), invited("Bo"), new_session(cora, 0m))
+    request(ann.client, id, ann.pair_id)
+    mark_as(cora, id, "A1", :played)
+    retire_pair(cora, ann.pair_id)
+    pair_id = cora.send(Server.pairs.add(PairDetails { name: "B", skater_ids: [bo_id, ann.id] }))
+    for skater in [bo, copy ann.client] { request(skater, id, pair_id) }
+    shown = ann.client.send(Server.board.of_session(id))
+    expect (shown.done + shown.above).map(it => "{it.pair} {it.is_mine}")
+      == ["A false", "B true", "B true"]
   })
 }
 

@@ -9,7 +9,7 @@ with scenarios
 test "a session can't be in the past, years away, or on top of another" {
   play(() => {
     cora = new_coach()
-    _ = new_session(cora, 1h)
+    (_, later) = (new_session(cora, 1h), new_session(cora, 24h))
     mistakes: List<(Duration, Text)> = [
       (-10m, "That time has already passed."),
       (20_000h, "That's over two years away. Check the date."),
@@ -19,6 +19,8 @@ test "a session can't be in the past, years away, or on top of another" {
 
     for (offset, message) in mistakes {
       expect new_session(cora, offset) fails e and e.message == message
+      moving = Server.sessions.change(later, Edit.of(details_at(24h), details_at(offset)))
+      expect cora.send(moving) fails e and e.message == message
     }
 
     _ = (new_session(cora, 50m), new_session(cora, 70m))

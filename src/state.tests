@@ -32,7 +32,10 @@ fn sample_state() -> State {
 
 // Returns the name of the rule that the edit breaks, if it breaks one.
 fn broken_by(user_id: Str, make_edit: fn(edit State)) -> Text? {
-  before = sample_state()
+  broken_in(sample_state(), user_id, make_edit)
+}
+
+fn broken_in(before: State, user_id: Str, make_edit: fn(edit State)) -> Text? {
   role: Role = if user_id is "cora" | "dan" { :coach } else { :skater }
   var after = copy before, tx = saved_state.fake_tx(user_id, Moment.epoch(), role.rank())
   make_edit(edit after)
@@ -73,7 +76,7 @@ test "only its pair or a coach changes a turn" {
   expect broken_by(each("ann", "dan"), db => db.remove_turn("a1")) is none
   expect broken_by("bo", db => db.remove_turn("a1")) == rule
   expect broken_by("bo", db => db.add_turn(sample_turn("a2"))) == rule
-  expect broken_by("bo", db => db.put_turn("a1", sample_turn("b1"))) == rule
+  expect broken_by(each("ann", "bo"), db => db.put_turn("a1", sample_turn("b1"))) == rule
   expect broken_by("cy", db => db.add_turn(sample_turn("c1"))) == rule
 }
 
@@ -84,6 +87,13 @@ test "only an unfinished session's coach marks a turn" {
   expect broken_by(each("ann", "dan"), db => db.put_turn("a1", marked)) == rule
   expect broken_by("cora", db => db.put_turn("a1", Turn { ..marked, session_id: "sunday" })) == rule
   expect broken_by("bo", db => db.put_turn("b1", sample_turn("b1"))) == rule
+}
+
+test "someone who is no longer a coach can't mark a turn in the session that they posted" {
+  var before = sample_state()
+  before.put_session("monday", Session { ..coras_session(), coach_id: "ann" })
+  expect broken_in(before, "ann", db => db.put_turn("a1", sample_turn("a1", outcome: :played)))
+    == "only an unfinished session's coach marks a turn"
 }
 
 test "the music that's played fits its session" {
