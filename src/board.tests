@@ -41,6 +41,24 @@ test "a skater sees the order, the times, the line and their own turns" {
   })
 }
 
+test "the line is drawn just after the last turn that fits" {
+  play(() => {
+    cora = new_coach()
+    (a, id) = (new_pair(cora, "A"), new_session(cora, 1h))
+    line = "Time runs out at 10:10 AM"
+    for _ in 0..2 { request(cora, id, a, 300) }
+    expect drawn(cora, id) == "A, A, {line}"
+    request(cora, id, new_pair(cora, "B"), 1)
+    expect drawn(cora, id) == "A, B, {line}, A"
+    wait(2h)
+    expect drawn(cora, id) == "{line}, A, B, A"
+  })
+}
+
+fn drawn(who: TestClient, id: Str) -> Text {
+  who.open_tab("/sessions/{id}").texts(css(".turns strong, .turns .line")).join(", ")
+}
+
 test "an open screen follows the coach's marks, and the clock" {
   play(() => {
     cora = new_coach()

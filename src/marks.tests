@@ -183,6 +183,19 @@ test "a coach starts a session, marks turns, adds minutes and finishes it" with 
   })
 }
 
+test "a turn's menu saves the mark that it names" with test_tabs {
+  play(() => {
+    cora = new_coach()
+    id = new_session(cora, 0m)
+    for pair_id in [new_pair(cora, "A"), new_pair(cora, "B")] { request(cora, id, pair_id) }
+    (item, badge) = each(("Mark as played", "Played"), ("Mark as passed", "Passed"))
+    tab = cora.open_tab("/sessions/{id}")
+    tab.click("More for B, turn 1")
+    tab.click(item)
+    expect tab.texts(css(".done .name > *")) == ["B", badge]
+  })
+}
+
 test "a double click marks just one turn" with test_tabs {
   play(() => {
     cora = new_coach()
