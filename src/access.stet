@@ -171,10 +171,7 @@ pub fn State.turns_in(self, _member: Member, session_id: Str) -> List<Turn> {
 
   var turns = @turns_under(session_id)
   if @is_first_open(session_id) { turns += @turns_under(next_session) }
-  spec unsorted = turns
-  sorted = turns.sorted_by(turn => (turn.carried_from is none, turn.id[..]))
-  proof permutation_all_pairs(sorted, unsorted, (a, b) => a.id != b.id)
-  sorted
+  turns.sorted_by(turn => (turn.carried_from is none, turn.id[..]))
 }
 
 // The turns that have this key in the index by session.

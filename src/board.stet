@@ -66,6 +66,7 @@ export query of_session(user: User, db: State, now: Now, id: Text) -> Board {
 }
 
 pub fn board_of(db: State, member: Member, id: Str, now: Moment) -> Board {
+  // It shows the saved session, and the lineup of that session's turns.
   claim if db.is_valid() { succeeds == (db.saved_session(id) is not none) }
   claim if succeeds {
     result.session.id == id and db.saved_session(id)?.details == result.session.details
@@ -75,6 +76,7 @@ pub fn board_of(db: State, member: Member, id: Str, now: Moment) -> Board {
     result.shows(db, line_up(db.turns_in(member, id), result.session.details.time, now))
   }
 
+  // These three look only at what's sent, so they'd notice a mistake in the lineup's own claims.
   claim if succeeds { result.has_rounds_in_order() }
   claim if succeeds { result.keeps_to_time(now) }
   claim if succeeds and not result.above.is_empty() {

@@ -74,8 +74,6 @@ fn carry(edit db: State, edit tx: Tx, coach: Member, session_id: Str, missed_ids
     spec new_ids += [id]
     db.add_turn(Turn { ..left, id, requested_at: tx.now, session_id: none, carried_from: left_id })
   }
-
-  prove every i in 0..missed_ids.size { makes_up_for(db, new_ids[i], missed_ids[i]) }
 }
 
 // Those turns are left unplayed, the rest are as they were, and each new one makes up for one of

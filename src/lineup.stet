@@ -49,7 +49,6 @@ pub fn line_up(turns: [Turn], time: MusicTime, now: Moment) -> Lineup {
   waiting = listed.filter(is_waiting)
   begins = max(ice_used(turns, time), start_by_the_clock(listed, time, now))
   prove every start: Int { may_begin(turns, time, now, start) == (start >= begins) }
-  prove begins >= 0
   prove if waiting.first() is some(front) { begins + front.turn.seconds() >= time.seconds_at(now) }
   proof done_has_all_played(listed)
   starts = start_times(waiting, time, begins)

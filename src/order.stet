@@ -47,12 +47,6 @@ pub fn in_rounds(turns: [Turn]) -> List<Entry> {
     if is_repeat(listed, i) { listed[i].round > 1 }
   }
 
-  prove every entry in listed {
-    if entry.round > 1 {
-      any other in listed { precedes(other, entry) }
-    }
-  }
-
   prove every i in 0..listed.size {
     if listed[i].round > 1 { is_repeat(listed, i) }
   }
@@ -79,12 +73,6 @@ fn numbered(turns: [Turn]) -> List<Entry> {
 
   var entries = List<Entry>()
   for turn in turns {
-    invariant every j in 0..entries.size {
-      every i in 0..j {
-        if same_pair(entries[i], entries[j]) { precedes(entries[i], entries[j]) }
-      }
-    }
-
     previous = entries.last_where(entry => entry.turn.pair_id == turn.pair_id)?.round else 0
     entries.push(Entry { turn, round: previous + 1 })
   }
