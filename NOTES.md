@@ -6,6 +6,7 @@ The brief leaves these open. Each says what the app does today.
 - **Is a pair "left unplayed" if it skated once, and only missed its second turn?** That turn is carried too. It goes behind the pairs that missed their first turn, and ahead of new requests. A pair that passed its first turn is treated just like one that played it.
 - **Who is "the coach" in a club that has several?** The one who posted the session. Any other coach can take it over, and is then the only one who can mark it.
 - **Do the minutes run by the clock?** Yes, from the session's start. If the music falls behind, expected times slip and the line moves up. The coach can add minutes.
+- **Has the front turn begun, if the one ahead of it was withdrawn?** It's taken to have been on the ice since the last mark, as any front turn is. So late in a session it can be above the line with less than its length left on the clock.
 - **Can two sessions run at once, on two rinks?** No. A club has one series of sessions, so that "the next session" always means one thing.
 
 ## Rules that must always hold
@@ -22,12 +23,13 @@ The brief leaves these open. Each says what the app does today.
 ### The list
 - No pair's second turn is listed ahead of another pair's first. The same goes for third turns and second ones, and so on.
 - Among first turns, pairs left unplayed last time are at the front, in the order in which they were left. The rest go in the order in which they asked.
-- The turns above the line always fit the session, along with those already played.
+- The turns above the line always fit the session, along with those already played. With changeovers and by the clock, each is expected to end by the time that the session does.
 - The line is drawn at the first turn that doesn't fit. A shorter turn never jumps it.
 - The music that's marked played never adds up to more than the session's minutes.
 
 ### From one session to the next
 - Every turn that's still waiting when a session is finished is carried into the next, once.
+- A carried turn belongs to the pair that missed it, and no turn ever passes to another pair.
 - A turn passed by choice earns no priority. It's never carried, and it counts as that pair's turn.
 - A finished session and its turns never change.
 - Nobody is in two pairs at once.

@@ -11,24 +11,41 @@ NOTES.md has the rules, and the questions that the brief left open.
 
 ## How sure each rule is
 
-**Proved for the functions that make a list** (src/order.stet and src/lineup.stet). Finding a session's turns, and showing the result, are only tested.
-- Each turn is in the order once, and no pair's second turn is ahead of another pair's first.
-- The turns above the line, with those already played, fit the session's minutes.
-- Given when the front turn begins, the line is at the first turn that doesn't fit. Working out that beginning from the clock is only tested.
+**Proved for the list that the server sends,** to a session's screen, the schedule and the rinkside. Start at `board_of` in src/board.stet.
+- A coach or a skater in a pair can get any session's list. It has each of that session's turns once and no others, and the earliest unfinished session has the carried turns too.
+- No pair's second turn is ahead of another pair's first, and so on for later turns.
+- A pair that was left unplayed is at the front: only other such pairs' first turns are ahead of its first.
+- The turns above the line, with those already played, fit the session's minutes. Each has a time within the session, a changeover after the one before, and ends by the time that the session does.
+- The front turn begins as early as the music played, the marks, its request and the clock allow. The line is at the first turn that then couldn't end in time.
 
-**Proved for every change that the server can make** (src/rules.stet).
+Times are in whole seconds, and the front turn's may be in the past, since it's taken to be on the ice. Within a round, carried turns and then the rest are proved to go by their ids. That those follow the order in which turns were left or asked for is only tested. So is that no two unfinished sessions start at once, which "the earliest" relies on.
+
+**Proved for every change that the server can make** (src/rules.stet), and checked as each is saved.
 - Only a session's own coach marks a turn or undoes a mark, and only until it's finished.
-- Only a turn that was left waiting is carried, so a passed one never is.
+- Only a turn that was waiting when its session was finished is carried, so a passed one never is.
+- A carried turn belongs to the pair that missed it, and no turn ever passes to another pair.
+- A finished session never changes, and no turn is added to it, changed in it or taken from it.
+- Every waiting turn is carried, or is in an unfinished session. Every turn's pair exists.
 - Only its pair or a coach requests, changes or withdraws a turn.
-- Only a coach changes pairs. Only its own coach changes a session, though another may take it over. A finished session's details never change.
+- Only a coach changes pairs. Only its own coach changes a session, though another may take it over.
 
-**Checked on every change.** The music that's played fits its session. Finishing leaves none of a session's own requests waiting, and carries each unplayed turn once. Nobody is in two pairs.
+**Proved for one action each** (src/closing.stet and src/marks.stet). Finishing carries every turn that's waiting in the list, with its music, and touches no other. Canceling loses no carried turn. Marking saves the mark that was sent, on that turn alone. That a valid change is accepted is only tested, for these and all the others.
 
-**Only tested.** That carried turns reach the front of the next session in order, the order of later rounds, who can see what, two people acting at once, crashes, and everything on the page.
+**Proved about who sees what** (src/privacy.stet and src/access.stet).
+- Someone who has joined, but is neither a coach nor in a pair that's still skating, is refused every call about pairs, sessions and turns. The refusal doesn't depend on what exists.
+- A skater is refused in the same way if they try to change pairs, run a session or mark a turn.
+
+That covers the calls that src/privacy.stet lists. One that's added later can't read those tables without a `Member`, which only a coach or such a skater gets. The proofs trust sign-in to say who is calling. They say nothing of timing, and an open page is told whenever something is saved.
+
+**Checked on every change, but not proved.** The music that's played fits its session. A turn isn't carried twice. Nobody is in two pairs.
+
+**Only tested.** That visitors are refused, that only coaches see accounts and email addresses, which buttons each person is offered, the history and the shares, the other rules in NOTES.md, two people acting at once, crashes, and everything on the page.
+
+The proofs take Stet's store to work as its authors say, and cover the calls that end without a panic.
 
 ## The code
 
-Start at src/turn.stet, src/order.stet and src/lineup.stet. src/state.stet has the tables, which are private to it, and src/access.stet says who may read them. The other files in src/ export what the screens in site/src/ call, and share/ has what both sides need. Run `stet accept` after changing a saved type.
+Start at src/turn.stet, src/order.stet and src/lineup.stet. src/state.stet has the tables, which are private to it, and src/access.stet says who may read them. src/board_claims.stet and src/privacy.stet are only for proofs. The other files in src/ export what the screens in site/src/ call, and share/ has what both sides need. Run `stet accept` after changing a saved type.
 
 The page uses Stet's look, data table, dialogs, menus, toasts, MultiSelect and icons. It leaves out these parts:
 - The data table, for the running order, which has a line across it and mustn't be re-sorted.
