@@ -2,14 +2,20 @@
 // time that has already gone.
 import calls { Edit, Seen }
 import server/scenarios { TestClient, wait }
+import ../share/music { Music }
 import ../share/music_time { Minutes }
+import ./account { signed_in }
+import ./board { Board, ListedTurn }
 import ./club {
   cancel_session, card_of, details_at, finish_session, free_dance, list_of, mark_as, new_coach,
   new_pair, new_session, request, retire_pair, undo_mark,
 }
 import ./main { play }
+import ./marks { Mark }
 import ./requests
+import ./schedule
 import ./sessions
+import ./state { PairName }
 
 with scenarios
 
@@ -84,4 +90,129 @@ test "nobody has begun in a session that an earlier one held up" {
     if each(true, false) { finish_session(cora, earlier) } else { cancel_session(cora, earlier) }
     expect list_of(cora, id) == "| A1"
   })
+}
+
+// ## After any change
+
+type Place = first | second | last
+type Piece = short | long
+
+// Each way to change a list. A turn is named by its place in the next session.
+type Change =
+  | ask(Place, Piece)
+  | change_music(Place, Piece)
+  | withdraw(Place)
+  | retire(Place)
+  | mark(Place, Mark)
+  | undo(Place)
+  | add_minutes
+  | move_earlier
+  | switch_changeover
+  | finish
+  | cancel
+  | post_late
+
+type Pause = Int where 20 <= it <= 200
+data Step { seconds_before: Pause, change: Change }
+type Steps = List<Step> where it.size <= 12
+
+test "a change never says that a turn began earlier than it could have" (steps: Steps) {
+  set_time_limit(5m)
+  play(() => {
+    coach = signed_in("admin")
+    pair_ids = ["A", "B", "C"].map(name => new_pair(coach, PairName(name)))
+    for id in [new_session(coach, -1m, 6), new_session(coach, 7m)] {
+      for pair_id in pair_ids + pair_ids { request(coach, id, pair_id, 150) }
+    }
+
+    for step in steps {
+      wait(1s * step.seconds_before)
+      (now, before) = (Clock.now(), coach.send(Server.schedule.upcoming()).sessions)
+      _ = make_change(coach, before.first(), step.change) catch refusal {
+        expect refusal.kind is :invalid
+      }
+
+      // Undoing "Played" says that the pair hadn't finished, so their time is put back.
+      if step.change is :undo(place)
+          and pick(before.first()?.done else [], place)?.card.outcome == :played {
+        continue
+      }
+
+      front = before.first()?.above.first()
+      for shown in coach.send(Server.schedule.upcoming()).sessions {
+        for row in shown.above { check_time(row, front, step.change, now) }
+      }
+    }
+  })
+}
+
+// `front` is the turn that was first above the line, just before the change. Times are in whole
+// seconds, so each may be up to one out.
+fn check_time(row: ListedTurn, front: read ListedTurn?, change: Change, now: Moment) {
+  at = row.at else panic("it's above the line")
+  if front is some(was) and was.card.id == row.card.id and was.at is some(began) {
+    expect at >= min(began, now) - 1s
+
+    // Nor is a pair that's skating sent back to the start by a change that doesn't hold them up.
+    if change is not :mark(_, :played) | :switch_changeover | :cancel {
+      expect at <= max(began, now - 1s * row.card.music.length.seconds) + 1s
+    }
+  } else {
+    expect at >= now - 1s
+  }
+}
+
+fn pick<T>(items: [T], place: Place) -> read T? {
+  match place {
+    :first => items.first()
+    :second => items.get(1)
+    :last => items.last()
+  }
+}
+
+fn music_of(piece: Piece) -> Music {
+  free_dance(if piece is :short { 60 } else { 240 })
+}
+
+// This does nothing if there's no such session, turn or pair.
+fn make_change(coach: TestClient, next: read Board?, change: Change) {
+  if change is :post_late {
+    var details = details_at(0m)
+    details.time.starts = Clock.now() - 8m
+    _ = coach.send(Server.sessions.post(details, []))
+  }
+
+  shown = next else return
+  (id, waiting) = (shown.session.id, shown.above + shown.below)
+  var details = shown.session.details
+  match change {
+    :ask(place, piece) => {
+      pair = pick(shown.may_request_for, place) else return
+      coach.send(Server.requests.add(id, pair.id, music_of(piece)))
+    }
+    :change_music(place, piece) => {
+      card = pick(waiting, place)?.card else return
+      _ = coach.send(Server.requests.change(card.id, Edit.of(card.music, music_of(piece))))
+    }
+    :withdraw(place) => {
+      coach.send(Server.requests.withdraw(Seen.of(pick(waiting, place)?.card else return)))
+    }
+    :retire(place) => retire_pair(coach, pick(shown.may_request_for, place)?.id else return)
+    :mark(place, chosen) => {
+      coach.send(Server.marks.mark(id, Seen.of(pick(waiting, place)?.card else return), chosen))
+    }
+    :undo(place) => {
+      coach.send(Server.marks.undo(id, Seen.of(pick(shown.done, place)?.card else return)))
+    }
+    :add_minutes => details.time.minutes += 2
+    :move_earlier => details.time.starts -= 2m
+    :switch_changeover => details.time.changeover = 60 - details.time.changeover
+    :finish => finish_session(coach, id)
+    :cancel => cancel_session(coach, id)
+    :post_late => {}
+  }
+
+  if details != shown.session.details {
+    _ = coach.send(Server.sessions.change(id, Edit.of(shown.session.details, details)))
+  }
 }
