@@ -6,7 +6,6 @@ The brief leaves these open. Each says what the app does today.
 - **Is a pair "left unplayed" if it skated once, and only missed its second turn?** That turn is carried too. It goes behind the pairs that missed their first turn, and ahead of new requests. A pair that passed its first turn is treated just like one that played it.
 - **Who is "the coach" in a club that has several?** The one who posted the session. Any other coach can take it over, and is then the only one who can mark it.
 - **Do the minutes run by the clock?** Yes, from the session's start. If the music falls behind, expected times slip and the line moves up. The coach can add minutes.
-- **Has the front turn begun, if the one ahead of it was withdrawn?** It's taken to have been on the ice since the last mark, as any front turn is. So late in a session it can be above the line with less than its length left on the clock.
 - **Can two sessions run at once, on two rinks?** No. A club has one series of sessions, so that "the next session" always means one thing.
 
 ## Rules that must always hold
@@ -24,6 +23,7 @@ The brief leaves these open. Each says what the app does today.
 - No pair's second turn is listed ahead of another pair's first. The same goes for third turns and second ones, and so on.
 - Among first turns, pairs left unplayed last time are at the front, in the order in which they were left. The rest go in the order in which they asked.
 - The turns above the line always fit the session, along with those already played. With changeovers and by the clock, each is expected to end by the time that the session does.
+- A turn that comes to the front, or above the line, needs its whole length from the time that's left.
 - The line is drawn at the first turn that doesn't fit. A shorter turn never jumps it.
 - The music that's marked played never adds up to more than the session's minutes.
 
@@ -42,7 +42,8 @@ The brief leaves these open. Each says what the app does today.
 - "Start now" moves the next session's start to the present, and keeps its minutes.
 - A pair can't ask for another turn while it has four waiting in that session, or once the music time is over.
 - A turn keeps its place when its music is changed. Withdrawing it gives up that place, even if it was carried.
-- A session's turn at the front is taken to be on the ice since the last mark. Times slip only once it's overdue.
+- The next session's front turn is taken to be on the ice since the last mark, or since it got to the front and above the line if that's later. Times slip only once it's overdue. In any other session, nobody has begun.
+- Undoing "Played" puts the pair back on the ice, with the time that they had. After "Passed" is undone, they start afresh.
 - Retiring a pair withdraws its waiting turns and frees its skaters. Its past turns stay.
 - Turns are marked only once a session has started, and every earlier session has been finished or canceled. They can still be marked after its time is over.
 - The coach may mark pairs out of order, even below the line, but each pair's own turns go in order. Only a pair's latest mark can be undone.

@@ -16,9 +16,9 @@ NOTES.md has the rules, and the questions that the brief left open.
 - No pair's second turn is ahead of another pair's first, and so on for later turns.
 - A pair that was left unplayed is at the front: only other such pairs' first turns are ahead of its first.
 - The turns above the line, with those already played, fit the session's minutes. Each has a time within the session, a changeover after the one before, and ends by the time that the session does.
-- The front turn begins as early as the music played, the marks, its request and the clock allow. The line is at the first turn that then couldn't end in time.
+- The front turn begins as early as the music played, the marks, its request, any hold on it and the clock allow. The line is at the first turn that then couldn't end in time.
 
-Times are in whole seconds, and the front turn's may be in the past, since it's taken to be on the ice. Within a round, carried turns and then the rest are proved to go by their ids. That those follow the order in which turns were left or asked for is only tested. So is that no two unfinished sessions start at once, which "the earliest" relies on.
+Times are in whole seconds, and the front turn's may be in the past, since it's taken to be on the ice. A hold keeps it from beginning before it got there. Setting the hold, which every change ends with (src/on_ice.stet), is only tested. Within a round, carried turns and then the rest are proved to go by their ids. That those follow the order in which turns were left or asked for is only tested. So is that no two unfinished sessions start at once, which "the earliest" relies on.
 
 **Proved for every change that the server can make** (src/rules.stet), and checked as each is saved.
 - Only a session's own coach marks a turn or undoes a mark, and only until it's finished.

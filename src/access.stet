@@ -146,9 +146,13 @@ pub fn State.check_speaks_for(self, member: Member, pair_id: Str) {
   }
 }
 
+pub fn State.turns_in(self, _member: Member, session_id: Str) -> List<Turn> {
+  @listed_turns(session_id)
+}
+
 // A session's turns in order of priority: those that were carried into it, in the order in which
 // they were left, and then its own as they were asked for. A later turn has a greater id.
-pub fn State.turns_in(self, _member: Member, session_id: Str) -> List<Turn> {
+fn State.listed_turns(self, session_id: Str) -> List<Turn> {
   claim has_carried_first(result)
   claim every j in 0..result.size {
     every i in 0..j {

@@ -73,7 +73,15 @@ pub fn board_of(db: State, member: Member, id: Str, now: Moment) -> Board {
   }
 
   claim if succeeds {
-    result.shows(db, line_up(db.turns_in(member, id), result.session.details.time, now))
+    result.shows(
+      db,
+      line_up(
+        db.turns_in(member, id),
+        result.session.details.time,
+        db.held_until(member, id, now),
+        now,
+      ),
+    )
   }
 
   // These three look only at what's sent, so they'd notice a mistake in the lineup's own claims.
@@ -96,8 +104,8 @@ pub fn board_of(db: State, member: Member, id: Str, now: Moment) -> Board {
 
   session = db.session(member, id)
   (time, stage) = (session.details.time, stage_of(session, now))
-  turns = db.turns_in(member, id)
-  lineup = line_up(turns, time, now)
+  (turns, held_until) = (db.turns_in(member, id), db.held_until(member, id, now))
+  lineup = line_up(turns, time, held_until, now)
   prove if db.is_valid() {
     every entry in in_rounds(turns) { db.saved_pair(entry.turn.pair_id) is not none }
   }
@@ -131,7 +139,7 @@ pub fn board_of(db: State, member: Member, id: Str, now: Moment) -> Board {
   }
 
   prove board.shows(db, lineup)
-  proof times_are_kept(db, board, turns, now)
+  proof times_are_kept(db, board, turns, held_until, now)
   proof seconds_are_kept(db, board, lineup)
   proof waiting_turns_are_placed(db, board, turns, in_rounds(turns))
   board

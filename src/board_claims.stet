@@ -84,9 +84,9 @@ proof fn waiting_turns_are_placed(db: State, shown: Board, turns: [Turn], listed
   }
 }
 
-proof fn times_are_kept(db: State, shown: Board, turns: [Turn], now: Moment) {
+proof fn times_are_kept(db: State, shown: Board, turns: [Turn], held_until: Moment?, now: Moment) {
   spec time = shown.session.details.time
-  claim if line_up(turns, time, now) returns lineup and shown.shows(db, lineup) {
+  claim if line_up(turns, time, held_until, now) returns lineup and shown.shows(db, lineup) {
     shown.keeps_to_time(now)
   }
 }

@@ -7,7 +7,8 @@ import ./turn { Turn, played_seconds }
 // `starts` has a time for each waiting turn that's above the line, so its size is the line's place.
 pub data Lineup { done: List<Entry>, waiting: List<Entry>, starts: List<Int> }
 
-pub fn line_up(turns: [Turn], time: MusicTime, now: Moment) -> Lineup {
+// The front turn doesn't begin before `held_until`.
+pub fn line_up(turns: [Turn], time: MusicTime, held_until: Moment?, now: Moment) -> Lineup {
   claim result.starts.size <= result.waiting.size
 
   // The turns above the line fit the session, along with those that have been played.
@@ -31,7 +32,8 @@ pub fn line_up(turns: [Turn], time: MusicTime, now: Moment) -> Lineup {
 
   // The front turn begins as soon as it can.
   claim if result.starts.first() is some(start) {
-    may_begin(turns, time, now, start) and not may_begin(turns, time, now, start - 1)
+    may_begin(turns, time, held_until, now, start)
+      and not may_begin(turns, time, held_until, now, start - 1)
   }
 
   // The line is no higher than it has to be: the turn just below it couldn't end in time.
@@ -39,7 +41,7 @@ pub fn line_up(turns: [Turn], time: MusicTime, now: Moment) -> Lineup {
   claim if result.waiting.get(line) is some(missed) {
     latest = time.minutes * 60 - missed.turn.seconds()
     if line == 0 {
-      not may_begin(turns, time, now, latest)
+      not may_begin(turns, time, held_until, now, latest)
     } else {
       result.end_of(line - 1) + time.changeover > latest
     }
@@ -47,8 +49,12 @@ pub fn line_up(turns: [Turn], time: MusicTime, now: Moment) -> Lineup {
 
   listed = in_rounds(turns)
   waiting = listed.filter(is_waiting)
-  begins = max(ice_used(turns, time), start_by_the_clock(listed, time, now))
-  prove every start: Int { may_begin(turns, time, now, start) == (start >= begins) }
+  var begins = max(ice_used(turns, time), start_by_the_clock(listed, time, now))
+  if held_until is some(until) { begins = max(begins, time.seconds_at(until)) }
+  prove every start: Int {
+    may_begin(turns, time, held_until, now, start) == (start >= begins)
+  }
+
   prove if waiting.first() is some(front) { begins + front.turn.seconds() >= time.seconds_at(now) }
   proof done_has_all_played(listed)
   starts = start_times(waiting, time, begins)
@@ -136,8 +142,16 @@ spec fn Lineup.end_of(self, place: Int) -> Int {
 }
 
 // Whether nothing stops the first waiting turn from beginning at `start`.
-spec fn may_begin(turns: [Turn], time: MusicTime, now: Moment, start: Int) -> Bool {
-  start >= played_with_changeovers(turns, time) and clock_allows(in_rounds(turns), time, now, start)
+spec fn may_begin(
+  turns: [Turn],
+  time: MusicTime,
+  held_until: Moment?,
+  now: Moment,
+  start: Int,
+) -> Bool {
+  start >= played_with_changeovers(turns, time)
+    and (if held_until is some(until) { start >= time.seconds_at(until) })
+    and clock_allows(in_rounds(turns), time, now, start)
 }
 
 spec fn played_with_changeovers(turns: [Turn], time: MusicTime) -> Int {

@@ -4,7 +4,7 @@ const ten_minutes = MusicTime { starts: Moment.epoch() + 24h, minutes: 10, chang
 const with_gaps = MusicTime { ..ten_minutes, changeover: 20 }
 
 fn starts_at(seconds: Int, turns: [Turn], time: MusicTime = ten_minutes) -> List<Int> {
-  line_up(turns, time, time.after(seconds)).starts
+  line_up(turns, time, none, time.after(seconds)).starts
 }
 
 // A turn of three minutes.
@@ -56,4 +56,11 @@ test "a late request can't use time that has gone" {
     == [420]
   expect starts_at(421, [Turn { ..sample_turn("a"), requested_at: ten_minutes.after(421) }])
     .is_empty()
+}
+
+test "a hold only delays the front turn if nothing else delays it for longer" {
+  turns = [marked("a", :played, 200), sample_turn("b"), sample_turn("c")]
+  (until, expected) = each((100, "200 380"), (241, "241"), (421, ""))
+  held = line_up(turns, ten_minutes, ten_minutes.after(until), ten_minutes.after(max(until, 250)))
+  expect held.starts.map(start => "{start}").join(" ") == expected
 }

@@ -1,7 +1,7 @@
 // The turn at the front is taken to be on the ice. One that has only just got there can't have used
 // time that has already gone.
 import calls { Edit, Seen }
-import server/scenarios { TestClient, wait }
+import server/scenarios { TestClient, kill, start, wait }
 import ../share/music { Music }
 import ../share/music_time { Minutes }
 import ./account { signed_in }
@@ -92,6 +92,38 @@ test "nobody has begun in a session that an earlier one held up" {
   })
 }
 
+test "the pair at the front keep their time, unless a turn goes ahead of theirs" {
+  play(() => {
+    cora = new_coach()
+    (id, a) = two_turns(cora)
+    wait(30s)
+    mark_as(cora, id, "A1", :passed)
+    began = cora.send(Server.board.of_session(id)).above[0].at else panic("B is skating")
+    wait(2m)
+    request(cora, id, a)
+    cora.send(Server.requests.withdraw(Seen.of(card_of(cora, id, "A2"))))
+    _ = cora.send(Server.sessions.change(id, Edit.of(details_at(0m), details_at(0m, 12))))
+    expect cora.send(Server.board.of_session(id)).above[0].at == began
+    undo_mark(cora, id, "A1")
+    expect cora.send(Server.board.of_session(id)).above.map(it => it.at)
+      == [some(began + 2m), some(began + 5m)]
+  })
+}
+
+test "a turn that came to the front stays above the line as it's skated, even after a restart" {
+  play(() => {
+    cora = new_coach()
+    (id, a) = two_turns(cora)
+    wait(6m)
+    retire_pair(cora, a)
+    kill()
+    start([])
+    wait(2m)
+    expect cora.send(Server.board.of_session(id)).above.map(it => it.at)
+      == [some(details_at(6m).time.starts)]
+  })
+}
+
 // ## After any change
 
 type Place = first | second | last
@@ -140,7 +172,7 @@ test "a change never says that a turn began earlier than it could have" (steps: 
 
       front = before.first()?.above.first()
       for shown in coach.send(Server.schedule.upcoming()).sessions {
-        for row in shown.above { check_time(row, front, step.change, now) }
+        for i, row in shown.above { check_time(row, i, front, step.change, now) }
       }
     }
   })
@@ -148,13 +180,13 @@ test "a change never says that a turn began earlier than it could have" (steps: 
 
 // `front` is the turn that was first above the line, just before the change. Times are in whole
 // seconds, so each may be up to one out.
-fn check_time(row: ListedTurn, front: read ListedTurn?, change: Change, now: Moment) {
+fn check_time(row: ListedTurn, ahead: Int, front: read ListedTurn?, change: Change, now: Moment) {
   at = row.at else panic("it's above the line")
   if front is some(was) and was.card.id == row.card.id and was.at is some(began) {
     expect at >= min(began, now) - 1s
 
     // Nor is a pair that's skating sent back to the start by a change that doesn't hold them up.
-    if change is not :mark(_, :played) | :switch_changeover | :cancel {
+    if ahead == 0 and change is not :mark(_, :played) | :switch_changeover | :cancel {
       expect at <= max(began, now - 1s * row.card.music.length.seconds) + 1s
     }
   } else {

@@ -7,9 +7,13 @@ pub State is saved_state.Stored {
   keeps_jobs = true
   staff_role = Role.coach.rank()  // The lowest rank for an export that takes `Staff`.
 
+  fn add_to_change(before: State, edit after: State, edit tx: saved_state.Tx) {
+    after.hold_front(before, tx.now)
+  }
+
   // `was` is none for a row that's being added, and `now` for one that's being removed.
   fn rules(before: State, after: State, edit tx: saved_state.Tx) {
-    State { names, pairs, sessions, turns } = after
+    State { names, pairs, sessions, turns, hold: _ } = after
     is_coach = roles.is_coach(tx.role)
 
     only_own_name = names.all_changes(before.names, (member_id, _, _) => member_id == tx.user_id)

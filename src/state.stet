@@ -1,6 +1,7 @@
 // What the server saves. rules.stet says how it may change, and access.stet who may see and do
 // what.
 part access
+part on_ice
 part rules
 
 import calls
@@ -9,7 +10,9 @@ import server/backend { User }
 import server/members
 import server/saved_state
 import server/store
+import ../share/music_time { MusicTime }
 import ../share/session_details { SessionDetails }
+import ./lineup { line_up }
 import ./order { has_carried_first }
 import ./roles
 import ./roles { Role }
@@ -73,6 +76,7 @@ pub type State {
   pairs: store.Table<Text, Pair, store.InMemory, PairIndexes> = store.Table(),
   sessions: store.Table<Text, Session, store.InMemory, SessionIndexes> = store.Table(),
   turns: store.Table<Text, Turn, store.InMemory, TurnIndexes> = store.Table(),
+  hold: Hold? = none,  // Only the next session needs one.
 }
 
 pub State is store.Tables

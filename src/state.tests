@@ -1,7 +1,6 @@
 // These tests break each rule in rules.stet on purpose. The mutations never do, so nothing else
 // would notice if a rule were weakened or removed.
 
-import ../share/music_time { MusicTime }
 import ./turn { sample_turn }
 
 fn coras_session(is_finished: Bool = false) -> Session {
