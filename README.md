@@ -21,7 +21,7 @@ NOTES.md has the rules, and the questions that the brief left open.
 Times are in whole seconds, and the front turn's may be in the past, since it's taken to be on the ice. A hold keeps it from beginning before it got there. Setting the hold, which every change ends with (src/on_ice.stet), is only tested. Within a round, carried turns and then the rest are proved to go by their ids. That those follow the order in which turns were left or asked for is only tested. So is that no two unfinished sessions start at once, which "the earliest" relies on.
 
 **Proved for every change that the server can make** (src/rules.stet), and checked as each is saved.
-- Only a session's own coach marks a turn or undoes a mark, and only until it's finished.
+- Only a session's own coach marks a turn or undoes a mark, and only until it's finished. A turn can't be moved to another session to get round that, and a carried one can only be marked in the next.
 - Only a turn that was waiting when its session was finished is carried, so a passed one never is.
 - A carried turn belongs to the pair that missed it, and no turn ever passes to another pair.
 - A finished session never changes, and no turn is added to it, changed in it or taken from it.

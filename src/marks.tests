@@ -32,6 +32,18 @@ test "only the session's coach can mark a turn, or undo a mark" {
   })
 }
 
+test "a coach can't mark a turn of another's session by naming their own" {
+  play(() => {
+    (cora, dan) = (new_coach(), new_coach("Dan"))
+    (coras, dans) = (new_session(cora, 0m), new_session(dan, 24h))
+    request(dan, dans, new_pair(dan, "A"))
+    marking = Server.marks.mark(coras, Seen.of(card_of(cora, dans, "A1")), each(:played, :passed))
+    expect cora.send(marking) fails e
+      and e.message == "That isn't this pair's next turn in this session."
+    expect list_of(dan, dans) == "A1 |"
+  })
+}
+
 test "a pass frees its time, a late first turn goes ahead, and undo restores a place" {
   play(() => {
     cora = new_coach()

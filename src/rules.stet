@@ -54,6 +54,13 @@ pub State is saved_state.Stored {
 
     tx.guard_rule("a finished session's turns never change", only_open_turns)
 
+    // Otherwise a coach could mark another's turn, by moving it into a session of their own.
+    only_where_listed = turns.all_changes(before.turns, (_, was, now) => {
+      stays_in_its_list(before, was else return true, now else return true)
+    })
+
+    tx.guard_rule("a turn stays in the session that lists it", only_where_listed)
+
     only_missed_turns = turns.all_changes(before.turns, (_, was, now) => {
       source = now?.carried_from else return true
       was?.carried_from == source or turns.get(source)?.outcome == :unplayed
@@ -97,6 +104,7 @@ pub State is saved_state.Stored {
     // These proofs rest on what `invariants` has made sure of.
     if not tx.skips_proof {
       proved require if before.is_valid() { only_open_turns }
+      proved require if before.is_valid() { only_where_listed }
       proved require if before.is_valid() { after.is_valid() }
     }
   }
@@ -157,6 +165,13 @@ fn is_well_placed(db: State, id: Str, saved: Turn) -> Bool {
 
 fn is_in_finished_session(db: State, row: Turn?) -> Bool {
   row?.session_id is some(id) and db.sessions.get(id)?.is_finished == true
+}
+
+// A carried turn has no session while it waits, and can only be given the next one.
+fn stays_in_its_list(before: State, was: Turn, now: Turn) -> Bool {
+  id = now.session_id else return now.carried_from is not none or was.session_id is none
+  home = was.session_id else next_session
+  home == id or (home == next_session and before.is_first_open(id))
 }
 
 // All that another coach can do to a session is take it over.

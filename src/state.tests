@@ -124,6 +124,26 @@ test "only a turn that was left unplayed is carried" {
     == "only a turn that was left unplayed is carried"
 }
 
+test "a turn stays in the session that lists it" {
+  rule = "a turn stays in the session that lists it"
+  var before = sample_state(), dans = Session { ..coras_session(), coach_id: "dan" }
+  dans.details.time.starts += 24h
+  before.put_session("tuesday", dans)
+  before.add_turn(carried_from("a0"))
+  turn = each(sample_turn("a1"), carried_from("a0"))
+  passed = Turn { ..turn, session_id: "monday", outcome: :passed }
+  expect broken_in(before, "cora", db => db.put_turn(turn.id, passed)) is none
+  expect broken_in(before, "dan", db => db.put_turn(turn.id, Turn {
+    ..passed,
+    session_id: "tuesday",
+  })) == rule
+
+  expect broken_in(before, "ann", db => db.put_turn(turn.id, Turn {
+    ..turn,
+    session_id: "tuesday",
+  })) == rule
+}
+
 test "a carried turn belongs to the pair that missed it" {
   rule = "a carried turn belongs to the pair that missed it"
   given_to_bo = broken_by("cora", db => {
