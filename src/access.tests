@@ -2,6 +2,7 @@ import calls { Edit, Seen }
 import server/access_test { Customer }
 import server/scenarios { TestClient, anonymous }
 import server/two_worlds
+import ../share/music { Dance, Music }
 import ./account { joined, signed_in }
 import ./club {
   card_of, finish_session, free_dance, mark_as, new_pair, new_session, new_skater, request,
@@ -105,7 +106,14 @@ fn skater_with_turns(coach: TestClient, name: Str) -> TestClient {
   for _ in 0..2 { request(skater.client, session_id, skater.pair_id) }
   (first, second) =
     (card_of(skater.client, session_id, "{name}1"), card_of(skater.client, session_id, "{name}2"))
-  _ = skater.client.send(Server.requests.change(first.id, Edit.of(first.music, free_dance(240))))
+  var music = first.music
+  for dance in Dance.all {
+    music = skater.client.send(Server.requests.change(first.id, Edit.of(music, Music {
+      ..free_dance(240),
+      dance,
+    })))
+  }
+
   skater.client.send(Server.requests.withdraw(Seen.of(second)))
   skater.client
 }
