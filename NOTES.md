@@ -3,9 +3,13 @@
 ## Open questions
 The brief leaves these open. Each says what the app does today.
 
-- **Is a pair "left unplayed" if it skated once, and only missed its second turn?** That turn is carried too. It goes behind the pairs that missed their first turn, and ahead of new requests. A pair that passed its first turn is treated just like one that played it.
-- **Who is "the coach" in a club that has several?** The one who posted the session. Any other coach can take it over, and is then the only one who can mark it.
+- **Is a pair "left unplayed" if it skated once, and only missed its second turn?** That turn is carried too. It goes behind the pairs that missed their first turn, and ahead of new requests. A pair that passed its first turn is treated just like one that played it. So asking for extra turns pays: with room for three turns, three pairs that always ask for two skate in five sessions out of six, and a pair that asks for one skates in three. The alternative is to put only pairs that had no turn at the front, and other carried turns behind the new first turns.
+- **May a pair withdraw or change the turn that it's skating?** Yes, until the coach marks it. Their second turn is then their first. So a pair that skates and withdraws before the mark can be listed again ahead of a pair that hasn't skated, and one that withdraws when it's called avoids a pass. The alternative is to leave that turn to the coach.
+- **Does a request that never had a chance earn priority?** Yes. One that's made in a session's last seconds is carried to the front of the next. The alternative is to close requests earlier.
+- **What if a first turn is asked for while a second is being skated?** It goes to the front and is expected at once, as though the music were stopped. If the coach lets the other pair finish, it may drop below the line. The alternative is a button that says that a turn has begun.
+- **Who is "the coach" in a club that has several?** The one who posted the session. Any other coach can take it over without asking, and is then the only one who can mark it. The alternative is to need its coach's consent, or an admin's.
 - **Do the minutes run by the clock?** Yes, from the session's start. If the music falls behind, expected times slip and the line moves up. The coach can add minutes.
+- **May an outsider tell when the club is busy?** Anyone can join, and an open page hears whenever something is saved, though not what. The alternative is to admit people only by invitation, in share/joining.stet.
 - **Can two sessions run at once, on two rinks?** No. A club has one series of sessions, so that "the next session" always means one thing.
 
 ## Rules that must always hold
@@ -23,7 +27,7 @@ The brief leaves these open. Each says what the app does today.
 - No pair's second turn is listed ahead of another pair's first. The same goes for third turns and second ones, and so on.
 - Among first turns, pairs left unplayed last time are at the front, in the order in which they were left. The rest go in the order in which they asked.
 - The turns above the line always fit the session, along with those already played. With changeovers and by the clock, each is expected to end by the time that the session does.
-- A turn that comes to the front, or above the line, needs its whole length from the time that's left.
+- A turn that comes to the front, or above the line, needs its whole length from the time that's left, unless it's put back by undoing "Played".
 - The line is drawn at the first turn that doesn't fit. A shorter turn never jumps it.
 - The music that's marked played never adds up to more than the session's minutes.
 

@@ -14,11 +14,14 @@ NOTES.md has the rules, and the questions that the brief left open.
 **Proved for the list that the server sends,** to a session's screen, the schedule and the rinkside. Start at `board_of` in src/board.stet.
 - A coach or a skater in a pair can get any session's list. It has each of that session's turns once and no others, and the earliest unfinished session has the carried turns too.
 - No pair's second turn is ahead of another pair's first, and so on for later turns.
-- A pair that was left unplayed is at the front: only other such pairs' first turns are ahead of its first.
+- A pair with a carried turn is at the front: only other carried first turns are ahead of its first.
 - The turns above the line, with those already played, fit the session's minutes. Each has a time within the session, a changeover after the one before, and ends by the time that the session does.
 - The front turn begins as early as the music played, the marks, its request, any hold on it and the clock allow. The line is at the first turn that then couldn't end in time.
 
-Times are in whole seconds, and the front turn's may be in the past, since it's taken to be on the ice. A hold keeps it from beginning before it got there. Setting the hold, which every change ends with (src/on_ice.stet), is only tested. Within a round, carried turns and then the rest are proved to go by their ids. That those follow the order in which turns were left or asked for is only tested. So is that no two unfinished sessions start at once, which "the earliest" relies on.
+Times are in whole seconds, and the front turn's may be in the past, since it's taken to be on the ice. A hold keeps it from beginning before it got there. Within a round, carried turns and then the rest are proved to go by their ids. The list also relies on these, which are only tested:
+- The hold is set when it should be, and to the right time.
+- Ids follow the order in which turns were left or asked for. That's what puts a pair that had no turn ahead of one that only missed its second.
+- No two unfinished sessions start at once, so one is the earliest.
 
 **Proved for every change that the server can make** (src/rules.stet), and checked as each is saved.
 - Only a session's own coach marks a turn or undoes a mark, and only until it's finished. A turn can't be moved to another session to get round that, and a carried one can only be marked in the next.
@@ -39,13 +42,13 @@ That covers the calls that src/privacy.stet lists. One that's added later can't 
 
 **Checked on every change, but not proved.** The music that's played fits its session. A turn isn't carried twice. Nobody is in two pairs.
 
-**Only tested.** That visitors are refused, that only coaches see accounts and email addresses, which buttons each person is offered, the history and the shares, the other rules in NOTES.md, two people acting at once, crashes, and everything on the page.
+**Only tested.** That visitors are refused, that only coaches see accounts and email addresses, which buttons each person is offered, which sessions the schedule and the rinkside show, the history and the shares, the other rules in NOTES.md, two people acting at once, crashes, and everything on the page.
 
 The proofs take Stet's store to work as its authors say, and cover the calls that end without a panic.
 
 ## The code
 
-Start at src/turn.stet, src/order.stet and src/lineup.stet. src/state.stet has the tables, which are private to it, and src/access.stet says who may read them. src/board_claims.stet and src/privacy.stet are only for proofs. The other files in src/ export what the screens in site/src/ call, and share/ has what both sides need. Run `stet accept` after changing a saved type.
+Start at src/turn.stet, src/order.stet and src/lineup.stet. src/state.stet has the tables, which are private to it, src/access.stet says who may read them, and src/on_ice.stet keeps track of when the front turn can have begun. src/board_claims.stet and src/privacy.stet are only for proofs. The other files in src/ export what the screens in site/src/ call, and share/ has what both sides need. Run `stet accept` after changing a saved type.
 
 The page uses Stet's look, data table, dialogs, menus, toasts, MultiSelect and icons. It leaves out these parts:
 - The data table, for the running order, which has a line across it and mustn't be re-sorted.
