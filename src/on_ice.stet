@@ -29,6 +29,8 @@ fn State.front(self, now: Moment) -> Front? {
 // Every change ends with this. A turn that it brought to the front, or above the line, begins no
 // earlier than now, and one that was there already begins no earlier than it did.
 fn State.hold_front(edit self, before: State, now: Moment) {
+  claim identical(self, State { ..old self, hold: @hold })
+
   // Undoing "Played" says that the pair hadn't finished, so their time is put back.
   if not @turns.all_old_rows(before.turns, turn => turn.outcome is not :played) { return }
 

@@ -131,7 +131,16 @@ pub fn State.remove_waiting_turns_of(edit self, pair_id: Str) {
 }
 
 fn State.remove_waiting_turns(edit self, ids: [Text]) {
-  for id in ids {
+  spec original = self
+  for done, id in ids {
+    invariant every key: Text {
+      if ids[..done].has(key) and original.turns.row(key)?.outcome == :waiting {
+        @turns.row(key) is none
+      } else {
+        @turns.row(key) == original.turns.row(key)
+      }
+    }
+
     if @turns.get(id)?.outcome == :waiting { @turns.remove(id) }
   }
 }
