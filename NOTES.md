@@ -1,16 +1,10 @@
 # Notes
 
 ## Open questions
-The brief leaves these open. Each says what the app does today.
+The brief and its tickets leave these open. Each says what the app does today.
 
-- **Is a pair "left unplayed" if it skated once, and only missed its second turn?** That turn is carried too. It goes behind the pairs that missed their first turn, and ahead of new requests. A pair that passed its first turn is treated just like one that played it. So asking for extra turns pays: with room for three turns, three pairs that always ask for two skate in five sessions out of six, and a pair that asks for one skates in three. The alternative is to put only pairs that had no turn at the front, and other carried turns behind the new first turns.
-- **May a pair withdraw or change the turn that it's skating?** Yes, until the coach marks it. Their second turn is then their first. So a pair that skates and withdraws before the mark can be listed again ahead of a pair that hasn't skated, and one that withdraws when it's called avoids a pass. The alternative is to leave that turn to the coach.
-- **Does a request that never had a chance earn priority?** Yes. One that's made in a session's last seconds is carried to the front of the next. The alternative is to close requests earlier.
-- **What if a first turn is asked for while a second is being skated?** It goes to the front and is expected at once, as though the music were stopped. If the coach lets the other pair finish, it may drop below the line. The alternative is a button that says that a turn has begun.
-- **Who is "the coach" in a club that has several?** The one who posted the session. Any other coach can take it over without asking, and is then the only one who can mark it. The alternative is to need its coach's consent, or an admin's.
-- **Do the minutes run by the clock?** Yes, from the session's start. If the music falls behind, expected times slip and the line moves up. The coach can add minutes.
-- **May an outsider tell when the club is busy?** Anyone can join, and an open page hears whenever something is saved, though not what. The alternative is to admit people only by invitation, in share/joining.stet.
-- **Can two sessions run at once, on two rinks?** No. A club has one series of sessions, so that "the next session" always means one thing.
+- **If a session's start is moved, which requests are late?** Those made at or after the start that it has now. So "Restart the clock" puts late requests back in the rotation, and moving the start into the past makes late any that were made since. The alternative is to settle it when the turn is asked for.
+- **May a pair withdraw a turn that it has skated, if that isn't first on the list?** Yes, until the coach marks it, and it then doesn't count as their latest turn. That can happen if they skate out of order, or a late first turn goes ahead of theirs. The alternative is to leave every withdrawal to the coach once a session has started.
 
 ## Rules that must always hold
 
@@ -21,11 +15,19 @@ The brief leaves these open. Each says what the app does today.
 - A coach sees all that, and people's email addresses. Only a coach makes pairs, posts sessions, or handles requests for any pair.
 - Only a session's own coach changes, cancels or finishes it.
 - Only a session's own coach marks a turn played or passed, or takes a mark back.
+- While a session's turns can be marked, only a coach withdraws the first waiting turn on its list, whether that's above or below the line. A skater is told to ask the coach to mark it as passed.
 - An admin is a coach who also gives out roles.
 
 ### The list
 - No pair's second turn is listed ahead of another pair's first. The same goes for third turns and second ones, and so on.
-- Among first turns, pairs left unplayed last time are at the front, in the order in which they were left. The rest go in the order in which they asked.
+- A round is everyone's first turns, or everyone's second turns, and so on. Every round takes the pairs in the same order:
+  1. Pairs left unplayed last time, in the order in which they were left. Such a pair had a turn carried, and had none played or passed in the session that it was carried from. It loses this place only by withdrawing all its carried turns.
+  2. Pairs that have never had a turn played or passed in a finished session, in the order in which they asked.
+  3. The rest, starting with the pair whose latest turn was longest ago.
+- A pair's latest turn is its last played or passed turn in a finished session. The session that was finished earlier is longer ago. Within one session, the turn that was listed earlier is, whatever order the coach marked them in.
+- But a turn that's asked for at or after its session's start goes to the back of its round, in the order asked. A carried turn is never late in this way.
+- Among first turns, a pair that was left unplayed, and keeps a carried turn, is ahead of every pair that wasn't.
+- Among pairs that have had a turn before, and ask before the start, asking sooner gains nothing.
 - The turns above the line always fit the session, along with those already played. With changeovers and by the clock, each is expected to end by the time that the session does.
 - A turn that comes to the front, or above the line, needs its whole length from the time that's left, unless it's put back by undoing "Played".
 - The line is drawn at the first turn that doesn't fit. A shorter turn never jumps it.
@@ -34,18 +36,27 @@ The brief leaves these open. Each says what the app does today.
 ### From one session to the next
 - Every turn that's still waiting when a session is finished is carried into the next, once.
 - A carried turn belongs to the pair that missed it, and no turn ever passes to another pair.
-- A turn passed by choice earns no priority. It's never carried, and it counts as that pair's turn.
-- A finished session and its turns never change.
+- A turn passed by choice earns no priority. It's never carried, and it gives the pair the same place in later sessions as playing it.
+- Canceling a session changes nobody's place.
+- A finished session, its turns and their order never change.
 - Nobody is in two pairs at once.
 
 ## Other rules
+- Anyone may join, and an open page may hear that something was saved, though not what.
+- A club has one series of sessions, so that "the next session" always means one thing.
+- A session's coach is whoever posted it or took it over, and any coach may take over without asking.
+- A session's minutes run by the clock, from its start. If the music falls behind, expected times slip and the line moves up. The coach can add minutes.
+- A request in a session's last seconds counts like any other.
+- A late first turn goes ahead of a second turn that's being skated, and is expected at once.
 - A pair has a name that no other has, and up to two accounts. It may have none, and a coach then makes its requests.
 - A run-through is up to 5:00 long, and a session has 5 to 720 minutes. So any one turn fits an empty session.
 - A session may leave a changeover between turns, which counts toward the line.
 - A session can't be posted or moved so that it's already over, is more than two years away, or overlaps one that isn't finished. If one of a weekly series would be, none is posted.
 - "Start now" moves the next session's start to the present, and keeps its minutes.
 - A pair can't ask for another turn while it has four waiting in that session, or once the music time is over.
-- A turn keeps its place when its music is changed. Withdrawing it gives up that place, even if it was carried.
+- A turn keeps its place when its music is changed, which a skater can do even while it's being called.
+- When a turn is withdrawn, the pair's later turns each move up a round. A pair that has never had a turn is placed by the earliest request that it still has.
+- A waiting turn is labeled "Left unplayed last time" if that's what gave it its place, and "Carried over" if it was carried. In a finished session and in the totals, "Left unplayed" is any turn that wasn't reached.
 - The next session's front turn is taken to be on the ice since the last mark, or since it got to the front and above the line if that's later. Times slip only once it's overdue. In any other session, nobody has begun.
 - Undoing "Played" puts the pair back on the ice, with the time that they had. After "Passed" is undone, they start afresh.
 - Retiring a pair withdraws its waiting turns and frees its skaters. Its past turns stay.
