@@ -234,3 +234,20 @@ pub fn State.turn_to_change(self, member: Member, id: Str) -> Turn {
   @check_speaks_for(member, saved.pair_id)
   saved
 }
+
+// Otherwise a pair could skate and withdraw before the coach's mark, and that turn wouldn't count.
+pub fn State.turn_to_withdraw(self, member: Member, id: Str, now: Moment) -> Turn {
+  saved = @turn_to_change(member, id)
+  if not member.is_coach and @called_turn_id(now) == id {
+    fail calls.forbidden("That turn is being called. Ask the coach to mark it as passed.")
+  }
+
+  saved
+}
+
+// While a session's turns can be marked, the first waiting turn on its list is being called.
+fn State.called_turn_id(self, now: Moment) -> Text? {
+  session_id = try @sessions.all_by(it => it.open).limit(1).keys().first()
+  if now < (try @sessions.get(session_id)).details.time.starts { return none }
+  in_rounds(@listed_turns(session_id)).filter(it => it.turn.outcome is :waiting).first()?.turn.id
+}

@@ -34,6 +34,7 @@ pub data ListedTurn {
   is_carried: Bool,
   is_mine: Bool,
   may_change: Bool,
+  may_withdraw: Bool,
   may_mark: Bool,
   may_undo: Bool,
 }
@@ -110,14 +111,15 @@ pub fn board_of(db: State, member: Member, id: Str, now: Moment) -> Board {
     every entry in in_rounds(turns) { db.saved_pair(entry.turn.pair_id) is not none }
   }
 
-  is_marking = member.runs(session) and stage is not :upcoming and db.is_next(member, id)
+  can_be_marked = stage is not :upcoming and db.is_next(member, id)
+  is_marking = member.runs(session) and can_be_marked
   var above = List<ListedTurn>(), below = List<ListedTurn>()
   for i, entry in lineup.waiting {
     invariant above.size == min(i, lineup.starts.size)
     invariant shows_all(db, above + below, lineup.waiting[..i])
     invariant every j in 0..above.size { above[j].at == time.starts + 1s * lineup.starts[j] }
 
-    shown = listed(db, member, entry, turns, is_marking)
+    shown = listed(db, member, entry, turns, is_marking, is_called: can_be_marked and i == 0)
     match lineup.starts.get(i) {
       some(start) => above.push(ListedTurn { ..shown, at: time.after(start) })
       none => below.push(shown)
@@ -151,12 +153,20 @@ fn stage_of(session: Session, now: Moment) -> Stage {
   if now < session.details.time.ends() { :under_way } else { :out_of_time }
 }
 
-fn listed(db: State, member: Member, entry: Entry, turns: [Turn], is_marking: Bool) -> ListedTurn {
+fn listed(
+  db: State,
+  member: Member,
+  entry: Entry,
+  turns: [Turn],
+  is_marking: Bool,
+  is_called: Bool = false,
+) -> ListedTurn {
   claim succeeds == (db.saved_pair(entry.turn.pair_id) is not none)
   claim if succeeds { result.shows(db, entry) }
 
   Entry { turn, round } = entry
   pair = db.pair(member, turn.pair_id)
+  may_change = member.speaks_for(pair) and turn.outcome is :waiting
   ListedTurn {
     card: TurnCard(turn),
     pair: pair.name,
@@ -164,7 +174,8 @@ fn listed(db: State, member: Member, entry: Entry, turns: [Turn], is_marking: Bo
     at: turn.marked_at,
     is_carried: turn.carried_from is not none,
     is_mine: member.skates_in(pair),
-    may_change: member.speaks_for(pair) and turn.outcome is :waiting,
+    may_change,
+    may_withdraw: may_change and (member.is_coach or not is_called),
     may_mark: is_marking and is_next_of_pair(turns, turn),
     may_undo: is_marking and is_last_marked_of_pair(turns, turn) and not pair.is_retired,
   }

@@ -73,6 +73,10 @@ pub fn card_of(who: TestClient, session_id: Str, wanted: Str) -> TurnCard {
     else panic("that turn isn't listed")
 }
 
+pub fn withdraw_turn(who: TestClient, session_id: Str, wanted: Str) {
+  who.send(Server.requests.withdraw(Seen.of(card_of(who, session_id, wanted))))
+}
+
 pub fn mark_as(who: TestClient, session_id: Str, wanted: Str, chosen: Mark) {
   who.send(Server.marks.mark(session_id, Seen.of(card_of(who, session_id, wanted)), chosen))
 }

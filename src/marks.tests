@@ -221,13 +221,13 @@ test "a double click marks just one turn" with test_tabs {
 
 test "a mark that's overtaken by a withdrawal is refused, and the coach is told" with test_tabs {
   play(() => {
-    cora = new_coach()
+    (cora, dan) = (new_coach(), new_coach("Dan"))
     (ann, id) = (new_skater(cora, "Ann", "A"), new_session(cora, 0m))
     for _ in 0..2 { request(ann.client, id, ann.pair_id) }
     tab = cora.open_tab("/sessions/{id}")
     tab.set_network(:late_request(2s))
     tab.click("Played: A, turn 1")
-    ann.client.send(Server.requests.withdraw(Seen.of(card_of(cora, id, "A1"))))
+    dan.send(Server.requests.withdraw(Seen.of(card_of(cora, id, "A1"))))
     expect becomes_true(5s, () => tab.has_text(css("body"), "That turn has been withdrawn."))
     expect list_of(cora, id) == "A1 |"
   })

@@ -59,7 +59,7 @@ pub fn outsider_is_refused(
       :recent_music(id) => _ = requests.recent_music(user, db, id)
       :request(id, pair_id, music) => requests.add(user, edit db, edit tx, id, pair_id, music)
       :change_request(id, edited) => _ = requests.change(user, edit db, id, edited)
-      :withdraw(seen) => requests.withdraw(user, edit db, seen)
+      :withdraw(seen) => requests.withdraw(user, edit db, edit tx, seen)
     }
   } catch failure {
     return failure is CallError(refusal)

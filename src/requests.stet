@@ -39,9 +39,9 @@ export mutation change(user: User, edit db: State, id: Text, edited: Edit<Music>
   music
 }
 
-export mutation withdraw(user: User, edit db: State, seen: Seen<TurnCard>) {
+export mutation withdraw(user: User, edit db: State, edit tx: Tx, seen: Seen<TurnCard>) {
   id = seen.value.id
-  seen.check_unchanged(TurnCard(db.turn_to_change(db.member(user), id)))
+  seen.check_unchanged(TurnCard(db.turn_to_withdraw(db.member(user), id, tx.now)))
   db.remove_turn(id)
 }
 

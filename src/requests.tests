@@ -1,12 +1,14 @@
 import test_tabs { css }
-import server/scenarios { wait }
+import server/scenarios { TestClient, becomes_true, wait }
 import ./account { joined }
 import ./club {
-  card_of, free_dance, list_of, mark_as, new_coach, new_session, new_skater, request, retire_pair,
+  Skater, card_of, finish_session, free_dance, list_of, mark_as, new_coach, new_pair, new_session,
+  new_skater, request, retire_pair, withdraw_turn,
 }
 import ./main { play }
 import ./pairs { PairDetails }
 import ./people { invited }
+import ./sessions
 
 with scenarios
 
@@ -97,7 +99,109 @@ test "a program is suggested once, with its latest length" {
   })
 }
 
+// ## The turn that's being called
+
+const ask_the_coach = "That turn is being called. Ask the coach to mark it as passed."
+
+// Ten minutes from 10:00, for which the requests are A, A, B. Returns A's skater, and its id.
+fn a_then_b(coach: TestClient) -> (Skater, Text) {
+  (ann, id) = (new_skater(coach, "Ann", "A"), new_session(coach, 1h))
+  for pair_id in [ann.pair_id, ann.pair_id, new_pair(coach, "B")] { request(coach, id, pair_id) }
+  (ann, id)
+}
+
+// The waiting turns that they're offered the withdrawal of.
+fn may_withdraw(who: TestClient, id: Str) -> Text {
+  shown = who.send(Server.board.of_session(id))
+  (shown.above + shown.below)
+    .filter(it => it.may_withdraw)
+    .map(it => "{it.pair}{it.round}")
+    .join(" ")
+}
+
+test "a skater can't withdraw the first waiting turn, above or below the line" {
+  play(() => {
+    cora = new_coach()
+    (ann, id) = a_then_b(cora)
+    (delay, list) = each((60m, "A1 B1 A2 |"), (2h, "| A1 B1 A2"))
+    wait(delay)
+    expect may_withdraw(ann.client, id) == "A2"
+    expect withdraw_turn(ann.client, id, "A1") fails e and e.message == ask_the_coach
+    expect list_of(cora, id) == list
+
+    withdraw_turn(ann.client, id, "A2")
+    first = card_of(cora, id, "A1")
+    _ = ann.client.send(Server.requests.change(first.id, Edit.of(first.music, free_dance(200))))
+    expect card_of(cora, id, "A1").music == free_dance(200)
+
+    coach = if each(true, false) { copy cora } else { new_coach("Dan") }
+    expect may_withdraw(coach, id) == "A1 B1"
+    withdraw_turn(coach, id, "A1")
+    expect may_withdraw(coach, id) == "B1"
+  })
+}
+
+test "a skater can withdraw the first turn before the start, or while an earlier session is open" {
+  play(() => {
+    cora = new_coach()
+    (ann, id) = a_then_b(cora)
+    if each(true, false) {
+      _ = new_session(cora, 0m)
+      wait(1h)
+    }
+
+    expect may_withdraw(ann.client, id) == "A1 A2"
+    withdraw_turn(ann.client, id, "A1")
+    expect list_of(cora, id) == "A1 B1 |"
+  })
+}
+
+test "a second turn is called once it's first on the list, and so is a carried one" {
+  play(() => {
+    cora = new_coach()
+    (ann, id) = a_then_b(cora)
+    wait(1h)
+    mark_as(cora, id, "A1", :played)
+    expect may_withdraw(ann.client, id) == "A2"
+    mark_as(cora, id, "B1", :passed)
+    expect withdraw_turn(ann.client, id, "A2") fails e and e.message == ask_the_coach
+
+    finish_session(cora, id)
+    next = new_session(cora, 2h)
+    expect may_withdraw(ann.client, next) == "A1"
+    cora.send(Server.sessions.start_now(next))
+    expect may_withdraw(ann.client, next) == ""
+    expect withdraw_turn(ann.client, next, "A1") fails e and e.message == ask_the_coach
+  })
+}
+
 // ## Through the page
+
+test "a skater's menu has no withdrawal for the turn that's being called" with test_tabs {
+  play(() => {
+    (ann, id) = a_then_b(new_coach())
+    wait(1h)
+    tab = ann.client.open_tab("/sessions/{id}")
+    (round, is_offered) = each((1, false), (2, true))
+    tab.click("More for A, turn {round}")
+    expect tab.is_visible("Change the music") and tab.is_visible("Withdraw the turn") == is_offered
+  })
+}
+
+test "a skater who confirms a withdrawal after the start is told to ask the coach" with test_tabs {
+  play(() => {
+    cora = new_coach()
+    (ann, id) = a_then_b(cora)
+    tab = ann.client.open_tab("/sessions/{id}")
+    tab.click("More for A, turn 1")
+    tab.click("Withdraw the turn")
+    cora.send(Server.sessions.start_now(id))
+    wait(3s)
+    tab.click("Withdraw")
+    expect becomes_true(5s, () => tab.has_text(css("body"), ask_the_coach))
+    expect list_of(cora, id) == "A1 B1 A2 |"
+  })
+}
 
 test "a skater requests a turn, repeats it, changes one and withdraws the other" with test_tabs {
   play(() => {

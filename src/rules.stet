@@ -41,6 +41,14 @@ pub State is saved_state.Stored {
     kept_turns = tx.keeps_rule("only its pair or a coach changes a turn", only_own_turns)
     proved require kept_turns
 
+    keeps_called_turn = is_coach or turns.all_changes(before.turns, (id, _, now) => {
+      now is not none or before.called_turn_id(tx.now) != id
+    })
+
+    kept_called =
+      tx.keeps_rule("only a coach withdraws the turn that's being called", keeps_called_turn)
+    proved require kept_called
+
     only_own_marks = turns.all_changes(before.turns, (_, was, now) => {
       may_mark(before, tx.user_id, is_coach, was) and may_mark(before, tx.user_id, is_coach, now)
     })

@@ -13,7 +13,7 @@ import server/store
 import ../share/music_time { MusicTime }
 import ../share/session_details { SessionDetails }
 import ./lineup { line_up }
-import ./order { has_carried_first }
+import ./order { has_carried_first, in_rounds }
 import ./roles
 import ./roles { Role }
 import ./turn { Turn, played_seconds }

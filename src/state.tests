@@ -70,13 +70,30 @@ test "a finished session never changes" {
     == "a finished session never changes"
 }
 
+fn before_the_start() -> State {
+  var sample = sample_state(), monday = coras_session()
+  monday.details.time.starts += 1ms
+  sample.put_session("monday", monday)
+  sample
+}
+
 test "only its pair or a coach changes a turn" {
   rule = "only its pair or a coach changes a turn"
-  expect broken_by(each("ann", "dan"), db => db.remove_turn("a1")) is none
+  expect broken_in(before_the_start(), each("ann", "dan"), db => db.remove_turn("a1")) is none
   expect broken_by("bo", db => db.remove_turn("a1")) == rule
   expect broken_by("bo", db => db.add_turn(sample_turn("a2"))) == rule
   expect broken_by(each("ann", "bo"), db => db.put_turn("a1", sample_turn("b1"))) == rule
   expect broken_by("cy", db => db.add_turn(sample_turn("c1"))) == rule
+}
+
+test "only a coach withdraws the turn that's being called" {
+  var before = sample_state()
+  before.add_turn(sample_turn("a2"))
+  expect broken_in(before, "ann", db => db.remove_turn("a1"))
+    == "only a coach withdraws the turn that's being called"
+  expect broken_in(before, "ann", db => db.remove_turn("a2")) is none
+  expect broken_in(before, "ann", db => db.put_turn("a1", sample_turn("a1", 200))) is none
+  expect broken_in(before, each("cora", "dan"), db => db.remove_turn("a1")) is none
 }
 
 test "only an unfinished session's coach marks a turn" {

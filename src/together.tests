@@ -27,19 +27,35 @@ test "of six requests that a pair sends at once, four are listed" {
 
 test "if a turn is played, passed, withdrawn and carried at once, just one of those happens" {
   play(() => {
-    cora = new_coach()
-    (ann, id, next) = (new_skater(cora, "Ann", "A"), new_session(cora, 0m), new_session(cora, 24h))
-    request(cora, id, ann.pair_id)
+    (cora, dan) = (new_coach(), new_coach("Dan"))
+    (id, next) = (new_session(cora, 0m), new_session(cora, 24h))
+    request(cora, id, new_pair(cora, "A"))
     (turn, session) = (Seen.of(card_of(cora, id, "A1")), seen_session(cora, id))
     replies = simulate(only: [], () => tasks.map_index(4, i => match i {
       0 => cora.post_call(Server.closing.finish(session))
       1 => cora.post_call(Server.marks.mark(id, turn, :played))
       2 => cora.post_call(Server.marks.mark(id, turn, :passed))
-      else => ann.client.post_call(Server.requests.withdraw(turn))
+      else => dan.post_call(Server.requests.withdraw(turn))
     }))
 
     expect replies.count(reply => reply.status() == 200) == 1
     expect list_of(cora, next) == if replies[0].status() == 200 { "A1 |" } else { "|" }
+  })
+}
+
+test "a skater who withdraws as the turn ahead is marked is either in time, or still listed" {
+  play(() => {
+    cora = new_coach()
+    (bo, id) = (new_skater(cora, "Bo", "B"), new_session(cora, 0m))
+    for pair_id in [new_pair(cora, "A"), bo.pair_id] { request(cora, id, pair_id) }
+    (ahead, own) = (Seen.of(card_of(cora, id, "A1")), Seen.of(card_of(cora, id, "B1")))
+    replies = simulate(only: [], () => tasks.map_index(2, i => match i {
+      0 => cora.post_call(Server.marks.mark(id, ahead, :played))
+      else => bo.client.post_call(Server.requests.withdraw(own))
+    }))
+
+    expect replies[0].status() == 200
+    expect (replies[1].status(), list_of(cora, id)[..]) is (200, "|") | (403, "B1 |")
   })
 }
 

@@ -60,7 +60,9 @@ pub view TurnActions(session_id: Text, listed: ListedTurn, is_front: Bool) {
         <menus.MenuItem on.click={mark(:passed)}>"Mark as passed"</menus.MenuItem>
       }
       <menus.MenuItem on.click={@is_changing = true}>"Change the music"</menus.MenuItem>
-      <menus.MenuItem on.click={withdraw()}>"Withdraw the turn"</menus.MenuItem>
+      if listed.may_withdraw {
+        <menus.MenuItem on.click={withdraw()}>"Withdraw the turn"</menus.MenuItem>
+      }
     </menus.Menu>
   }
   if @is_changing {
