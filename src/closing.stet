@@ -2,7 +2,7 @@
 import calls { Seen }
 import server/backend { Tx, User }
 import ./board { SessionCard }
-import ./order { in_rounds }
+import ./order { as_listed }
 import ./state { Member, Session, State }
 import ./turn { Turn }
 
@@ -31,6 +31,7 @@ export mutation finish(user: User, edit db: State, edit tx: Tx, seen: Seen<Sessi
   }
 
   carry(edit db, edit tx, coach, id, missed_ids)
+  db.rotate(as_listed(turns))
   db.put_session(id, Session { ..session, is_finished: true })
 }
 
@@ -44,10 +45,7 @@ fn waiting_ids(turns: [Turn]) -> List<Text> {
     any turn in turns { turn.id == id and turn.outcome is :waiting }
   }
 
-  in_rounds(turns)
-    .map(entry => entry.turn)
-    .filter(turn => turn.outcome is :waiting)
-    .map(turn => turn.id)
+  as_listed(turns).filter(turn => turn.outcome is :waiting).map(turn => turn.id)
 }
 
 // New ids sort in the order that they're made, so whoever was nearest the front stays there.

@@ -60,6 +60,8 @@ pub fn in_rounds(turns: [Turn]) -> List<Entry> {
   listed
 }
 
+pub fn as_listed(turns: [Turn]) -> List<Turn> { in_rounds(turns).map(entry => entry.turn) }
+
 // Gives each turn its round. The claims here are what the proofs above rest on.
 fn numbered(turns: [Turn]) -> List<Entry> {
   claim identical(result.map(entry => entry.turn), turns)

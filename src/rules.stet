@@ -13,7 +13,7 @@ pub State is saved_state.Stored {
 
   // `was` is none for a row that's being added, and `now` for one that's being removed.
   fn rules(before: State, after: State, edit tx: saved_state.Tx) {
-    State { names, pairs, sessions, turns, hold: _ } = after
+    State { names, pairs, sessions, turns, hold: _, rotation } = after
     is_coach = roles.is_coach(tx.role)
 
     only_own_name = names.all_changes(before.names, (member_id, _, _) => member_id == tx.user_id)
@@ -108,6 +108,14 @@ pub State is saved_state.Stored {
     })
 
     tx.guard_rule("finishing carries each waiting turn, once", all_carried and none_left)
+
+    // The server fills in an empty rotation as it starts.
+    may_rotate = not sessions.all_changes(before.sessions, (_, _, now) => now?.is_finished != true)
+      or (tx.user_id == "" and before.rotation.size() == 0)
+    same_rotation = rotation.all_changes(before.rotation, (_, _, _) => false)
+    kept_rotation =
+      tx.keeps_rule("only finishing a session changes the rotation", same_rotation or may_rotate)
+    proved require kept_rotation
 
     // These proofs rest on what `invariants` has made sure of.
     if not tx.skips_proof {

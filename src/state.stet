@@ -2,6 +2,7 @@
 // what.
 part access
 part on_ice
+part rotation
 part rules
 
 import calls
@@ -13,7 +14,7 @@ import server/store
 import ../share/music_time { MusicTime }
 import ../share/session_details { SessionDetails }
 import ./lineup { line_up }
-import ./order { has_carried_first, in_rounds }
+import ./order { as_listed, has_carried_first, in_rounds }
 import ./roles
 import ./roles { Role }
 import ./turn { Turn, played_seconds }
@@ -77,6 +78,10 @@ pub type State {
   sessions: store.Table<Text, Session, store.InMemory, SessionIndexes> = store.Table(),
   turns: store.Table<Text, Turn, store.InMemory, TurnIndexes> = store.Table(),
   hold: Hold? = none,  // Only the next session needs one.
+
+  // By pair id, for those that have had a turn played or passed in a finished session. The lower
+  // the number, the longer ago the pair's latest turn was.
+  rotation: store.Table<Text, Int> = store.Table(),
 }
 
 pub State is store.Tables

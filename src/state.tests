@@ -216,3 +216,18 @@ test "a turn's pair exists" {
   expect broken_by("cora", db => db.pairs.remove("b")) == "a turn's pair exists"
   expect broken_by("cora", db => db.pairs.remove("c")) is none
 }
+
+test "only finishing a session changes the rotation" {
+  rule = "only finishing a session changes the rotation"
+  var before = sample_state()
+  expect broken_in(before, "", db => db.rotation.put("b", 1)) is none
+  expect broken_in(before, each("ann", "cora"), db => db.rotation.put("b", 1)) == rule
+  before.rotation.put("b", 1)
+  expect broken_in(before, each("", "cora"), db => db.rotation.remove("b")) == rule
+  finishing = broken_in(before, "cora", db => {
+    carry(edit db, "a1")
+    db.rotation.put("b", 2)
+  })
+
+  expect finishing is none
+}
