@@ -150,9 +150,9 @@ pub fn State.turns_in(self, _member: Member, session_id: Str) -> List<Turn> {
   @listed_turns(session_id)
 }
 
-// A session's turns in order of priority: those that were carried into it, in the order in which
-// they were left, and then its own as they were asked for. A later turn has a greater id.
-fn State.listed_turns(self, session_id: Str) -> List<Turn> {
+// A session's turns: those that were carried into it, in the order in which they were left, and
+// then its own as they were asked for. A later turn has a greater id.
+fn State.turns_as_asked(self, session_id: Str) -> List<Turn> {
   claim has_carried_first(result)
   claim every j in 0..result.size {
     every i in 0..j {

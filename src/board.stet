@@ -6,7 +6,7 @@ import ../share/music { Music }
 import ../share/session_details { SessionDetails }
 import ./account
 import ./lineup { Lineup, line_up, total_seconds }
-import ./order { Entry, has_owed_pairs_first, in_rounds }
+import ./order { Entry, in_rounds }
 import ./state { Member, Session, State }
 import ./turn { Outcome, Turn, is_last_marked_of_pair, is_next_of_pair, played_seconds }
 
@@ -92,14 +92,14 @@ pub fn board_of(db: State, member: Member, id: Str, now: Moment) -> Board {
     result.seconds_planned() <= result.session.details.time.minutes * 60
   }
 
-  // No waiting turn is left off, and a pair that was left unplayed last time is at the front.
+  // No waiting turn is left off.
   claim every key: Text {
     if succeeds
         and db.is_valid()
         and db.saved_turn(key) is some(saved)
         and saved.outcome is :waiting
         and db.is_listed_in(saved, id) {
-      result.has_in_place(db, saved)
+      result.has_waiting(saved)
     }
   }
 

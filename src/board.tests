@@ -17,8 +17,8 @@ fn full_session(coach: TestClient) -> (TestClient, Text) {
   (a, bo, c) = (new_pair(coach, "A"), new_skater(coach, "Bo", "B"), new_pair(coach, "C"))
   request(coach, id, a, 170)
   request(coach, id, bo.pair_id, 240)
-  request(coach, id, bo.pair_id, 150)
-  request(coach, id, a, 30)
+  request(coach, id, bo.pair_id, 30)
+  request(coach, id, a, 150)
   request(coach, id, c, 100)
   (bo.client, id)
 }
@@ -31,7 +31,7 @@ test "a skater sees the order, the times, the line and their own turns" {
     expect tab.texts(css(".above .name > *")) == ["A", "B", "You", "C"]
     expect tab.texts(css(".above .when")) == ["10:00 AM", "10:03 AM", "10:07 AM"]
     expect tab.texts(css(".line")) == ["Time runs out at 10:12 AM"]
-    expect tab.texts(css(".below .name > *")) == ["B", "You", "Second turn", "A", "Second turn"]
+    expect tab.texts(css(".below .name > *")) == ["A", "Second turn", "B", "You", "Second turn"]
     expect tab.texts(css(".below small")) == ["Free dance · 2:30", "Free dance · 0:30"]
     expect tab.texts(css(".my-turns strong")) == ["10:03 AM", "Below the line"]
     expect tab.is_visible("1 turn before yours")
@@ -71,7 +71,7 @@ test "an open screen follows the coach's marks, and the clock" {
     expect tab.texts(css(".totals dd")) == ["12:00", "2:50", "5:40", "3:00"]
 
     wait(6m)
-    expect tab.texts(css(".below strong")) == ["C", "B", "A"]
+    expect tab.texts(css(".below strong")) == ["C", "A", "B"]
     wait(3m)
     expect tab.is_visible("Time is up") and tab.count(css(".above")) == 0
     expect tab.attribute(css("rect.gone"), "width") == "720"
@@ -87,9 +87,9 @@ test "a finished session shows how each turn went, and the next shows those that
     mark_as(cora, id, "B1", :passed)
     finish_session(cora, id)
     tab = bo.open_tab("/sessions/{id}")
-    expect tab.texts(css(".done strong")) == ["A", "B", "C", "B", "A"]
+    expect tab.texts(css(".done strong")) == ["A", "B", "C", "A", "B"]
     expect tab.texts(css(".done .badge:last-child"))
-      == ["Played", "Passed", "Left unplayed", "Left unplayed", "Played"]
+      == ["Played", "Passed", "Left unplayed", "Played", "Left unplayed"]
     tab.visit("/sessions/{next}")
     expect tab.texts(css(".above .name > *")) == ["C", "Carried over", "B", "You", "Carried over"]
   })
@@ -100,11 +100,11 @@ test "each person is offered just what they may do" {
     (cora, dan) = (new_coach(), new_coach("Dan"))
     (bo, id) = full_session(cora)
     wait(1h)
-    expect offered(cora, id) == "ask ABC, change ABCBA, mark ABC, run true, take over false"
-    expect offered(dan, id) == "ask ABC, change ABCBA, mark , run false, take over true"
+    expect offered(cora, id) == "ask ABC, change ABCAB, mark ABC, run true, take over false"
+    expect offered(dan, id) == "ask ABC, change ABCAB, mark , run false, take over true"
     expect offered(bo, id) == "ask B, change BB, mark , run false, take over false"
     wait(1h)
-    expect offered(cora, id) == "ask , change ABCBA, mark ABC, run true, take over false"
+    expect offered(cora, id) == "ask , change ABCAB, mark ABC, run true, take over false"
     finish_session(cora, id)
     expect offered(dan, id) == "ask , change , mark , run false, take over false"
   })

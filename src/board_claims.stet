@@ -55,32 +55,21 @@ spec fn Board.has_rounds_in_order(self) -> Bool {
   }
 }
 
-spec fn Board.has_in_place(self, db: State, turn: Turn) -> Bool {
+spec fn Board.has_waiting(self, turn: Turn) -> Bool {
   @waiting().any(row => row.card.id == turn.id)
-    and (turn.carried_from is none or @has_at_front(db, turn.pair_id))
-}
-
-// Whether the pair's first turn, if it's waiting, has only carried first turns ahead of it.
-spec fn Board.has_at_front(self, db: State, pair_id: Str) -> Bool {
-  rows = @waiting()
-  every j in 0..rows.size {
-    if rows[j].round == 1 and db.saved_turn(rows[j].card.id)?.pair_id == pair_id {
-      every i in 0..=j { rows[i].round == 1 and rows[i].is_carried }
-    }
-  }
 }
 
 // ## Lemmas
 
 proof fn waiting_turns_are_placed(db: State, shown: Board, turns: [Turn], listed: [Entry]) {
-  require is_permutation(listed.map(entry => entry.turn), turns), has_owed_pairs_first(listed)
+  require is_permutation(listed.map(entry => entry.turn), turns)
   require shows_all(db, shown.waiting(), listed.filter(it => it.turn.outcome is :waiting))
   require if db.is_valid() {
     every turn in turns { db.saved_turn(turn.id) == turn }
   }
 
   claim every turn in turns {
-    if db.is_valid() and turn.outcome is :waiting { shown.has_in_place(db, turn) }
+    if db.is_valid() and turn.outcome is :waiting { shown.has_waiting(turn) }
   }
 }
 

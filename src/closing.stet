@@ -31,8 +31,9 @@ export mutation finish(user: User, edit db: State, edit tx: Tx, seen: Seen<Sessi
   }
 
   carry(edit db, edit tx, coach, id, missed_ids)
-  db.rotate(as_listed(turns))
-  db.put_session(id, Session { ..session, is_finished: true })
+  listed = as_listed(turns)
+  db.rotate(listed)
+  db.put_session(id, Session { ..session, is_finished: true, listed_ids: listed.map(it => it.id) })
 }
 
 // In the order in which they're listed.
@@ -48,7 +49,7 @@ fn waiting_ids(turns: [Turn]) -> List<Text> {
   as_listed(turns).filter(turn => turn.outcome is :waiting).map(turn => turn.id)
 }
 
-// New ids sort in the order that they're made, so whoever was nearest the front stays there.
+// New ids sort in the order that they're made, so each pair's turns stay in their order.
 fn carry(edit db: State, edit tx: Tx, coach: Member, session_id: Str, missed_ids: [Text]) {
   claim if succeeds { changes_just(old db, db, session_id, missed_ids) }
   claim if succeeds {

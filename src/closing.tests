@@ -32,7 +32,7 @@ test "pairs left unplayed go to the front, and a pair that passed doesn't" {
     expect list_of(cora, tuesday) == "E1 B1 C1 |"
     finish_session(cora, monday)
     expect list_of(cora, monday) == "|"
-    expect list_of(cora, tuesday) == "D1 C1 A1 | E1 B1 C2"
+    expect list_of(cora, tuesday) == "D1 C1 E1 | A1 B1 C2"
   })
 }
 

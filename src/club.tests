@@ -67,6 +67,11 @@ pub fn list_of(who: TestClient, session_id: Str) -> Text {
   (shown.above.map(label) + ["|"] + shown.below.map(label)).join(" ")
 }
 
+// The turns that aren't waiting, which in a finished session is all of them.
+pub fn done_of(who: TestClient, session_id: Str) -> Text {
+  who.send(Server.board.of_session(session_id)).done.map(label).join(" ")
+}
+
 pub fn card_of(who: TestClient, session_id: Str, wanted: Str) -> TurnCard {
   shown = who.send(Server.board.of_session(session_id))
   (shown.above + shown.below + shown.done).first_where(it => label(it) == wanted)?.card

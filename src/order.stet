@@ -4,8 +4,8 @@ import ./turn { Turn }
 // `round` is 1 for a pair's first turn of the session, 2 for its second, and so on.
 pub data Entry { turn: Turn, round: Int }
 
-// `turns` are in order of priority: those that were carried, and then the rest as they were asked
-// for. A turn that has been marked still counts, so passing doesn't bring the next one forward.
+// `turns` are in order of priority, which rotation.stet sets. A turn that has been marked still
+// counts, so passing doesn't bring the next one forward.
 pub fn in_rounds(turns: [Turn]) -> List<Entry> {
   // Every turn is listed once, and the rounds come in order.
   claim is_permutation(result.map(entry => entry.turn), turns)
@@ -33,9 +33,6 @@ pub fn in_rounds(turns: [Turn]) -> List<Entry> {
       }
     }
   }
-
-  // A pair that's owed a turn has nobody ahead of its first but other pairs that are owed one.
-  claim if has_carried_first(turns) { has_owed_pairs_first(result) }
 
   var listed = numbered(turns)
   spec unsorted = listed
@@ -95,23 +92,6 @@ pub spec fn has_carried_first(turns: [Turn]) -> Bool {
   every j in 0..turns.size {
     every i in 0..j {
       if turns[j].carried_from is not none { turns[i].carried_from is not none }
-    }
-  }
-}
-
-// Whether the pair has a turn that was carried from the last session.
-spec fn is_owed(entries: [Entry], pair_id: Str) -> Bool {
-  any entry in entries {
-    entry.turn.pair_id == pair_id and entry.turn.carried_from is not none
-  }
-}
-
-pub spec fn has_owed_pairs_first(entries: [Entry]) -> Bool {
-  every j in 0..entries.size {
-    if entries[j].round == 1 and is_owed(entries, entries[j].turn.pair_id) {
-      every i in 0..=j {
-        entries[i].round == 1 and entries[i].turn.carried_from is not none
-      }
     }
   }
 }

@@ -1,5 +1,71 @@
-// What the finished sessions say about whose turn it is.
+// Whose turn it is: the order in which each round takes the pairs.
 part of state
+
+// A session's turns in order of priority.
+fn State.listed_turns(self, session_id: Str) -> List<Turn> {
+  starts = @open_session_start(session_id) else return @finished_turns(session_id)
+  turns = @turns_as_asked(session_id)
+  (left, asked) = (@left_unplayed(turns), first_places(turns))
+  turns.sorted_by(turn => @rank(turn, starts, left, asked))
+}
+
+fn State.open_session_start(self, id: Str) -> Moment? {
+  session = try @sessions.get(id)
+  if session.is_finished { none } else { session.details.time.starts }
+}
+
+// The lowest goes first, and turns that tie stay as they were asked for.
+fn State.rank(self, turn: Turn, starts: Moment, left: Places, asked: Places) -> (Int, Int) {
+  if turn.is_late(starts) { return (4, 0) }
+  if left.get(turn.pair_id) is some(place) { return (1, place) }
+  if @rotation.get(turn.pair_id) is some(latest) { return (3, latest) }
+  (2, asked.get(turn.pair_id) else panic("it's one of the session's turns"))
+}
+
+// By pair id, where in a list each pair's first turn is.
+type Places = Map<Text, Int>
+
+fn first_places(turns: [Turn]) -> Places {
+  var places = Places()
+  for place, turn in turns { _ = places.get_or_insert(turn.pair_id, place) }
+
+  places
+}
+
+// The pairs that have a carried turn among these, and had none played or passed in the session that
+// it was carried from. Each has the place that it had there, whichever of its turns it has kept.
+fn State.left_unplayed(self, turns: [Turn]) -> Places {
+  var left = Places(), by_session = Map<Text, Places>()
+  for turn in turns {
+    source = @carried_out_of(turn) else continue
+    if not by_session.has(source) { by_session[source] = without_a_turn(@finished_turns(source)) }
+    left[turn.pair_id] = by_session.get(source)?.get(turn.pair_id) else continue
+  }
+
+  left
+}
+
+// The id of the session that a turn was carried from.
+fn State.carried_out_of(self, turn: Turn) -> Text? { @turns.get(try turn.carried_from)?.session_id }
+
+fn without_a_turn(turns: [Turn]) -> Places {
+  var places = first_places(turns)
+  for turn in turns {
+    if turn.is_marked() { _ = places.swap_remove(turn.pair_id) }
+  }
+
+  places
+}
+
+// A finished session keeps the order that it had, though the rotation has moved on.
+fn State.finished_turns(self, session_id: Str) -> List<Turn> {
+  turns = @turns_as_asked(session_id)
+  ids = @sessions.get(session_id)?.listed_ids else return turns
+  var places = Map<Text, Int>()
+  for place, id in ids { places[id] = place }
+
+  turns.sorted_by(turn => places.get(turn.id) else panic("a finished session's turns never change"))
+}
 
 // `listed` is the list of a session that's being finished. Each pair that had a turn in it goes to
 // the back of the rotation, by where its last one was listed.
@@ -19,5 +85,5 @@ pub fn State.fill_in_rotation(edit self) {
     marked.push((@turns_under(id).filter_map(it => it.marked_at).max() else continue, id))
   }
 
-  for (_, id) in marked.sorted() { @rotate(as_listed(@listed_turns(id))) }
+  for (_, id) in marked.sorted() { @rotate(as_listed(@finished_turns(id))) }
 }

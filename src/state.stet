@@ -42,7 +42,15 @@ pub PairIndexes is store.Indexes<Text, Pair> {
   }
 }
 
-pub data Session { coach_id: Text, details: SessionDetails, is_finished: Bool = false }
+pub data Session {
+  coach_id: Text,
+  details: SessionDetails,
+  is_finished: Bool = false,
+
+  // Its turns' ids, as they were listed when it was finished. This is none if that was before there
+  // was a rotation.
+  listed_ids: List<Text>? = none,
+}
 
 pub data SessionIndexes { open: store.Index<Moment>, finished: store.Index<Moment> }
 

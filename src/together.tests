@@ -1,16 +1,18 @@
 // Several people at once, failures, and long runs of sessions.
 import calls { Seen }
 import tasks
-import server/scenarios { kill, start }
+import server/scenarios { TestClient, kill, start }
 import ./account { signed_in }
 import ./closing
 import ./club {
-  card_of, finish_session, free_dance, list_of, mark_as, new_coach, new_pair, new_session,
-  new_skater, request, seen_session,
+  cancel_session, card_of, done_of, finish_session, free_dance, list_of, mark_as, new_coach,
+  new_pair, new_session, new_skater, request, seen_session, withdraw_turn,
 }
 import ./main { play }
 import ./marks { Mark }
 import ./requests
+import ./sessions
+import ./state { PairName }
 
 with scenarios
 
@@ -89,48 +91,127 @@ test "a request that's made after a restart goes behind the earlier ones" {
 
 // ## Against a list that's kept on paper
 
-type Letter = a | b | c
-type Step = ask(Letter) | ask_twice(Letter) | mark(Letter, Mark) | finish
-data Line { pair: Letter, number: Int, is_crossed_out: Bool = false }
+type Letter = a | b | c | d
 
-fn Line.label(self) -> Text { "{@pair.name}{@number}" }
+type Step =
+  | ask(Letter)
+  | ask_twice(Letter)
+  | withdraw(Letter)
+  | mark(Letter, Mark)
+  | start
+  | finish
+  | cancel
 
-// A new turn is written under the last one that has the same number or a lower one.
-fn write_in(edit paper: List<Line>, pair: Letter) {
-  number = paper.count(line => line.pair == pair) + 1
-  paper.insert(paper.count(line => line.number <= number), Line { pair, number })
+// `left_at` is for a carried turn whose pair had none. It's where the pair was on the last list.
+data Line {
+  pair: Letter,
+  is_late: Bool = false,
+  is_carried: Bool = false,
+  left_at: Int? = none,
+  is_crossed_out: Bool = false,
+}
+
+// `lines` are as they were written down. `history` has the pair of each turn that was crossed out
+// on the lists that have been finished.
+data Paper { lines: List<Line> = [], history: List<Letter> = [], has_started: Bool = false }
+
+fn Paper.pair_order(self) -> List<Letter> {
+  left = @lines.filter(it => it.left_at is not none).sorted_by(it => it.left_at else 0)
+  new = @lines.filter(it => not @history.has(it.pair))
+  rest = Letter.all.sorted_by(pair => @history.find_last_where(it => it == pair) else 0)
+  Set.of((left + new).map(it => it.pair) + rest).into_list()
+}
+
+// Goes round the pairs, taking one line from each. Returns each line with its label.
+fn Paper.list(self) -> List<(Text, Line)> {
+  var listed = List<(Text, Line)>()
+  for round in 1..=@lines.size {
+    for pair in @pair_order() {
+      line = @lines.filter(it => it.pair == pair).get(round - 1) else continue
+      if not line.is_late { listed.push(("{pair.name}{round}", line)) }
+    }
+
+    for i, line in @lines {
+      if line.is_late and @lines[..=i].count(it => it.pair == line.pair) == round {
+        listed.push(("{line.pair.name}{round}", line))
+      }
+    }
+  }
+
+  listed
+}
+
+// Where the pair's next turn is written, and its label.
+fn Paper.next_of(self, pair: Letter) -> (Int, Text)? {
+  at = try @lines.find_where(it => it.pair == pair and not it.is_crossed_out)
+  (at, "{pair.name}{@lines[..=at].count(it => it.pair == pair)}")
+}
+
+fn Paper.finished(self) -> Paper {
+  listed = @list().map(it => it.1)
+  had_turns = listed.filter(it => it.is_crossed_out).map(it => it.pair)
+  lines = listed.filter(it => not it.is_crossed_out).map(line => Line {
+    pair: line.pair,
+    is_carried: true,
+    left_at: if had_turns.has(line.pair) {
+      none
+    } else {
+      listed.find_where(it => it.pair == line.pair)
+    },
+  })
+
+  Paper { lines, history: @history + had_turns }
+}
+
+fn start_if_needed(coach: TestClient, id: Str, edit paper: Paper) {
+  if not paper.has_started { coach.send(Server.sessions.start_now(id)) }
+  paper.has_started = true
 }
 
 test "a run of sessions matches the list on paper" (steps: List<Step>) {
   set_time_limit(5m)
   play(() => {
     coach = signed_in("admin")
-    pair_ids = [new_pair(coach, "a"), new_pair(coach, "b"), new_pair(coach, "c")]
-    var id = new_session(coach, 0m, 720), paper = List<Line>()
+    pair_ids = Letter.all.map(pair => new_pair(coach, PairName(pair.name)))
+    var id = new_session(coach, 24h, 720), paper = Paper {}, past = Map<Text, List<Text>>()
     for step in steps {
       match step {
         :ask(pair) | :ask_twice(pair) => for _ in 0..(if step is :ask(_) { 1 } else { 2 }) {
-          if paper.count(line => line.pair == pair and not line.is_crossed_out) == 4 { break }
+          if paper.lines.count(line => line.pair == pair and not line.is_crossed_out) == 4 { break }
           request(coach, id, pair_ids[Int(pair)], 1)
-          write_in(edit paper, pair)
+          paper.lines.push(Line { pair, is_late: paper.has_started })
+        }
+        :withdraw(pair) => {
+          (at, label) = paper.next_of(pair) else continue
+          withdraw_turn(coach, id, label)
+          paper.lines.remove(at)
         }
         :mark(pair, chosen) => {
-          place =
-            paper.find_where(line => line.pair == pair and not line.is_crossed_out) else continue
-          mark_as(coach, id, paper[place].label(), chosen)
-          paper[place].is_crossed_out = true
+          (at, label) = paper.next_of(pair) else continue
+          start_if_needed(coach, id, edit paper)
+          mark_as(coach, id, label, chosen)
+          paper.lines[at].is_crossed_out = true
         }
+        :start => start_if_needed(coach, id, edit paper)
         :finish => {
+          start_if_needed(coach, id, edit paper)
           finish_session(coach, id)
-          id = new_session(coach, 0m, 720)
-          left = paper.filter(line => not line.is_crossed_out)
-          paper.clear()
-          for line in left { write_in(edit paper, line.pair) }
+          past[id] = paper.list().map(it => it.0)
+          paper = paper.finished()
+          id = new_session(coach, 24h, 720)
+        }
+        :cancel => {
+          if paper.lines.any(line => line.is_crossed_out) { continue }
+          cancel_session(coach, id)
+          paper = Paper { lines: paper.lines.filter(it => it.is_carried), history: paper.history }
+          id = new_session(coach, 24h, 720)
         }
       }
 
-      waiting = paper.filter(line => not line.is_crossed_out).map(line => line.label())
+      waiting = paper.list().filter(it => not it.1.is_crossed_out).map(it => it.0)
       expect list_of(coach, id) == (waiting + ["|"]).join(" ")
     }
+
+    for past_id, labels in past { expect done_of(coach, past_id) == labels.join(" ") }
   })
 }

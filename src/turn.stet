@@ -26,6 +26,10 @@ pub fn played_seconds(turns: [Turn]) -> Int {
 
 pub fn Turn.is_marked(self) -> Bool { @outcome is :played | :passed }
 
+pub fn Turn.is_late(self, session_starts: Moment) -> Bool {
+  @carried_from is none and @requested_at >= session_starts
+}
+
 // For these two, `turns` are a session's, in order of priority.
 pub fn is_next_of_pair(turns: [Turn], turn: Turn) -> Bool {
   turns.first_where(it => it.pair_id == turn.pair_id and it.outcome is :waiting)?.id == turn.id

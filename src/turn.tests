@@ -16,3 +16,9 @@ test "only a turn that's played uses up time" {
   turns = [sample_turn("a1", 100, :played), sample_turn("b1", 20, :passed), sample_turn("c1", 3)]
   expect played_seconds(turns) == 100
 }
+
+test "a turn is late from the very start of its session, unless it was carried" {
+  (turn, asked) = (sample_turn("a1"), Moment.epoch())
+  expect turn.is_late(asked) and not turn.is_late(asked + 1ms)
+  expect not Turn { ..turn, carried_from: "a0" }.is_late(asked)
+}
