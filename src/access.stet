@@ -150,6 +150,11 @@ pub fn State.turns_in(self, _member: Member, session_id: Str) -> List<Turn> {
   @listed_turns(session_id)
 }
 
+// The ids of the pairs that were left unplayed last time, given a session's turns.
+pub fn State.left_unplayed_ids(self, _member: Member, turns: [Turn]) -> Set<Text> {
+  Set.of(@left_unplayed(turns).keys())
+}
+
 // A session's turns: those that were carried into it, in the order in which they were left, and
 // then its own as they were asked for. A later turn has a greater id.
 fn State.turns_as_asked(self, session_id: Str) -> List<Turn> {

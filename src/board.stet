@@ -32,6 +32,8 @@ pub data ListedTurn {
   round: Int,
   at: Moment?,  // when it's expected, or when it was marked
   is_carried: Bool,
+  // It's waiting near the front because its pair had no turn last time.
+  is_left_unplayed: Bool = false,
   is_mine: Bool,
   may_change: Bool,
   may_withdraw: Bool,
@@ -113,13 +115,18 @@ pub fn board_of(db: State, member: Member, id: Str, now: Moment) -> Board {
 
   can_be_marked = stage is not :upcoming and db.is_next(member, id)
   is_marking = member.runs(session) and can_be_marked
+  left_ids = db.left_unplayed_ids(member, turns)
   var above = List<ListedTurn>(), below = List<ListedTurn>()
   for i, entry in lineup.waiting {
     invariant above.size == min(i, lineup.starts.size)
     invariant shows_all(db, above + below, lineup.waiting[..i])
     invariant every j in 0..above.size { above[j].at == time.starts + 1s * lineup.starts[j] }
 
-    shown = listed(db, member, entry, turns, is_marking, is_called: can_be_marked and i == 0)
+    shown = ListedTurn {
+      ..listed(db, member, entry, turns, is_marking, is_called: can_be_marked and i == 0),
+      is_left_unplayed: left_ids.has(entry.turn.pair_id) and not entry.turn.is_late(time.starts),
+    }
+
     match lineup.starts.get(i) {
       some(start) => above.push(ListedTurn { ..shown, at: time.after(start) })
       none => below.push(shown)

@@ -91,7 +91,8 @@ test "a finished session shows how each turn went, and the next shows those that
     expect tab.texts(css(".done .badge:last-child"))
       == ["Played", "Passed", "Left unplayed", "Played", "Left unplayed"]
     tab.visit("/sessions/{next}")
-    expect tab.texts(css(".above .name > *")) == ["C", "Carried over", "B", "You", "Carried over"]
+    expect tab.texts(css(".above .name > *"))
+      == ["C", "Left unplayed last time", "Carried over", "B", "You", "Carried over"]
   })
 }
 

@@ -59,7 +59,7 @@ pub fn request(who: TestClient, session_id: Str, pair_id: Str, seconds: Seconds 
 }
 
 // The second turn of the pair "A" is "A2".
-fn label(listed: ListedTurn) -> Text { "{listed.pair}{listed.round}" }
+pub fn label(listed: ListedTurn) -> Text { "{listed.pair}{listed.round}" }
 
 // The waiting turns, with a bar for the line, as in "A1 B1 | A2".
 pub fn list_of(who: TestClient, session_id: Str) -> Text {

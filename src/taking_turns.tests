@@ -1,9 +1,11 @@
 // The order of the list, from one session to the next. Each turn is three minutes long.
 import calls { Edit }
+import test_tabs { css }
 import server/scenarios { TestClient, move_clock, wait }
 import ../share/music_time { Minutes }
+import ./board { ListedTurn }
 import ./club {
-  cancel_session, details_at, done_of, finish_session, list_of, mark_as, new_coach, new_pair,
+  cancel_session, details_at, done_of, finish_session, label, list_of, mark_as, new_coach, new_pair,
   new_session, request, withdraw_turn,
 }
 import ./main { play }
@@ -14,36 +16,44 @@ import ./state { PairName }
 with scenarios
 
 // A club whose pairs are A to H, and the session that's next.
-pub data Rink { coach: TestClient, pair_ids: Map<Text, Text>, minutes: Minutes, id: Text }
+data Rink { coach: TestClient, pair_ids: Map<Text, Text>, minutes: Minutes, id: Text }
 
-pub fn Rink.new(minutes: Minutes = 60) -> Rink {
+fn Rink.new(minutes: Minutes = 60) -> Rink {
   coach = new_coach()
   pair_ids =
     Map.of("A B C D E F G H".words().list(), name => (Text(name), new_pair(coach, PairName(name))))
   Rink { coach, pair_ids, minutes, id: new_session(coach, 24h, minutes) }
 }
 
-pub fn Rink.list(self) -> Text { list_of(@coach, @id) }
+fn Rink.list(self) -> Text { list_of(@coach, @id) }
 
-pub fn Rink.ask(self, names: Str) {
+fn Rink.turns_where(self, is_wanted: fn(ListedTurn) -> Bool) -> Text {
+  shown = @coach.send(Server.board.of_session(@id))
+  (shown.above + shown.below).filter(is_wanted).map(label).join(" ")
+}
+
+fn Rink.carried(self) -> Text { @turns_where(it => it.is_carried) }
+fn Rink.left_unplayed(self) -> Text { @turns_where(it => it.is_left_unplayed) }
+
+fn Rink.ask(self, names: Str) {
   for name in names.words() {
     request(@coach, @id, @pair_ids.get(name) else panic("no such pair"))
   }
 }
 
-pub fn Rink.start(self) { @coach.send(Server.sessions.start_now(@id)) }
+fn Rink.start(self) { @coach.send(Server.sessions.start_now(@id)) }
 
-pub fn Rink.mark(self, labels: Str, chosen: Mark = :played) {
-  for label in labels.words() { mark_as(@coach, @id, label, chosen) }
+fn Rink.mark(self, labels: Str, chosen: Mark = :played) {
+  for wanted in labels.words() { mark_as(@coach, @id, wanted, chosen) }
 }
 
 // Posts another in its place, and returns the id of the one that was finished.
-pub fn Rink.finish(edit self) -> Text {
+fn Rink.finish(edit self) -> Text {
   finish_session(@coach, @id)
   replace(edit @id, new_session(@coach, 24h, @minutes))
 }
 
-pub fn Rink.run(edit self, played: Str) {
+fn Rink.run(edit self, played: Str) {
   @start()
   @mark(played)
   _ = @finish()
@@ -100,6 +110,7 @@ test "a pair that had its turn isn't put at the front by one that's carried" {
     rink.run("A1 B1 C1 A2")
     rink.ask("A A C")
     expect rink.list() == "B1 C1 A1 A2 |"
+    expect rink.carried() == "B1" and rink.left_unplayed() == ""
   })
 }
 
@@ -124,9 +135,10 @@ test "pairs left unplayed go first, then new pairs, and then the rest" {
     rink.run("A1 B1 C1")
     rink.ask("C B E")
     expect rink.list() == "D1 E1 A1 B1 C1 |"
+    expect rink.carried() == "D1 A1" and rink.left_unplayed() == "D1"
     withdraw_turn(rink.coach, rink.id, "D1")
     rink.ask("D")
-    expect rink.list() == "E1 D1 A1 B1 C1 |"
+    expect rink.list() == "E1 D1 A1 B1 C1 |" and rink.left_unplayed() == ""
   })
 }
 
@@ -227,5 +239,37 @@ test "a finished session keeps its list as the rotation moves on" {
     expect done_of(rink.coach, id) == "C1 A1 B1 B2"
     rink.run("A1")
     expect done_of(rink.coach, id) == "C1 A1 B1 B2"
+  })
+}
+
+// ## Through the page
+
+test "the screen says who was left unplayed, what was carried, and how the order works"
+    with test_tabs {
+  play(() => {
+    var rink = Rink()
+    rink.ask("A A B")
+    rink.run("A1")
+    rink.ask("B")
+    rink.start()
+    rink.ask("B")
+    tab = rink.coach.open_tab("/sessions/{rink.id}")
+    expect tab.texts(css(".turns .name > *")) == [
+      "B", "Left unplayed last time", "Carried over",
+      "A", "Carried over",
+      "B", "Second turn", "Left unplayed last time",
+      "B", "Third turn",
+    ]
+    expect tab.has_text(
+      css(".order"),
+      "then new pairs, then whoever's last turn was longest ago. A turn",
+    )
+
+    (pair, is_warned) = each(("A", false), ("B", true))
+    tab.click("More for {pair}, turn 1")
+    tab.click("Withdraw the turn")
+    expect tab.has_text(css("dialog"), "no longer put at the front") == is_warned
+    tab.visit("/sessions/{new_session(rink.coach, 48h)}")
+    expect tab.is_visible("This order may change as earlier sessions are finished.")
   })
 }

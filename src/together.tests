@@ -13,6 +13,7 @@ import ./marks { Mark }
 import ./requests
 import ./sessions
 import ./state { PairName }
+import ./board
 
 with scenarios
 
@@ -141,6 +142,10 @@ fn Paper.list(self) -> List<(Text, Line)> {
   listed
 }
 
+fn Paper.is_at_front(self, line: Line) -> Bool {
+  not line.is_late and @lines.any(it => it.pair == line.pair and it.left_at is not none)
+}
+
 // Where the pair's next turn is written, and its label.
 fn Paper.next_of(self, pair: Letter) -> (Int, Text)? {
   at = try @lines.find_where(it => it.pair == pair and not it.is_crossed_out)
@@ -208,8 +213,11 @@ test "a run of sessions matches the list on paper" (steps: List<Step>) {
         }
       }
 
-      waiting = paper.list().filter(it => not it.1.is_crossed_out).map(it => it.0)
-      expect list_of(coach, id) == (waiting + ["|"]).join(" ")
+      waiting = paper.list().filter(it => not it.1.is_crossed_out)
+      expect list_of(coach, id) == (waiting.map(it => it.0) + ["|"]).join(" ")
+      expect coach.send(Server.board.of_session(id)).above
+          .map(it => (it.is_carried, it.is_left_unplayed))
+        == waiting.map(((_, line)) => (line.is_carried, paper.is_at_front(line)))
     }
 
     for past_id, labels in past { expect done_of(coach, past_id) == labels.join(" ") }

@@ -48,7 +48,7 @@ view Notices(shown: Board) {
 
 table advice(stage: Stage, is_next: Bool) -> Str? {
   :finished    | _     => none
-  :upcoming    | false => "Turns left unplayed in the session before this one will go to the front."
+  :upcoming    | false => "This order may change as earlier sessions are finished."
   _            | false => "An earlier session has to be finished before turns can be marked here."
   :out_of_time | true  => "When the coach finishes this session, its waiting turns are carried over."
   _            | true  => none

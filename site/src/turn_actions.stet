@@ -22,7 +22,11 @@ pub view TurnActions(session_id: Text, listed: ListedTurn, is_front: Bool) {
   action withdraw() {
     skip if running
 
-    detail = "It loses its place in the list, and isn't carried over."
+    var detail = "It's taken off the list, and isn't carried over."
+    if listed.is_left_unplayed and listed.is_carried {
+      detail += " A pair that withdraws all its carried turns is no longer put at the front."
+    }
+
     if await dialog.confirm(
       "Withdraw this turn for {listed.pair}?",
       detail,

@@ -20,3 +20,4 @@
 .turns > .line { padding-inline: 0; color: var(--destructive); font-weight: 650 }
 .line::before, .line::after { content: ""; flex: 1; border-top: 4px solid; border-radius: 2px }
 .under-line { max-width: none; margin: 0.5rem 0 0; text-align: center; font-size: 0.87em; color: var(--muted-foreground) }
+.order { max-width: none; font-size: 0.87em; color: var(--muted-foreground) }

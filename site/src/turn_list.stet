@@ -14,6 +14,10 @@ pub view WaitingList(shown: Board) {
 
   <section class="wide">
     <h2>"Running order"</h2>
+    <p class="order">
+      "First turns go before second turns, and each round starts with pairs left unplayed last time, then new pairs, then whoever's last turn was longest ago. "
+      "A turn that's asked for once the session has started goes to the back of its round."
+    </p>
     if shown.session.waiting_ids.is_empty() {
       <p class="empty"><Icon name={icons.music}/>"No turns are waiting."</p>
     } else {
@@ -80,7 +84,10 @@ view Badges(listed: ListedTurn) {
   if listed.is_mine { <span class="badge you">"You"</span> }
   if listed.round > 1 { <span class="badge">{turn_name(listed.round)}</span> }
   match listed.card.outcome {
-    :waiting => if listed.is_carried { <span class="badge primary">"Carried over"</span> }
+    :waiting => {
+      if listed.is_left_unplayed { <span class="badge primary">"Left unplayed last time"</span> }
+      if listed.is_carried { <span class="badge">"Carried over"</span> }
+    }
     :played => <span class="badge success">"Played"</span>
     :passed => <span class="badge">"Passed"</span>
     :unplayed => <span class="badge warning">"Left unplayed"</span>

@@ -13,7 +13,7 @@ pub view Welcome(children: view()) {
       </svg>
       <h1>"Whose Music Plays Next"</h1>
       <p>
-        "Every pair skates once before anyone skates twice. If time runs out on you, you go to the front next session."
+        "Every pair skates once before anyone skates twice. If time runs out before your first turn, you go to the front next session."
       </p>
     </div>
     <div class="entry">children()</div>
