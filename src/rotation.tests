@@ -48,3 +48,16 @@ test "old sessions count in the order in which they were finished, whenever they
   db.fill_in_rotation()
   expect longest_ago_first(db) == "d a b c"
 }
+
+test "an old session keeps the order that it had, with second turns as they were asked for" {
+  var db = State {}
+  add_old_session(
+    edit db,
+    "x",
+    0,
+    ["a1", "b1", "b2", "a2"].map(name => (name, Outcome.played, some(1))),
+  )
+  db.fill_in_rotation()
+  expect as_listed(db.listed_turns("x")).map(it => it.pair_id) == ["a", "b", "b", "a"]
+  expect longest_ago_first(db) == "b a"
+}
