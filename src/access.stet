@@ -167,16 +167,7 @@ fn State.turns_as_asked(self, session_id: Str) -> List<Turn> {
     }
   }
 
-  // It has each of the session's turns once, and no others.
-  claim every id: Text {
-    if @turns.row(id) is some(saved) and @is_listed_in(saved, session_id) { result.has(saved) }
-  }
-
-  claim every found in result {
-    @is_listed_in(found, session_id) and any id: Text { @turns.row(id) == found }
-  }
-
-  claim if @is_valid() and session_id != next_session { has_no_repeats(result) }
+  claim @has_each_turn_once(session_id, result)
 
   var turns = @turns_under(session_id)
   if @is_first_open(session_id) { turns += @turns_under(next_session) }
@@ -199,6 +190,21 @@ fn State.turns_under(self, key: Str) -> List<Turn> {
 
   // A proof knows that `to_list` has each row once, but not that `values` does.
   @turns.all_with_key(it => it.session, key).to_list().map(row => row.1)
+}
+
+// The list has each of the session's turns once, and no others.
+pub spec fn State.has_each_turn_once(self, session_id: Str, turns: [Turn]) -> Bool {
+  has_all = every id: Text {
+    if @turns.row(id) is some(saved) and @is_listed_in(saved, session_id) { turns.has(saved) }
+  }
+
+  has_no_others = every found in turns {
+    @is_listed_in(found, session_id) and any id: Text { @turns.row(id) == found }
+  }
+
+  has_all
+    and has_no_others
+    and if @is_valid() and session_id != next_session { has_no_repeats(turns) }
 }
 
 spec fn has_no_repeats(turns: [Turn]) -> Bool {
@@ -255,4 +261,8 @@ fn State.called_turn_id(self, now: Moment) -> Text? {
   session_id = try @sessions.all_by(it => it.open).limit(1).keys().first()
   if now < (try @sessions.get(session_id)).details.time.starts { return none }
   in_rounds(@listed_turns(session_id)).filter(it => it.turn.outcome is :waiting).first()?.turn.id
+}
+
+pub spec fn State.is_being_called(self, turn_id: Str, now: Moment) -> Bool {
+  @called_turn_id(now) == turn_id
 }

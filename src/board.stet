@@ -105,6 +105,20 @@ pub fn board_of(db: State, member: Member, id: Str, now: Moment) -> Board {
     }
   }
 
+  // Each round is in rotation. A pair that was left unplayed is at the front, and is shown as such.
+  spec is_open = db.is_valid() and db.open_start(id) is not none
+  claim if succeeds and is_open { result.is_in_rotation(db) }
+  claim if succeeds and is_open { result.has_left_unplayed_first(db) }
+  claim if succeeds and is_open { result.shows_who_was_left(db) }
+
+  // The first waiting turn is the one that rules.stet keeps a skater from withdrawing.
+  claim if succeeds
+      and result.is_next
+      and result.stage is not :upcoming
+      and result.waiting().first() is some(front) {
+    db.is_being_called(front.card.id, now)
+  }
+
   session = db.session(member, id)
   (time, stage) = (session.details.time, stage_of(session, now))
   (turns, held_until) = (db.turns_in(member, id), db.held_until(member, id, now))
@@ -116,10 +130,13 @@ pub fn board_of(db: State, member: Member, id: Str, now: Moment) -> Board {
   can_be_marked = stage is not :upcoming and db.is_next(member, id)
   is_marking = member.runs(session) and can_be_marked
   left_ids = db.left_unplayed_ids(member, turns)
+  prove every pair_id: Text { left_ids.has(pair_id) == db.was_left_unplayed(id, pair_id) }
+
   var above = List<ListedTurn>(), below = List<ListedTurn>()
   for i, entry in lineup.waiting {
     invariant above.size == min(i, lineup.starts.size)
     invariant shows_all(db, above + below, lineup.waiting[..i])
+    invariant shows_groups(db, id, above + below, lineup.waiting[..i])
     invariant every j in 0..above.size { above[j].at == time.starts + 1s * lineup.starts[j] }
 
     shown = ListedTurn {
@@ -151,6 +168,16 @@ pub fn board_of(db: State, member: Member, id: Str, now: Moment) -> Board {
   proof times_are_kept(db, board, turns, held_until, now)
   proof seconds_are_kept(db, board, lineup)
   proof waiting_turns_are_placed(db, board, turns, in_rounds(turns))
+  prove if is_open {
+    board.is_in_rotation(db) and board.has_left_unplayed_first(db)
+  } by {
+    if is_open {
+      rounds_keep_rotation(db, id, turns)
+      rounds_keep_the_front(db, id, turns)
+      rotation_is_shown(db, board, in_rounds(turns))
+    }
+  }
+
   board
 }
 

@@ -59,7 +59,127 @@ spec fn Board.has_waiting(self, turn: Turn) -> Bool {
   @waiting().any(row => row.card.id == turn.id)
 }
 
+spec fn Board.is_in_rotation(self, db: State) -> Bool {
+  rows = @waiting()
+  every j in 0..rows.size {
+    every i in 0..j {
+      if rows[i].round == rows[j].round {
+        db.saved_turn(rows[i].card.id) is some(ahead)
+          and db.saved_turn(rows[j].card.id) is some(behind)
+          and db.may_lead(@session.id, ahead, behind)
+      }
+    }
+  }
+}
+
+// Only first turns of pairs that were left unplayed are ahead of such a pair's first turn.
+spec fn Board.has_left_unplayed_first(self, db: State) -> Bool {
+  rows = @waiting()
+  every j in 0..rows.size {
+    if rows[j].round == 1 and @was_left_unplayed(db, rows[j]) {
+      every i in 0..j { rows[i].round == 1 and @was_left_unplayed(db, rows[i]) }
+    }
+  }
+}
+
+spec fn Board.was_left_unplayed(self, db: State, row: ListedTurn) -> Bool {
+  db.saved_turn(row.card.id) is some(turn) and db.was_left_unplayed(@session.id, turn.pair_id)
+}
+
+spec fn Board.shows_who_was_left(self, db: State) -> Bool {
+  every row in @waiting() {
+    db.saved_turn(row.card.id) is some(turn)
+      and row.is_left_unplayed == (db.group_of(@session.id, turn) is :left_unplayed)
+  }
+}
+
+spec fn shows_groups(db: State, session_id: Str, rows: [ListedTurn], entries: [Entry]) -> Bool {
+  db.open_start(session_id) is none
+    or (rows.size == entries.size and every i in 0..rows.size {
+      rows[i].is_left_unplayed == (db.group_of(session_id, entries[i].turn) is :left_unplayed)
+    })
+}
+
 // ## Lemmas
+
+spec fn rounds_rotate(db: State, id: Str, entries: [Entry]) -> Bool {
+  every j in 0..entries.size {
+    every i in 0..j {
+      if entries[i].round == entries[j].round { db.may_lead(id, entries[i].turn, entries[j].turn) }
+    }
+  }
+}
+
+spec fn left_unplayed_lead(db: State, id: Str, entries: [Entry]) -> Bool {
+  every j in 0..entries.size {
+    every i in 0..j {
+      if entries[j].round == 1 and db.was_left_unplayed(id, entries[j].turn.pair_id) {
+        entries[i].round == 1 and db.was_left_unplayed(id, entries[i].turn.pair_id)
+      }
+    }
+  }
+}
+
+proof fn rounds_keep_rotation(db: State, id: Str, turns: [Turn]) {
+  require db.is_in_rotation(id, turns)
+
+  claim if in_rounds(turns) returns listed { rounds_rotate(db, id, listed) }
+}
+
+proof fn rounds_keep_the_front(db: State, id: Str, turns: [Turn]) {
+  require db.has_each_turn_once(id, turns), db.has_left_unplayed_first(id, turns)
+
+  claim if in_rounds(turns) returns listed {
+    every j in 0..listed.size {
+      every i in 0..j {
+        if listed[j].round == 1 and db.was_left_unplayed(id, listed[j].turn.pair_id) {
+          listed[i].round == 1 and db.was_left_unplayed(id, listed[i].turn.pair_id)
+        }
+      }
+    }
+  }
+
+  if in_rounds(turns) returns listed {
+    prove every j in 0..listed.size {
+      every i in 0..j {
+        if (listed[i].round == listed[j].round or listed[i].turn.pair_id == listed[j].turn.pair_id)
+            and db.group_of(id, listed[j].turn) is :left_unplayed {
+          db.group_of(id, listed[i].turn) is :left_unplayed
+        }
+      }
+    }
+
+    // Such a pair has a carried turn, so its first turn isn't a late one.
+    prove every j in 0..listed.size {
+      if db.was_left_unplayed(id, listed[j].turn.pair_id) {
+        any k in 0..listed.size {
+          listed[k].turn.pair_id == listed[j].turn.pair_id
+            and listed[k].turn.carried_from is not none
+        }
+      }
+    }
+
+    prove every j in 0..listed.size {
+      if listed[j].round == 1 and db.was_left_unplayed(id, listed[j].turn.pair_id) {
+        db.group_of(id, listed[j].turn) is :left_unplayed
+      }
+    }
+  }
+}
+
+proof fn rotation_is_shown(db: State, shown: Board, listed: [Entry]) {
+  require rounds_rotate(db, shown.session.id, listed),
+    left_unplayed_lead(db, shown.session.id, listed)
+  require shows_all(db, shown.waiting(), listed.filter(it => it.turn.outcome is :waiting))
+  require every entry in listed { db.saved_turn(entry.turn.id) == entry.turn }
+
+  claim shown.is_in_rotation(db) and shown.has_left_unplayed_first(db)
+
+  spec waiting = listed.filter(it => it.turn.outcome is :waiting)
+  prove rounds_rotate(db, shown.session.id, waiting)
+  prove left_unplayed_lead(db, shown.session.id, waiting)
+  prove every i in 0..waiting.size { db.saved_turn(shown.waiting()[i].card.id) == waiting[i].turn }
+}
 
 proof fn waiting_turns_are_placed(db: State, shown: Board, turns: [Turn], listed: [Entry]) {
   require is_permutation(listed.map(entry => entry.turn), turns)

@@ -19,6 +19,11 @@ export mutation finish(user: User, edit db: State, edit tx: Tx, seen: Seen<Sessi
     }
   }
 
+  // The turns that were played or passed count as their pairs' latest, in the order of the list.
+  claim if succeeds {
+    db.has_rotated(old db, as_listed((old db).turns_in((old db).coach(user), seen.value.id)))
+  }
+
   (coach, id) = (db.coach(user), seen.value.id)
   session = db.session_under_way(coach, id, tx.now)
   turns = db.turns_in(coach, id)

@@ -3,9 +3,26 @@ part of state
 
 // A session's turns in order of priority.
 fn State.listed_turns(self, session_id: Str) -> List<Turn> {
+  claim @has_each_turn_once(session_id, result)
+  claim if @open_start(session_id) is not none { @is_in_rotation(session_id, result) }
+  claim if @open_start(session_id) is not none { @has_left_unplayed_first(session_id, result) }
+
+  // A pair's carried turns come before its own new ones.
+  claim every j in 0..result.size {
+    every i in 0..j {
+      if @open_start(session_id) is not none
+          and result[i].pair_id == result[j].pair_id
+          and result[j].carried_from is not none {
+        result[i].carried_from is not none
+      }
+    }
+  }
+
   starts = @open_session_start(session_id) else return @finished_turns(session_id)
   turns = @turns_as_asked(session_id)
   (left, asked) = (@left_unplayed(turns), first_places(turns))
+  prove every pair_id: Text { left.has(pair_id) == @was_left_unplayed(session_id, pair_id) }
+
   turns.sorted_by(turn => @rank(turn, starts, left, asked))
 }
 
@@ -26,6 +43,8 @@ fn State.rank(self, turn: Turn, starts: Moment, left: Places, asked: Places) -> 
 type Places = Map<Text, Int>
 
 fn first_places(turns: [Turn]) -> Places {
+  claim every pair_id: Text { result.get(pair_id) == first_place(turns, pair_id) }
+
   var places = Places()
   for place, turn in turns { _ = places.get_or_insert(turn.pair_id, place) }
 
@@ -35,10 +54,15 @@ fn first_places(turns: [Turn]) -> Places {
 // The pairs that have a carried turn among these, and had none played or passed in the session that
 // it was carried from. Each has the place that it had there, whichever of its turns it has kept.
 fn State.left_unplayed(self, turns: [Turn]) -> Places {
+  claim @has_the_owed(result, turns)
+
   var left = Places(), by_session = Map<Text, Places>()
-  for turn in turns {
+  for done, turn in turns {
+    invariant @has_the_owed(left, turns[..done])
+    invariant every id, places in by_session { @has_those_without(places, id) }
+
     source = @carried_out_of(turn) else continue
-    if not by_session.has(source) { by_session[source] = without_a_turn(@finished_turns(source)) }
+    if not by_session.has(source) { by_session[source] = @without_a_turn(source) }
     left[turn.pair_id] = by_session.get(source)?.get(turn.pair_id) else continue
   }
 
@@ -48,10 +72,18 @@ fn State.left_unplayed(self, turns: [Turn]) -> Places {
 // The id of the session that a turn was carried from.
 fn State.carried_out_of(self, turn: Turn) -> Text? { @turns.get(try turn.carried_from)?.session_id }
 
-fn without_a_turn(turns: [Turn]) -> Places {
+fn State.without_a_turn(self, session_id: Str) -> Places {
+  claim @has_those_without(result, session_id)
+
+  turns = @finished_turns(session_id)
   var places = first_places(turns)
   for turn in turns {
     if turn.is_marked() { _ = places.swap_remove(turn.pair_id) }
+  }
+
+  prove every pair_id: Text {
+    places.get(pair_id)
+      == if turns.any(it => is_turn_of(it, pair_id)) { none } else { first_place(turns, pair_id) }
   }
 
   places
@@ -59,6 +91,8 @@ fn without_a_turn(turns: [Turn]) -> Places {
 
 // A finished session keeps the order that it had, though the rotation has moved on.
 fn State.finished_turns(self, session_id: Str) -> List<Turn> {
+  claim @has_each_turn_once(session_id, result)
+
   turns = @turns_as_asked(session_id)
   ids = @sessions.get(session_id)?.listed_ids else return turns
   var places = Map<Text, Int>()
@@ -70,10 +104,18 @@ fn State.finished_turns(self, session_id: Str) -> List<Turn> {
 // `listed` is the list of a session that's being finished. Each pair that had a turn in it goes to
 // the back of the rotation, by where its last one was listed.
 pub fn State.rotate(edit self, listed: [Turn]) {
+  claim @has_rotated(old self, listed)
+  claim identical(self, State { ..old self, rotation: @rotation })
+
   next = (@rotation.all().values().max() else 0) + 1
+  spec original = self
   for place, turn in listed {
+    invariant @has_rotated_from(original, listed[..place], next)
+
     if turn.is_marked() { @rotation.put(turn.pair_id, next + place) }
   }
+
+  prove original.is_behind_all(next)
 }
 
 // Data from before there was a rotation doesn't say when a session was finished. But one that has a

@@ -3,6 +3,7 @@
 part access
 part on_ice
 part rotation
+part rotation_claims
 part rules
 
 import calls
