@@ -167,6 +167,7 @@ pub fn board_of(db: State, member: Member, id: Str, now: Moment) -> Board {
   prove board.shows(db, lineup)
   proof times_are_kept(db, board, turns, held_until, now)
   proof seconds_are_kept(db, board, lineup)
+  proof rounds_are_kept(db, board, in_rounds(turns))
   proof waiting_turns_are_placed(db, board, turns, in_rounds(turns))
   prove if is_open {
     board.is_in_rotation(db) and board.has_left_unplayed_first(db)

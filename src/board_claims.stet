@@ -176,9 +176,17 @@ proof fn rotation_is_shown(db: State, shown: Board, listed: [Entry]) {
   claim shown.is_in_rotation(db) and shown.has_left_unplayed_first(db)
 
   spec waiting = listed.filter(it => it.turn.outcome is :waiting)
-  prove rounds_rotate(db, shown.session.id, waiting)
   prove left_unplayed_lead(db, shown.session.id, waiting)
   prove every i in 0..waiting.size { db.saved_turn(shown.waiting()[i].card.id) == waiting[i].turn }
+}
+
+proof fn rounds_are_kept(db: State, shown: Board, listed: [Entry]) {
+  require shows_all(db, shown.waiting(), listed.filter(it => it.turn.outcome is :waiting))
+  require every j in 0..listed.size {
+    every i in 0..j { listed[i].round <= listed[j].round }
+  }
+
+  claim shown.has_rounds_in_order()
 }
 
 proof fn waiting_turns_are_placed(db: State, shown: Board, turns: [Turn], listed: [Entry]) {

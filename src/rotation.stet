@@ -114,8 +114,6 @@ pub fn State.rotate(edit self, listed: [Turn]) {
 
     if turn.is_marked() { @rotation.put(turn.pair_id, next + place) }
   }
-
-  prove original.is_behind_all(next)
 }
 
 // Data from before there was a rotation doesn't say when a session was finished. But one that has a
