@@ -1,6 +1,6 @@
 # Whose Music Plays Next
 
-An ice dance practice list for one club. A coach posts sessions with the minutes available for music, and pairs request run-throughs. First turns come before second turns, a red line shows where time runs out, and everyone sees their expected time change as the coach marks turns played or passed. Turns that aren't reached go to the front of the next session. There's also a display for the rinkside, and a record of each pair's share.
+An ice dance practice list for one club. A coach posts sessions with the minutes available for music, and pairs request run-throughs. First turns come before second turns, a red line shows where time runs out, and everyone sees their expected time change as the coach marks turns played or passed. Pairs take turns in rotation. Turns that aren't reached are carried into the next session, where a pair that had no turn goes to the front. There's also a display for the rinkside, and a record of each pair's share.
 
     ADMIN_EMAIL=you@example.com ADMIN_PASSWORD=… stet run --watch    # http://127.0.0.1:8081
     stet prove --thorough && stet test --thorough --scripts
@@ -14,13 +14,17 @@ NOTES.md has the rules, and the questions that the brief left open.
 **Proved for the list that the server sends,** to a session's screen, the schedule and the rinkside. Start at `board_of` in src/board.stet.
 - A coach or a skater in a pair can get any session's list. It has each of that session's turns once and no others, and the earliest unfinished session has the carried turns too.
 - No pair's second turn is ahead of another pair's first, and so on for later turns.
-- A pair with a carried turn is at the front: only other carried first turns are ahead of its first.
+- In an unfinished session, a pair that was left unplayed, and keeps a carried turn, is at the front: only other such pairs' first turns are ahead of its first. Just those pairs' turns are flagged as left unplayed, apart from any that are late.
+- Each round there takes those pairs in the order in which they were left, then new pairs in the order of their requests, then the rest by their saved places in the rotation, and then late turns. So for the rest, when they asked before the start plays no part, unless two have the same place.
+- Once turns can be marked, the first waiting turn is the one that a skater can't withdraw.
 - The turns above the line, with those already played, fit the session's minutes. Each has a time within the session, a changeover after the one before, and ends by the time that the session does.
 - The front turn begins as early as the music played, the marks, its request, any hold on it and the clock allow. The line is at the first turn that then couldn't end in time.
 
-Times are in whole seconds, and the front turn's may be in the past, since it's taken to be on the ice. A hold keeps it from beginning before it got there. Within a round, carried turns and then the rest are proved to go by their ids. The list also relies on these, which are only tested:
+Times are in whole seconds, and the front turn's may be in the past, since it's taken to be on the ice. A hold keeps it from beginning before it got there. The order of requests is that of their ids. The list also relies on these, which are only tested:
 - The hold is set when it should be, and to the right time.
-- Ids follow the order in which turns were left or asked for. That's what puts a pair that had no turn ahead of one that only missed its second.
+- Ids follow the order in which turns were left or asked for.
+- A finished session keeps the order that it had, which also says where a pair was left.
+- For data from before there was a rotation, it's filled in correctly as the server starts.
 - No two unfinished sessions start at once, so one is the earliest.
 
 **Proved for every change that the server can make** (src/rules.stet), and checked as each is saved.
@@ -29,10 +33,11 @@ Times are in whole seconds, and the front turn's may be in the past, since it's 
 - A carried turn belongs to the pair that missed it, and no turn ever passes to another pair.
 - A finished session never changes, and no turn is added to it, changed in it or taken from it.
 - Every waiting turn is carried, or is in an unfinished session. Every turn's pair exists.
-- Only its pair or a coach requests, changes or withdraws a turn.
+- Only its pair or a coach requests, changes or withdraws a turn, and only a coach withdraws the one that's being called.
+- Once there's a rotation, only finishing a session changes it.
 - Only a coach changes pairs. Only its own coach changes a session, though another may take it over.
 
-**Proved for one action each** (src/closing.stet and src/marks.stet). Finishing carries every turn that's waiting in the list, with its music, and touches no other. Canceling loses no carried turn. Marking saves the mark that was sent, on that turn alone. That a valid change is accepted is only tested, for these and all the others.
+**Proved for one action each** (src/closing.stet and src/marks.stet). Finishing carries every turn that's waiting in the list, with its music, and touches no other. It moves each pair that had a turn, whether played or passed, to a place of its own at the back of the rotation, by where its last one was listed, and moves no other pair. Canceling loses no carried turn. Marking saves the mark that was sent, on that turn alone. That a valid change is accepted is only tested, for these and all the others.
 
 **Proved about who sees what** (src/privacy.stet and src/access.stet).
 - Someone who has joined, but is neither a coach nor in a pair that's still skating, is refused every call about pairs, sessions and turns. The refusal doesn't depend on what exists.
@@ -48,7 +53,7 @@ The proofs take Stet's store to work as its authors say, and cover the calls tha
 
 ## The code
 
-Start at src/turn.stet, src/order.stet and src/lineup.stet. src/state.stet has the tables, which are private to it, src/access.stet says who may read them, and src/on_ice.stet keeps track of when the front turn can have begun. src/board_claims.stet and src/privacy.stet are only for proofs. The other files in src/ export what the screens in site/src/ call, and share/ has what both sides need. Run `stet accept` after changing a saved type.
+Start at src/turn.stet, src/rotation.stet, src/order.stet and src/lineup.stet. src/state.stet has the tables, which are private to it, src/access.stet says who may read them, and src/on_ice.stet keeps track of when the front turn can have begun. src/board_claims.stet, src/rotation_claims.stet and src/privacy.stet are only for proofs. The other files in src/ export what the screens in site/src/ call, and share/ has what both sides need. Run `stet accept` after changing a saved type.
 
 The page uses Stet's look, data table, dialogs, menus, toasts, MultiSelect and icons. It leaves out these parts:
 - The data table, for the running order, which has a line across it and mustn't be re-sorted.
@@ -58,6 +63,8 @@ The page uses Stet's look, data table, dialogs, menus, toasts, MultiSelect and i
 
 ## Putting it online
 Stet's pages are experimental, and `stet doc KNOWN.pages` lists their known bugs.
+
+If your data is from before there was a rotation, back it up and upgrade between sessions. Unfinished lists take the new order at once, and an older release then refuses the data.
 
 For a hosting service, run `stet release --verify --target x86_64-linux-gnu` and then `stet deploy docker`, which adds a Dockerfile and out/backup. Ship everything in out/, and give it these settings. `stet doc DEPLOY BACKUPS` has the rest.
 - HOST=0.0.0.0 serves other machines, and PORT is 8080 by default. HOSTS lists the names that people call it by, separated by commas, such as notes.example.com or a router's nas.lan or nas.fritz.box. The server refuses any other, apart from an address or a local name such as localhost.
