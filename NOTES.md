@@ -3,29 +3,30 @@
 ## Open questions
 The brief and its tickets leave these open. Each says what the app does today.
 
-- **If a session's start is moved, which requests are late?** Those made at or after the start that it has now. So "Restart the clock" puts late requests back in the rotation, and moving the start into the past makes late any that were made since. The alternative is to settle it when the turn is asked for.
-- **May a pair withdraw a turn that it has skated, if that isn't first on the list?** Yes, until the coach marks it, and it then doesn't count as their latest turn. That can happen if they skate out of order, or a late first turn goes ahead of theirs. The alternative is to leave every withdrawal to the coach once a session has started.
+- **A pair asks late by hand, and the session then becomes the next. Which is its first turn?** The usual turn that's added, since that's never late. Its own request moves back a round, as it would for a carried turn. The alternative is to keep the request first, at the back of the first round.
+- **A session becomes the next after its music time is over, and is then moved or given more minutes. Is it topped up?** No, since that isn't one of the ticket's occasions. A pair gets its usual turns by saving them again. The alternative is to top up every pair then.
 
 ## Rules that must always hold
 
 ### Who may see and do what
 - A visitor sees only the sign-in form.
-- Someone who has joined, but isn't in a pair, sees no session, pair or turn.
-- A skater in a pair sees every session, list and pair. They request, change and withdraw turns for their own pair only.
-- A coach sees all that, and people's email addresses. Only a coach makes pairs, posts sessions, or handles requests for any pair.
+- Someone who has joined, but isn't in a pair, sees no session, pair, turn, usual turn or absence.
+- A skater in a pair sees every session, list and pair, with its usual turns and absences. They request, change and withdraw turns, and set usual turns and absences, for their own pair only.
+- A coach sees all that, and people's email addresses. Only a coach makes pairs, posts sessions, or handles requests, usual turns and absences for any pair.
+- Once a session has started, only a coach changes who's away from it. Any coach may.
 - Only a session's own coach changes, cancels or finishes it.
 - Only a session's own coach marks a turn played or passed, or takes a mark back.
-- While a session's turns can be marked, only a coach withdraws the first waiting turn on its list, whether that's above or below the line. A skater is told to ask the coach to mark it as passed.
+- While a session's turns can be marked, only a coach withdraws the first waiting turn on its list, whether that's above or below the line. A skater is told to ask the coach to mark it as passed. They may withdraw any other waiting turn of theirs, even one that they've skated.
 - An admin is a coach who also gives out roles.
 
 ### The list
 - No pair's second turn is listed ahead of another pair's first. The same goes for third turns and second ones, and so on.
 - A round is everyone's first turns, or everyone's second turns, and so on. Every round takes the pairs in the same order:
-  1. Pairs left unplayed last time, in the order in which they were left. Such a pair had a turn carried, and had none played or passed in the session that it was carried from. It loses this place only by withdrawing all its carried turns.
+  1. Pairs left unplayed last time, in the order in which they were left, so those from a session that was finished earlier go first. Such a pair had a turn carried, and had none played or passed in the session that it was carried from. It loses this place only by withdrawing all its carried turns.
   2. Pairs that have never had a turn played or passed in a finished session, in the order in which they asked.
   3. The rest, starting with the pair whose latest turn was longest ago.
 - A pair's latest turn is its last played or passed turn in a finished session. The session that was finished earlier is longer ago. Within one session, the turn that was listed earlier is, whatever order the coach marked them in.
-- But a turn that's asked for at or after its session's start goes to the back of its round, in the order asked. A carried turn is never late in this way.
+- But a turn that's asked for at or after its session's start goes to the back of its round, in the order asked. That goes by the start that the session has now. A carried turn is never late, and nor is a usual turn that was added as its session became the next.
 - Among first turns, a pair that was left unplayed, and keeps a carried turn, is ahead of every pair that wasn't.
 - Among pairs that have had a turn before, and ask before the start, asking sooner gains nothing.
 - The turns above the line always fit the session, along with those already played. With changeovers and by the clock, each is expected to end by the time that the session does.
@@ -34,12 +35,17 @@ The brief and its tickets leave these open. Each says what the app does today.
 - The music that's marked played never adds up to more than the session's minutes.
 
 ### From one session to the next
-- Every turn that's still waiting when a session is finished is carried into the next, once.
+- Every turn that's still waiting on a session's list when it's finished is carried, once.
 - A carried turn belongs to the pair that missed it, and no turn ever passes to another pair.
 - A turn passed by choice earns no priority. It's never carried, and it gives the pair the same place in later sessions as playing it.
 - Canceling a session changes nobody's place.
-- A finished session, its turns and their order never change.
+- A finished session, its turns, their order and who was away from it never change.
 - Nobody is in two pairs at once.
+
+### Usual turns and being away
+- A top-up never takes a pair above its usual number of turns of any dance in that session.
+- A pair has no turn on the list of a session that it's away from.
+- Being away never loses a pair a carried turn or its place as left unplayed, and never earns it either. It leaves the pair's latest turn as it was.
 
 ## Other rules
 - Anyone may join, and an open page may hear that something was saved, though not what.
@@ -56,15 +62,32 @@ The brief and its tickets leave these open. Each says what the app does today.
 - A pair can't ask for another turn while it has four waiting in that session, or once the music time is over.
 - A turn keeps its place when its music is changed, which a skater can do even while it's being called.
 - When a turn is withdrawn, the pair's later turns each move up a round. A pair that has never had a turn is placed by the earliest request that it still has.
-- A waiting turn is labeled "Left unplayed last time" if that's what gave it its place, and "Carried over" if it was carried. In a finished session and in the totals, "Left unplayed" is any turn that wasn't reached.
+- A waiting turn is labeled "Left unplayed last time" if that's what gave it its place, or else "Carried over" if it was carried. In a finished session and in the totals, "Left unplayed" is any turn that wasn't reached.
 - The next session's front turn is taken to be on the ice since the last mark, or since it got to the front and above the line if that's later. Times slip only once it's overdue. In any other session, nobody has begun.
 - Undoing "Played" puts the pair back on the ice, with the time that they had. After "Passed" is undone, they start afresh.
-- Retiring a pair withdraws its waiting turns and frees its skaters. Its past turns stay.
+- Retiring a pair withdraws its waiting and kept turns, clears its usual turns and its absences from unfinished sessions, and frees its skaters. Its past turns and absences stay.
 - Turns are marked only once a session has started, and every earlier session has been finished or canceled. They can still be marked after its time is over.
 - The coach may mark pairs out of order, even below the line, but each pair's own turns go in order. Only a pair's latest mark can be undone.
 - A session can't be moved once a turn is marked, or cut to fewer minutes than have been played.
-- Turns are carried when the coach finishes a session, and not when its time runs out. They're listed in the earliest session that isn't finished, and wait if there's none.
+- Turns are carried when the coach finishes a session, and not when its time runs out. They're listed in the next session, which is the earliest that isn't finished, and wait if there's none.
 - A carried turn doesn't replace one that the pair has already asked for. That one becomes their second turn.
 - Only a session with no marks can be canceled. Its own requests are dropped, and turns that were carried into it move on to the next.
 - Times are shown in the device's time zone. A weekly series keeps its time of day in the zone of the coach who posted it.
 - A pair's share covers the last ten finished sessions, and the history lists the last hundred.
+
+### Usual turns
+- A pair keeps up to four usual turns, in order, each with a dance, music title and length. Editing them alters no turn that's already listed.
+- Only the next session is topped up with them. Every pair is as a session becomes the next, in the order in which the pairs were added. One pair is when its usual turns are saved, even unchanged, or it stops being away from that session.
+- Each turn that the pair has in the session, carried, requested or marked, stands for one usual turn of the same dance. Those with the same title are matched first, and the rest take the earliest left. Titles are compared as pairs' names are, so capitals and stray spaces don't count.
+- The unmatched usual turns are added in order, until four are waiting. Nothing is added for a pair that's away, or once the music time is over.
+- An added turn is an ordinary request, made at that moment. If it's withdrawn, it returns only with another top-up.
+- If an unfinished session stops being the next, its added turns are taken back, even those whose music was changed.
+- A later session's screen says that usual turns are still to come, unless its music time is over.
+
+### Being away
+- A pair can be marked away from any unfinished session in which it has no marked turn, and that can be taken back.
+- Several sessions can be chosen at once. If one of them is refused, none is changed. Choosing by dates or by weekday goes by the day on which each starts, on the device, and includes both dates.
+- The pair's own requests for that session are dropped, after a warning, and new ones are refused. Taking the absence back doesn't restore them.
+- Its carried turns are kept, on no list, until a session that it isn't away from is the next.
+- A session's screen shows who's away, and the next session's shows how many turns are kept for each. The schedule shows skaters where they're away.
+- Moving a session keeps who's away.
