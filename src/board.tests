@@ -92,7 +92,7 @@ test "a finished session shows how each turn went, and the next shows those that
       == ["Played", "Passed", "Left unplayed", "Played", "Left unplayed"]
     tab.visit("/sessions/{next}")
     expect tab.texts(css(".above .name > *"))
-      == ["C", "Left unplayed last time", "Carried over", "B", "You", "Carried over"]
+      == ["C", "Left unplayed last time", "B", "You", "Carried over"]
   })
 }
 

@@ -255,7 +255,7 @@ test "the screen says who was left unplayed, what was carried, and how the order
     rink.ask("B")
     tab = rink.coach.open_tab("/sessions/{rink.id}")
     expect tab.texts(css(".turns .name > *")) == [
-      "B", "Left unplayed last time", "Carried over",
+      "B", "Left unplayed last time",
       "A", "Carried over",
       "B", "Second turn", "Left unplayed last time",
       "B", "Third turn",

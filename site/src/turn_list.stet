@@ -85,8 +85,11 @@ view Badges(listed: ListedTurn) {
   if listed.round > 1 { <span class="badge">{turn_name(listed.round)}</span> }
   match listed.card.outcome {
     :waiting => {
-      if listed.is_left_unplayed { <span class="badge primary">"Left unplayed last time"</span> }
-      if listed.is_carried { <span class="badge">"Carried over"</span> }
+      if listed.is_left_unplayed {
+        <span class="badge primary">"Left unplayed last time"</span>
+      } else if listed.is_carried {
+        <span class="badge">"Carried over"</span>
+      }
     }
     :played => <span class="badge success">"Played"</span>
     :passed => <span class="badge">"Passed"</span>
