@@ -4,9 +4,7 @@ import server/backend { Tx, User }
 import ../share/music { Music }
 import ./board { TurnCard }
 import ./state { State }
-import ./turn { Turn }
-
-const max_waiting_per_pair = 4
+import ./turn { Turn, max_waiting_per_pair }
 
 export mutation add(
   user: User,

@@ -1,6 +1,8 @@
 // One pair's turn to skate to their own music.
 import ../share/music { Music }
 
+pub const max_waiting_per_pair = 4
+
 // A turn is `unplayed` if it was still waiting when its session was finished.
 pub type Outcome = waiting | played | passed | unplayed
 
