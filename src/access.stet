@@ -58,6 +58,10 @@ pub fn State.active_pair(self, member: Member, id: Str) -> Pair {
   pair
 }
 
+pub fn State.usual_turns(self, _member: Member, pair_id: Str) -> UsualTurns {
+  @usual.get(pair_id)?.turns else []
+}
+
 // ## Sessions
 
 pub fn Member.runs(self, session: Session) -> Bool {
@@ -102,6 +106,8 @@ pub fn State.session_under_way(self, member: Member, id: Str, now: Moment) -> Se
 
 // The next session is the earliest that hasn't been finished. Carried turns are listed in it.
 pub fn State.is_next(self, _member: Member, id: Str) -> Bool { @is_first_open(id) }
+
+fn State.next_session_id(self) -> Text? { @sessions.all_by(it => it.open).limit(1).keys().first() }
 
 fn State.is_first_open(self, id: Str) -> Bool {
   claim if result {
@@ -258,7 +264,7 @@ pub fn State.turn_to_withdraw(self, member: Member, id: Str, now: Moment) -> Tur
 
 // While a session's turns can be marked, the first waiting turn on its list is being called.
 fn State.called_turn_id(self, now: Moment) -> Text? {
-  session_id = try @sessions.all_by(it => it.open).limit(1).keys().first()
+  session_id = try @next_session_id()
   if now < (try @sessions.get(session_id)).details.time.starts { return none }
   in_rounds(@listed_turns(session_id)).filter(it => it.turn.outcome is :waiting).first()?.turn.id
 }

@@ -6,7 +6,7 @@ import ../share/music { Dance, Music }
 import ./account { joined, signed_in }
 import ./club {
   card_of, finish_session, free_dance, mark_as, new_pair, new_session, new_skater, request,
-  undo_mark,
+  save_usual, undo_mark,
 }
 import ./main { play }
 import ./pairs { PairDetails }
@@ -25,6 +25,7 @@ test "each route keeps users apart" with scenarios {
     :shared("/_calls/board/*"),
     :shared("/_calls/schedule/*"),
     :shared("/_calls/requests/recent_music"),
+    :shared("/_calls/usual/of_pair"),
     :shared_input("POST /_calls/requests/add", "session_id"),
   ])
 }
@@ -64,6 +65,7 @@ test "someone who isn't in a pair can't tell that there's a pair, a session or a
       _ = worlds.secretly(owner: admin, outsiders: [stranger, anonymous()], () => {
         pair_id = new_pair(admin, "A")
         run_a_session(admin, pair_id, "A1")
+        save_usual(admin, pair_id, "rhythm")
         admin.post_call(Server.requests.add(new_session(admin, 24h), pair_id, free_dance(180)))
       })
     },
@@ -101,6 +103,10 @@ fn set_up_users(name: Str) -> Customer {
 
 fn skater_with_turns(coach: TestClient, name: Str) -> TestClient {
   skater = new_skater(coach, name, PairName.of(name) else panic("that's a name"))
+  for text in ["rhythm", "free", "pattern", "exhibition", ""] {
+    save_usual(skater.client, skater.pair_id, text)
+  }
+
   run_a_session(coach, skater.pair_id, "{name}1")
   session_id = new_session(coach, if name == access_test.names[0] { 24h } else { 48h })
   for _ in 0..2 { request(skater.client, session_id, skater.pair_id) }

@@ -1,10 +1,11 @@
 // What the scenes share: a small club, and short ways to do things in it.
-import calls { Seen }
+import calls { Edit, Seen }
 import time
 import server/scenarios { TestClient }
-import ../share/music { Length, Music, Seconds }
+import ../share/music { Dance, Length, Music, MusicTitle, Seconds }
 import ../share/music_time { Minutes, MusicTime }
 import ../share/session_details { SessionDetails }
+import ../share/usual_turns { UsualTurn, UsualTurns }
 import ./board { ListedTurn, SessionCard, TurnCard }
 import ./closing
 import ./marks { Mark }
@@ -13,6 +14,7 @@ import ./people { invited }
 import ./requests
 import ./sessions
 import ./state { PairName }
+import ./usual
 
 pub data Skater { client: TestClient, id: Text, pair_id: Text }
 
@@ -56,6 +58,39 @@ pub fn free_dance(seconds: Seconds) -> Music {
 
 pub fn request(who: TestClient, session_id: Str, pair_id: Str, seconds: Seconds = 180) {
   who.send(Server.requests.add(session_id, pair_id, free_dance(seconds)))
+}
+
+// Reads "rhythm pattern:Waltz" as a rhythm dance with no title, and then a pattern dance.
+pub fn pieces(text: Str) -> List<Music> {
+  text.words().list().map(word => {
+    (dance, title) = word.cut(':')
+    Music {
+      dance: Dance.from_name(dance) else panic("that's a dance"),
+      title: MusicTitle(title else ""),
+      length: Length { seconds: 180 },
+    }
+  })
+}
+
+pub fn usual_of(text: Str) -> UsualTurns {
+  var turns = List<UsualTurn>()
+  for id, music in pieces(text) { turns.push(UsualTurn { id, music }) }
+
+  UsualTurns(turns)
+}
+
+pub fn save_usual(who: TestClient, pair_id: Str, text: Str) {
+  saved = who.send(Server.usual.of_pair(pair_id)).turns
+  _ = who.send(Server.usual.save(pair_id, Edit.of(saved, usual_of(text))))
+}
+
+// The music of a pair's waiting turns, as `pieces` reads it.
+pub fn music_in(who: TestClient, session_id: Str, pair: Str) -> Text {
+  shown = who.send(Server.board.of_session(session_id))
+  (shown.above + shown.below).filter(it => it.pair == pair).map(listed => {
+    Music { dance, title, .. } = listed.card.music
+    if title.is_empty() { Text(dance.name) } else { "{dance.name}:{title}" }
+  }).join(" ")
 }
 
 // The second turn of the pair "A" is "A2".

@@ -85,7 +85,7 @@ export mutation retire(user: User, edit db: State, id: Text, seen: Seen<PairDeta
   pair = db.active_pair(coach, id)
   seen.check_unchanged(PairDetails(pair))
   db.put_pair(id, Pair { ..pair, is_retired: true })
-  db.remove_waiting_turns_of(id)
+  db.remove_plans_of(id)
 }
 
 fn save(edit db: State, coach: Member, id: Str, details: PairDetails) {

@@ -5,6 +5,7 @@ import calls { CallError, Edit, Seen }
 import server/backend { Now, Tx, User }
 import ../share/music { Music }
 import ../share/session_details { SessionDetails }
+import ../share/usual_turns { UsualTurns }
 import ./board { SessionCard, TurnCard }
 import ./closing
 import ./marks { Mark }
@@ -13,6 +14,7 @@ import ./requests
 import ./schedule
 import ./sessions { Repeats }
 import ./state { State }
+import ./usual
 
 // Each export that takes a User and reads the club's tables, with its arguments. Add a case for
 // each new one.
@@ -25,6 +27,8 @@ pub type MemberCall =
   | request(Text, Text, Music)
   | change_request(Text, Edit<Music>)
   | withdraw(Seen<TurnCard>)
+  | usual_turns(Text)
+  | save_usual_turns(Text, Edit<UsualTurns>)
 
 pub type CoachCall =
   | add_pair(PairDetails)
@@ -60,6 +64,8 @@ pub fn outsider_is_refused(
       :request(id, pair_id, music) => requests.add(user, edit db, edit tx, id, pair_id, music)
       :change_request(id, edited) => _ = requests.change(user, edit db, id, edited)
       :withdraw(seen) => requests.withdraw(user, edit db, edit tx, seen)
+      :usual_turns(id) => _ = usual.of_pair(user, db, id)
+      :save_usual_turns(id, edited) => _ = usual.save(user, edit db, edit tx, id, edited)
     }
   } catch failure {
     return failure is CallError(refusal)

@@ -13,6 +13,7 @@ import ./reset
 import ./schedule
 import ./sessions
 import ./state { database }
+import ./usual
 
 pub fn config() -> http.Config {
   http.Config {
@@ -32,6 +33,7 @@ pub fn add(edit router: backend.Router) {
   reset.add_routes(edit router)
   schedule.add_routes(edit router)
   sessions.add_routes(edit router)
+  usual.add_routes(edit router)
   backend.add_sign_out(edit router, database)
   router.background(() => account_mail.send_codes(database))
   router.background(() => account_mail.send_links(database))

@@ -13,7 +13,7 @@ pub State is saved_state.Stored {
 
   // `was` is none for a row that's being added, and `now` for one that's being removed.
   fn rules(before: State, after: State, edit tx: saved_state.Tx) {
-    State { names, pairs, sessions, turns, hold: _, rotation } = after
+    State { names, pairs, sessions, turns, hold: _, rotation, usual } = after
     is_coach = roles.is_coach(tx.role)
 
     only_own_name = names.all_changes(before.names, (member_id, _, _) => member_id == tx.user_id)
@@ -117,6 +117,16 @@ pub State is saved_state.Stored {
       tx.keeps_rule("only finishing a session changes the rotation", same_rotation or may_rotate)
     proved require kept_rotation
 
+    only_own_usual = usual.all_changes(before.usual, (pair_id, _, _) => {
+      is_coach or is_own_pair(before, tx.user_id, pair_id)
+    })
+
+    kept_usual = tx.keeps_rule("only its pair or a coach changes usual turns", only_own_usual)
+    proved require kept_usual
+
+    within_usual = tops_up_within_usual(before, after)
+    tx.guard_rule("a top-up never takes a pair above its usual number of a dance", within_usual)
+
     // These proofs rest on what `invariants` has made sure of.
     if not tx.skips_proof {
       proved require if before.is_valid() { only_open_turns }
@@ -197,8 +207,27 @@ fn may_change_session(user_id: Str, was: Session?, now: Session?) -> Bool {
 }
 
 fn is_own_turn(db: State, user_id: Str, row: Turn?) -> Bool {
-  saved = row else return true
-  db.pairs.get(saved.pair_id) is some(pair) and not pair.is_retired and pair.skater_ids.has(user_id)
+  is_own_pair(db, user_id, row?.pair_id else return true)
+}
+
+fn is_own_pair(db: State, user_id: Str, pair_id: Str) -> Bool {
+  db.pairs.get(pair_id) is some(pair) and not pair.is_retired and pair.skater_ids.has(user_id)
+}
+
+fn tops_up_within_usual(before: State, after: State) -> Bool {
+  if after.turns.all_changes(before.turns, (_, was, now) => not is_top_up(was, now)) { return true }
+  listed = after.turns_as_asked(after.next_session_id() else return false)
+  after.turns.all_changes(before.turns, (_, was, now) => {
+    added = now else return true
+    (usual, dance) = (after.usual.get(added.pair_id)?.turns else [], added.music.dance)
+    not is_top_up(was, now)
+      or listed.count(it => it.pair_id == added.pair_id and it.music.dance == dance)
+        <= usual.count(it => it.music.dance == dance)
+  })
+}
+
+fn is_top_up(was: Turn?, now: Turn?) -> Bool {
+  was is none and now is some(added) and added.source is not :request
 }
 
 // Whether the user may give a turn the outcome that this one has, or take it away.

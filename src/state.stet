@@ -5,6 +5,7 @@ part on_ice
 part rotation
 part rotation_claims
 part rules
+part top_up
 
 import calls
 import unicode
@@ -12,13 +13,15 @@ import server/backend { User }
 import server/members
 import server/saved_state
 import server/store
+import ../share/music { Dance, Music }
 import ../share/music_time { MusicTime }
 import ../share/session_details { SessionDetails }
+import ../share/usual_turns { UsualTurns }
 import ./lineup { line_up }
 import ./order { as_listed, has_carried_first, in_rounds }
 import ./roles
 import ./roles { Role }
-import ./turn { Turn, played_seconds }
+import ./turn { Source, Turn, max_waiting_per_pair, played_seconds }
 
 // A form shows the message that follows each `where`.
 pub type UserName = Text
@@ -42,6 +45,8 @@ pub PairIndexes is store.Indexes<Text, Pair> {
     if pair.skater_ids.get(1) is some(second) { @skater.add_unique(second) }
   }
 }
+
+pub data UsualRow { turns: UsualTurns }
 
 pub data Session {
   coach_id: Text,
@@ -91,6 +96,7 @@ pub type State {
   // By pair id, for those that have had a turn played or passed in a finished session. The lower
   // the number, the longer ago the pair's latest turn was.
   rotation: store.Table<Text, Int> = store.Table(),
+  usual: store.Table<Text, UsualRow> = store.Table(),  // by pair id
 }
 
 pub State is store.Tables
@@ -130,6 +136,10 @@ pub fn State.add_turn(edit self, turn: Turn) { @turns.insert(turn.id, turn) }
 pub fn State.put_turn(edit self, id: Str, take turn: Turn) { @turns.put(id, turn) }
 pub fn State.remove_turn(edit self, id: Str) { @turns.remove(id) }
 
+pub fn State.put_usual_turns(edit self, pair_id: Str, take turns: UsualTurns) {
+  @usual.put(pair_id, UsualRow { turns })
+}
+
 pub fn State.remove_from_pair(edit self, user_id: Str) {
   (id, pair) = @pairs.find(it => it.skater, user_id) else return
   @pairs.put(id, Pair { ..pair, skater_ids: pair.skater_ids.filter(other => other != user_id) })
@@ -140,7 +150,9 @@ pub fn State.remove_session(edit self, id: Str) {
   @sessions.remove(id)
 }
 
-pub fn State.remove_waiting_turns_of(edit self, pair_id: Str) {
+// Removes all that a pair has yet to do. Its past stays.
+pub fn State.remove_plans_of(edit self, pair_id: Str) {
+  @usual.remove(pair_id)
   @remove_waiting_turns(@turns.all_with_key(it => it.pair, pair_id).keys())
 }
 

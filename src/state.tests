@@ -1,6 +1,7 @@
 // These tests break each rule in rules.stet on purpose. The mutations never do, so nothing else
 // would notice if a rule were weakened or removed.
 
+import ./club { usual_of }
 import ./turn { sample_turn }
 
 fn coras_session(is_finished: Bool = false) -> Session {
@@ -230,4 +231,23 @@ test "only finishing a session changes the rotation" {
   })
 
   expect finishing is none
+}
+
+test "only its pair or a coach changes usual turns" {
+  expect broken_by(each("ann", "dan"), db => db.put_usual_turns("a", usual_of("free"))) is none
+  expect broken_by("bo", db => db.put_usual_turns("a", usual_of("free")))
+    == "only its pair or a coach changes usual turns"
+}
+
+test "a top-up never takes a pair above its usual number of a dance" {
+  rule = "a top-up never takes a pair above its usual number of a dance"
+  added = Turn { ..sample_turn("a2"), source: each(:pair_top_up, :session_top_up) }
+  var before = sample_state()
+  expect broken_in(before, "ann", db => db.add_turn(added)) == rule
+  before.put_usual_turns("a", usual_of("free rhythm"))
+  expect broken_in(before, "ann", db => db.add_turn(added)) == rule
+  before.put_usual_turns("a", usual_of("free free"))
+  expect broken_in(before, "ann", db => db.add_turn(added)) is none
+  before.add_turn(carried_from("a0"))
+  expect broken_in(before, "ann", db => db.add_turn(added)) == rule
 }

@@ -1,10 +1,34 @@
-// Which of a pair's usual turns a session still lacks.
-import unicode
-import ../share/music { Dance, Music }
-import ./turn { Turn, max_waiting_per_pair }
+// Topping up the next session with the usual turns that it lacks.
+part of state
+
+pub fn State.top_up_pair(edit self, edit tx: saved_state.Tx, pair_id: Str) {
+  session_id = @next_session_id() else return
+  @top_up(edit tx, session_id, [pair_id], :pair_top_up)
+}
+
+fn State.top_up(
+  edit self,
+  edit tx: saved_state.Tx,
+  session_id: Str,
+  pair_ids: [Text],
+  source: Source,
+) {
+  session = @sessions.get(session_id) else panic("it's the next session")
+  if session.details.time.ends() <= tx.now { return }
+  turns = @turns_as_asked(session_id)
+  for pair_id in pair_ids {
+    usual = @usual.get(pair_id)?.turns else continue
+    for music in turns_to_add(
+      usual.map(it => it.music),
+      turns.filter(it => it.pair_id == pair_id),
+    ) {
+      @add_turn(Turn { id: tx.new_id(), pair_id, music, requested_at: tx.now, session_id, source })
+    }
+  }
+}
 
 // `turns` are all that the pair has in the session, whether carried, requested or marked.
-pub fn turns_to_add(usual: [Music], turns: [Turn]) -> List<Music> {
+fn turns_to_add(usual: [Music], turns: [Turn]) -> List<Music> {
   spec waiting = turns.count(turn => turn.outcome is :waiting)
 
   // It never takes the pair above its usual number of any dance, or above four waiting turns.

@@ -1,17 +1,5 @@
-import ../share/music { Length, MusicTitle }
+import ./club { pieces }
 import ./turn { Outcome, sample_turn }
-
-// Reads "rhythm pattern:Waltz" as a rhythm dance with no title, and then a pattern dance.
-pub fn pieces(text: Str) -> List<Music> {
-  text.words().list().map(word => {
-    (dance, title) = word.cut(':')
-    Music {
-      dance: Dance.from_name(dance) else panic("that's a dance"),
-      title: MusicTitle(title else ""),
-      length: Length { seconds: 180 },
-    }
-  })
-}
 
 fn turns_of(text: Str, outcome: Outcome = :waiting) -> List<Turn> {
   pieces(text).map(music => Turn { ..sample_turn("a1", outcome: outcome), music })

@@ -6,6 +6,10 @@ pub const max_waiting_per_pair = 4
 // A turn is `unplayed` if it was still waiting when its session was finished.
 pub type Outcome = waiting | played | passed | unplayed
 
+// A usual turn is added for one pair, or for all of them as a session becomes the next. Any other
+// turn is a `request`, and so is one that's carried.
+pub type Source = request | pair_top_up | session_top_up
+
 pub data Turn {
   id: Text,
   pair_id: Text,
@@ -18,6 +22,7 @@ pub data Turn {
   carried_from: Text? = none,  // the id of the unplayed turn that this one makes up for
   outcome: Outcome = :waiting,
   marked_at: Moment? = none,
+  source: Source = :request,
 }
 
 pub fn Turn.seconds(self) -> Int { @music.length.seconds }
