@@ -6,6 +6,7 @@ pub type Group = left_unplayed | new | had_a_turn | late
 // The part of its round that a turn belongs in.
 pub spec fn State.group_of(self, session_id: Str, turn: Turn) -> Group {
   if turn.carried_from is none
+      and turn.source is not :session_top_up
       and @open_start(session_id) is some(starts)
       and turn.requested_at >= starts {
     return :late

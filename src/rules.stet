@@ -8,6 +8,7 @@ pub State is saved_state.Stored {
   staff_role = Role.coach.rank()  // The lowest rank for an export that takes `Staff`.
 
   fn add_to_change(before: State, edit after: State, edit tx: saved_state.Tx) {
+    after.follow_next_session(before, edit tx)
     after.hold_front(before, tx.now)
   }
 

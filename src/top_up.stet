@@ -1,6 +1,22 @@
 // Topping up the next session with the usual turns that it lacks.
 part of state
 
+// Every change ends with this, since posting, moving, finishing and canceling can each make another
+// session the next.
+fn State.follow_next_session(edit self, before: State, edit tx: saved_state.Tx) {
+  if @sessions.all_changes(before.sessions, (_, _, _) => false) { return }
+  (was_next, next) = (before.next_session_id(), @next_session_id())
+  if was_next == next { return }
+
+  // A session that was finished or canceled has no waiting turns to take back.
+  if was_next is some(id) {
+    @remove_waiting_turns(@turns_under(id).filter(it => it.source is not :request).map(it => it.id))
+  }
+
+  // A pair that was added later has a greater id.
+  if next is some(id) { @top_up(edit tx, id, @pairs.all().keys(), :session_top_up) }
+}
+
 pub fn State.top_up_pair(edit self, edit tx: saved_state.Tx, pair_id: Str) {
   session_id = @next_session_id() else return
   @top_up(edit tx, session_id, [pair_id], :pair_top_up)

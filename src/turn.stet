@@ -34,7 +34,7 @@ pub fn played_seconds(turns: [Turn]) -> Int {
 pub fn Turn.is_marked(self) -> Bool { @outcome is :played | :passed }
 
 pub fn Turn.is_late(self, session_starts: Moment) -> Bool {
-  @carried_from is none and @requested_at >= session_starts
+  @carried_from is none and @source is not :session_top_up and @requested_at >= session_starts
 }
 
 // For these two, `turns` are a session's, in order of priority.

@@ -17,8 +17,10 @@ test "only a turn that's played uses up time" {
   expect played_seconds(turns) == 100
 }
 
-test "a turn is late from the very start of its session, unless it was carried" {
+test "a turn is late from the very start of its session, unless it was carried or came with it" {
   (turn, asked) = (sample_turn("a1"), Moment.epoch())
   expect turn.is_late(asked) and not turn.is_late(asked + 1ms)
   expect not Turn { ..turn, carried_from: "a0" }.is_late(asked)
+  expect not Turn { ..turn, source: :session_top_up }.is_late(asked)
+  expect Turn { ..turn, source: :pair_top_up }.is_late(asked)
 }
