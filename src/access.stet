@@ -142,6 +142,32 @@ pub fn State.check_is_next(self, member: Member, id: Str) {
   }
 }
 
+// ## Being away
+
+pub fn State.is_away(self, _member: Member, session_id: Str, pair_id: Str) -> Bool {
+  @absences.has((session_id, pair_id))
+}
+
+pub fn State.away_ids(self, _member: Member, session_id: Str) -> List<Text> {
+  @absences.all().under(session_id).keys().map(key => key.1)
+}
+
+// Otherwise a skater could get round the rule about the turn that's being called.
+pub fn Member.may_change_absences(self, session: Session, now: Moment) -> Bool {
+  @is_coach or now < session.details.time.starts
+}
+
+pub fn State.session_to_miss(self, member: Member, id: Str, now: Moment) -> Session {
+  session = @open_session(member, id)
+  if not member.may_change_absences(session, now) {
+    fail calls.forbidden(
+      "“{session.details.title}” has started, so only a coach can change who's away."
+    )
+  }
+
+  session
+}
+
 // ## Turns
 
 pub fn Member.speaks_for(self, pair: Pair) -> Bool { @is_coach or @skates_in(pair) }
@@ -154,6 +180,15 @@ pub fn State.check_speaks_for(self, member: Member, pair_id: Str) {
 
 pub fn State.turns_in(self, _member: Member, session_id: Str) -> List<Turn> {
   @listed_turns(session_id)
+}
+
+// This leaves out carried turns that are waiting, since those don't belong to the session.
+pub fn State.turns_of_pair_in(self, _member: Member, session_id: Str, pair_id: Str) -> List<Turn> {
+  @own_turns(session_id, pair_id)
+}
+
+fn State.own_turns(self, session_id: Str, pair_id: Str) -> List<Turn> {
+  @turns_under(session_id).filter(turn => turn.pair_id == pair_id)
 }
 
 // The ids of the pairs that were left unplayed last time, given a session's turns.
@@ -176,7 +211,10 @@ fn State.turns_as_asked(self, session_id: Str) -> List<Turn> {
   claim @has_each_turn_once(session_id, result)
 
   var turns = @turns_under(session_id)
-  if @is_first_open(session_id) { turns += @turns_under(next_session) }
+  if @is_first_open(session_id) {
+    turns += @turns_under(next_session).filter(it => not @absences.has((session_id, it.pair_id)))
+  }
+
   turns.sorted_by(turn => (turn.carried_from is none, turn.id[..]))
 }
 
@@ -219,14 +257,22 @@ spec fn has_no_repeats(turns: [Turn]) -> Bool {
   }
 }
 
-// A turn that has no session is listed in the next one.
+// A turn that has no session is listed in the next one, unless its pair is away from that.
 pub spec fn State.is_listed_in(self, saved: Turn, session_id: Str) -> Bool {
   home = saved.session_id else next_session
-  home == session_id or (home == next_session and @is_first_open(session_id))
+  home == session_id
+    or (home == next_session
+      and @is_first_open(session_id)
+      and not @has_absence(session_id, saved.pair_id))
 }
 
 pub fn State.carried_count(self, _member: Member) -> Int {
   @turns.count_by(it => it.session, next_session)
+}
+
+// The pair of each turn that's owed, whether it's on the next session's list or kept.
+pub fn State.carried_pair_ids(self, _member: Member) -> List<Text> {
+  @turns_under(next_session).map(turn => turn.pair_id)
 }
 
 pub fn State.latest_turns_of(self, _member: Member, pair_id: Str, limit: Int) -> List<Turn> {

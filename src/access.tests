@@ -4,6 +4,7 @@ import server/scenarios { TestClient, anonymous }
 import server/two_worlds
 import ../share/music { Dance, Music }
 import ./account { joined, signed_in }
+import ./away
 import ./club {
   card_of, finish_session, free_dance, mark_as, new_pair, new_session, new_skater, request,
   save_usual, undo_mark,
@@ -18,7 +19,7 @@ import ./sessions
 // each export by itself. What the whole club is meant to share is listed here.
 test "each route keeps users apart" with scenarios {
   set_time_limit(5m)
-  access_test.run(play, set_up_users, [
+  access_test.run(play_with_a_session, set_up_users, [
     :shared("/_calls/account/join"),
     :shared("/_calls/reset/*"),
     :shared("/_calls/pairs/list"),
@@ -26,11 +27,23 @@ test "each route keeps users apart" with scenarios {
     :shared("/_calls/schedule/*"),
     :shared("/_calls/requests/recent_music"),
     :shared("/_calls/usual/of_pair"),
+    :shared("/_calls/away/of_pair"),
+    :shared_input("POST /_calls/away/mark", "session_ids"),
+    :shared_input("POST /_calls/away/take_back", "session_ids"),
     :shared_input("POST /_calls/requests/add", "session_id"),
   ])
 }
 
-// The test above lets a `:shared` route send anything. This one plays a scene twice, changing only
+// The test takes a session to belong to the user whose set-up posted it. A top-up goes to the next
+// session without naming it, so that one has to be nobody's.
+fn play_with_a_session(scene: fn()) {
+  play(() => {
+    _ = new_session(signed_in("admin"), 12h)
+    scene()
+  })
+}
+
+// The first test lets a `:shared` route send anything. This one plays a scene twice, changing only
 // a secret, and fails if any route then sends an outsider something different.
 test "only a coach can tell what a member's email address is" with scenarios {
   set_time_limit(5m)
@@ -66,6 +79,7 @@ test "someone who isn't in a pair can't tell that there's a pair, a session or a
         pair_id = new_pair(admin, "A")
         run_a_session(admin, pair_id, "A1")
         save_usual(admin, pair_id, "rhythm")
+        admin.send(Server.away.mark(pair_id, [new_session(admin, 48h)]))
         admin.post_call(Server.requests.add(new_session(admin, 24h), pair_id, free_dance(180)))
       })
     },
@@ -109,6 +123,8 @@ fn skater_with_turns(coach: TestClient, name: Str) -> TestClient {
 
   run_a_session(coach, skater.pair_id, "{name}1")
   session_id = new_session(coach, if name == access_test.names[0] { 24h } else { 48h })
+  skater.client.send(Server.away.mark(skater.pair_id, [session_id]))
+  skater.client.send(Server.away.take_back(skater.pair_id, [session_id]))
   for _ in 0..2 { request(skater.client, session_id, skater.pair_id) }
   (first, second) =
     (card_of(skater.client, session_id, "{name}1"), card_of(skater.client, session_id, "{name}2"))

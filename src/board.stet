@@ -44,6 +44,9 @@ pub data ListedTurn {
 pub type Stage = upcoming | under_way | out_of_time | finished
 pub data PairChoice { key id: Text, name: Text }
 
+// Only the next session counts the carried turns that are kept for a pair.
+pub data AwayPair { key id: Text, name: Text, kept_count: Int, is_mine: Bool }
+
 pub data Board {
   session: SessionCard,
   coach: Text,
@@ -51,6 +54,7 @@ pub data Board {
   above: List<ListedTurn>,
   below: List<ListedTurn>,
   done: List<ListedTurn>,
+  away: List<AwayPair>,
   seconds_gone: Int,
   may_request_for: List<PairChoice>,
   may_run: Bool,
@@ -157,8 +161,9 @@ pub fn board_of(db: State, member: Member, id: Str, now: Moment) -> Board {
     above,
     below,
     done: lineup.done.map(entry => listed(db, member, entry, turns, is_marking)),
+    away: away_pairs(db, member, id),
     seconds_gone: max(played_seconds(turns), time.seconds_at(now)).clamp(0, time.seconds()),
-    may_request_for: if stage is :upcoming | :under_way { pair_choices(db, member) } else { [] },
+    may_request_for: if stage is :upcoming | :under_way { pair_choices(db, member, id) } else { [] },
     may_run: member.runs(session),
     may_take_over: member.is_coach and not member.runs(session) and not session.is_finished,
     is_next: db.is_next(member, id),
@@ -216,8 +221,17 @@ fn listed(
   }
 }
 
-fn pair_choices(db: State, member: Member) -> List<PairChoice> {
+fn away_pairs(db: State, member: Member, session_id: Str) -> List<AwayPair> {
+  ids = db.away_ids(member, session_id)
+  owed = if not ids.is_empty() and db.is_next(member, session_id) { db.carried_pair_ids(member) } else { [] }
+  ids.map(id => {
+    pair = db.pair(member, id)
+    AwayPair { id, name: pair.name, kept_count: owed.count(it => it == id), is_mine: member.skates_in(pair) }
+  })
+}
+
+fn pair_choices(db: State, member: Member, session_id: Str) -> List<PairChoice> {
   db.active_pairs(member)
-    .filter(((_, pair)) => member.speaks_for(pair))
+    .filter(((id, pair)) => member.speaks_for(pair) and not db.is_away(member, session_id, id))
     .map(((id, pair)) => PairChoice { id, name: pair.name })
 }

@@ -1,11 +1,12 @@
 // Proves that someone who has joined, but isn't a coach or in a pair, can't learn anything about
-// the club's pairs, sessions or turns. Nothing calls this code, and main.stet imports it so that
+// the club's pairs, sessions, turns or absences. Nothing calls this code, and main.stet imports it so that
 // it's proved.
 import calls { CallError, Edit, Seen }
 import server/backend { Now, Tx, User }
 import ../share/music { Music }
 import ../share/session_details { SessionDetails }
 import ../share/usual_turns { UsualTurns }
+import ./away
 import ./board { SessionCard, TurnCard }
 import ./closing
 import ./marks { Mark }
@@ -29,6 +30,9 @@ pub type MemberCall =
   | withdraw(Seen<TurnCard>)
   | usual_turns(Text)
   | save_usual_turns(Text, Edit<UsualTurns>)
+  | absences(Text)
+  | mark_away(Text, List<Text>)
+  | take_back_away(Text, List<Text>)
 
 pub type CoachCall =
   | add_pair(PairDetails)
@@ -66,6 +70,9 @@ pub fn outsider_is_refused(
       :withdraw(seen) => requests.withdraw(user, edit db, edit tx, seen)
       :usual_turns(id) => _ = usual.of_pair(user, db, id)
       :save_usual_turns(id, edited) => _ = usual.save(user, edit db, edit tx, id, edited)
+      :absences(id) => _ = away.of_pair(user, db, now, id)
+      :mark_away(id, session_ids) => away.mark(user, edit db, edit tx, id, session_ids)
+      :take_back_away(id, session_ids) => away.take_back(user, edit db, edit tx, id, session_ids)
     }
   } catch failure {
     return failure is CallError(refusal)

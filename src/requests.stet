@@ -20,6 +20,10 @@ export mutation add(
     fail calls.invalid("This session's music time is over. Ask for a turn in the next one.")
   }
 
+  if db.is_away(member, session_id, pair_id) {
+    fail calls.invalid("That pair is away from this session.")
+  }
+
   turns = db.turns_in(member, session_id)
   if turns.count(turn => turn.pair_id == pair_id and turn.outcome is :waiting)
       >= max_waiting_per_pair {

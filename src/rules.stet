@@ -14,7 +14,7 @@ pub State is saved_state.Stored {
 
   // `was` is none for a row that's being added, and `now` for one that's being removed.
   fn rules(before: State, after: State, edit tx: saved_state.Tx) {
-    State { names, pairs, sessions, turns, hold: _, rotation, usual } = after
+    State { names, pairs, sessions, turns, hold: _, rotation, usual, absences } = after
     is_coach = roles.is_coach(tx.role)
 
     only_own_name = names.all_changes(before.names, (member_id, _, _) => member_id == tx.user_id)
@@ -128,6 +128,26 @@ pub State is saved_state.Stored {
     within_usual = tops_up_within_usual(before, after)
     tx.guard_rule("a top-up never takes a pair above its usual number of a dance", within_usual)
 
+    only_own_absences = absences.all_changes(before.absences, ((session_id, pair_id), _, _) => {
+      session = before.sessions.get(session_id) else return false
+      is_coach
+        or (is_own_pair(before, tx.user_id, pair_id) and tx.now < session.details.time.starts)
+    })
+
+    kept_absences = tx.keeps_rule(
+      "only a coach, or its pair before the start, changes an absence",
+      only_own_absences,
+    )
+    proved require kept_absences
+
+    only_open_absences = absences.all_changes(before.absences, ((session_id, _), _, _) => {
+      before.sessions.get(session_id)?.is_finished != true
+    })
+
+    kept_fixed =
+      tx.keeps_rule("who was away from a finished session never changes", only_open_absences)
+    proved require kept_fixed
+
     // These proofs rest on what `invariants` has made sure of.
     if not tx.skips_proof {
       proved require if before.is_valid() { only_open_turns }
@@ -137,7 +157,7 @@ pub State is saved_state.Stored {
   }
 
   fn invariants(before: State, after: State, edit checks: saved_state.Checks) {
-    State { pairs, sessions, turns, .. } = after
+    State { pairs, sessions, turns, absences, .. } = after
 
     music_fits = sessions.all_changes(before.sessions, (id, _, _) => played_music_fits(after, id))
       and turns.all_changes(
@@ -167,16 +187,42 @@ pub State is saved_state.Stored {
       )
     checks.guard_rule("a turn's pair exists", pairs_exist)
 
+    away_pairs_exist = absences.all_changes(
+      before.absences,
+      ((_, pair_id), _, now) => now is none or pairs.has(pair_id),
+    )
+      and pairs.all_changes(
+        before.pairs,
+        (id, _, now) => now is not none or not absences.all().keys().any(key => key.1 == id),
+      )
+    checks.guard_rule("a pair that's away exists", away_pairs_exist)
+
+    none_away = turns.all_changes(
+      before.turns,
+      (_, _, now) => not is_pair_away(after, now else return true),
+    )
+      and absences.all_changes(before.absences, ((session_id, pair_id), _, now) => {
+        now is none or after.own_turns(session_id, pair_id).is_empty()
+      })
+
+    checks.guard_rule("a pair has no turn in a session that it's away from", none_away)
+
     proved require if before.is_valid() and checks.have_passed() { after.is_valid() }
   }
 }
 
-// What's true of all the saved turns. Other proofs rest on this.
+// What's true of all the saved turns and absences. Other proofs rest on this.
 pub spec fn State.is_valid(self) -> Bool {
-  every id: Text {
+  has_valid_turns = every id: Text {
     if @turns.row(id) is some(saved) {
-      is_well_placed(self, id, saved) and @pairs.row(saved.pair_id) is not none
+      is_well_placed(self, id, saved)
+        and @pairs.row(saved.pair_id) is not none
+        and not is_pair_away(self, saved)
     }
+  }
+
+  has_valid_turns and every key: (Text, Text) {
+    if @absences.row(key) is not none { @pairs.row(key.1) is not none }
   }
 }
 
@@ -188,6 +234,10 @@ fn is_well_placed(db: State, id: Str, saved: Turn) -> Bool {
   if saved.outcome is not :waiting { return true }
   session_id = saved.session_id else return saved.carried_from is not none
   saved.carried_from is none and db.sessions.get(session_id)?.is_finished == false
+}
+
+fn is_pair_away(db: State, saved: Turn) -> Bool {
+  saved.session_id is some(id) and db.absences.has((id, saved.pair_id))
 }
 
 fn is_in_finished_session(db: State, row: Turn?) -> Bool {

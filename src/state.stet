@@ -48,6 +48,8 @@ pub PairIndexes is store.Indexes<Text, Pair> {
 
 pub data UsualRow { turns: UsualTurns }
 
+pub data Absence {}
+
 pub data Session {
   coach_id: Text,
   details: SessionDetails,
@@ -96,7 +98,8 @@ pub type State {
   // By pair id, for those that have had a turn played or passed in a finished session. The lower
   // the number, the longer ago the pair's latest turn was.
   rotation: store.Table<Text, Int> = store.Table(),
-  usual: store.Table<Text, UsualRow> = store.Table(),  // by pair id
+  usual: store.Table<Text, UsualRow> = store.Table(),            // by pair id
+  absences: store.Table<(Text, Text), Absence> = store.Table(),  // by session id and pair id
 }
 
 pub State is store.Tables
@@ -118,6 +121,10 @@ pub const store_options: saved_state.Options = saved_state.Options {
 pub spec fn State.saved_pair(self, id: Str) -> Pair? { @pairs.row(id) }
 pub spec fn State.saved_session(self, id: Str) -> Session? { @sessions.row(id) }
 pub spec fn State.saved_turn(self, id: Str) -> Turn? { @turns.row(id) }
+
+pub spec fn State.has_absence(self, session_id: Str, pair_id: Str) -> Bool {
+  @absences.row((session_id, pair_id)) is not none
+}
 
 pub spec fn State.has_same_turns_but(self, before: State, id: Str) -> Bool {
   @turns.differs_only_at(before.turns, id)
@@ -147,12 +154,23 @@ pub fn State.remove_from_pair(edit self, user_id: Str) {
 
 pub fn State.remove_session(edit self, id: Str) {
   @remove_waiting_turns(@turns.all_with_key(it => it.session, id).keys())
+  for key in @absences.all().under(id).keys() { @absences.remove(key) }
   @sessions.remove(id)
+}
+
+pub fn State.add_absence(edit self, session_id: Str, pair_id: Str) {
+  @remove_waiting_turns(@own_turns(session_id, pair_id).map(turn => turn.id))
+  @absences.put((session_id, pair_id), Absence {})
+}
+
+pub fn State.remove_absence(edit self, session_id: Str, pair_id: Str) {
+  @absences.remove((session_id, pair_id))
 }
 
 // Removes all that a pair has yet to do. Its past stays.
 pub fn State.remove_plans_of(edit self, pair_id: Str) {
   @usual.remove(pair_id)
+  for id in @sessions.all_by(it => it.open).keys() { @remove_absence(id, pair_id) }
   @remove_waiting_turns(@turns.all_with_key(it => it.pair, pair_id).keys())
 }
 

@@ -251,3 +251,39 @@ test "a top-up never takes a pair above its usual number of a dance" {
   before.add_turn(carried_from("a0"))
   expect broken_in(before, "ann", db => db.add_turn(added)) == rule
 }
+
+test "only a coach, or its pair before the start, changes an absence" {
+  rule = "only a coach, or its pair before the start, changes an absence"
+  expect broken_in(before_the_start(), each("ann", "dan"), db => db.add_absence("monday", "a"))
+    is none
+  expect broken_by("dan", db => db.add_absence("monday", "a")) is none
+  var (started, upcoming) = (sample_state(), before_the_start())
+  started.add_absence("monday", "a")
+  upcoming.add_absence("monday", "a")
+  expect broken_in(upcoming, "bo", db => db.remove_absence("monday", "a")) == rule
+  expect broken_in(started, "ann", db => db.remove_absence("monday", "a")) == rule
+  expect broken_by("cora", db => db.add_absence("canceled", "a")) == rule
+}
+
+test "who was away from a finished session never changes" {
+  rule = "who was away from a finished session never changes"
+  expect broken_by("cora", db => db.add_absence("sunday", "b")) == rule
+  var before = sample_state()
+  before.add_absence("sunday", "b")
+  expect broken_in(before, "cora", db => db.remove_absence("sunday", "b")) == rule
+}
+
+test "a pair that's away exists" {
+  expect broken_by("cora", db => db.add_absence("monday", "z")) == "a pair that's away exists"
+  var before = sample_state()
+  before.add_absence("sunday", "c")
+  expect broken_in(before, "cora", db => db.pairs.remove("c")) == "a pair that's away exists"
+}
+
+test "a pair has no turn in a session that it's away from" {
+  rule = "a pair has no turn in a session that it's away from"
+  expect broken_by("cora", db => db.absences.put(("monday", each("a", "b")), Absence {})) == rule
+  var before = sample_state()
+  before.add_absence("monday", "a")
+  expect broken_in(before, "ann", db => db.add_turn(sample_turn("a2"))) == rule
+}

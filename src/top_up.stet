@@ -33,6 +33,7 @@ fn State.top_up(
   if session.details.time.ends() <= tx.now { return }
   turns = @turns_as_asked(session_id)
   for pair_id in pair_ids {
+    if @absences.has((session_id, pair_id)) { continue }
     usual = @usual.get(pair_id)?.turns else continue
     for music in turns_to_add(
       usual.map(it => it.music),
