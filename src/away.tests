@@ -65,6 +65,25 @@ test "a pair that's away is off the list, can't ask, and has its carried turn ke
   })
 }
 
+test "of pairs left unplayed in different sessions, those from the earlier go first" {
+  play(() => {
+    season = after_one_session()
+    mark_away(season, 1, "D")
+    season.run(1, "A1 B1")
+    expect season.list(2) == "D1 C1 A1 | B1" and left_unplayed(season, 2) == "D1 C1"
+  })
+}
+
+test "that goes by when the sessions were finished, whenever they started" {
+  play(() => {
+    season = after_one_session()
+    mark_away(season, 1, "D")
+    season.move(1, -5m)
+    finish_session(season.coach, season.ids[1])
+    expect season.list(2) == "D1 A1 B1 | C1" and left_unplayed(season, 2) == "D1 A1 B1 C1"
+  })
+}
+
 test "being away doesn't make a pair left unplayed, or change its latest turn" {
   play(() => {
     season = Season("A B", "rhythm free")

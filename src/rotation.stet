@@ -32,11 +32,11 @@ fn State.open_session_start(self, id: Str) -> Moment? {
 }
 
 // The lowest goes first, and turns that tie stay as they were asked for.
-fn State.rank(self, turn: Turn, starts: Moment, left: Places, asked: Places) -> (Int, Int) {
-  if turn.is_late(starts) { return (4, 0) }
-  if left.get(turn.pair_id) is some(place) { return (1, place) }
-  if @rotation.get(turn.pair_id) is some(latest) { return (3, latest) }
-  (2, asked.get(turn.pair_id) else panic("it's one of the session's turns"))
+fn State.rank(self, turn: Turn, starts: Moment, left: LeftAt, asked: Places) -> (Int, Int, Int) {
+  if turn.is_late(starts) { return (4, 0, 0) }
+  if left.get(turn.pair_id) is some((session, place)) { return (1, session, place) }
+  if @rotation.get(turn.pair_id) is some(latest) { return (3, latest, 0) }
+  (2, asked.get(turn.pair_id) else panic("it's one of the session's turns"), 0)
 }
 
 // By pair id, where in a list each pair's first turn is.
@@ -51,19 +51,25 @@ fn first_places(turns: [Turn]) -> Places {
   places
 }
 
+// By pair id, a number for the session that left it unplayed, and then its place on that one's list.
+type LeftAt = Map<Text, (Int, Int)>
+
 // The pairs that have a carried turn among these, and had none played or passed in the session that
 // it was carried from. Each has the place that it had there, whichever of its turns it has kept.
-fn State.left_unplayed(self, turns: [Turn]) -> Places {
+// Turns are carried as a session is finished, so sessions are numbered by their first one here.
+fn State.left_unplayed(self, turns: [Turn]) -> LeftAt {
   claim @has_the_owed(result, turns)
 
-  var left = Places(), by_session = Map<Text, Places>()
+  var left = LeftAt(), numbers = Map<Text, Int>(), by_session = Map<Text, Places>()
   for done, turn in turns {
     invariant @has_the_owed(left, turns[..done])
+    invariant every id: Text { numbers.get(id) == @first_carried_from(turns[..done], id) }
     invariant every id, places in by_session { @has_those_without(places, id) }
 
     source = @carried_out_of(turn) else continue
+    number: Int = numbers.get_or_insert(source, done)
     if not by_session.has(source) { by_session[source] = @without_a_turn(source) }
-    left[turn.pair_id] = by_session.get(source)?.get(turn.pair_id) else continue
+    left[turn.pair_id] = (number, by_session.get(source)?.get(turn.pair_id) else continue)
   }
 
   left

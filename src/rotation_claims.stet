@@ -22,7 +22,7 @@ pub spec fn State.may_lead(self, session_id: Str, ahead: Turn, behind: Turn) -> 
   (first, second) = (ahead.pair_id, behind.pair_id)
   match (@group_of(session_id, ahead), @group_of(session_id, behind)) {
     (:left_unplayed, :left_unplayed) => {
-      is_no_later(@left_unplayed(asked).get(first), @left_unplayed(asked).get(second))
+      @left_unplayed(asked).get(first) is some(one) and @left_unplayed(asked).get(second) is some(other) and one <= other
     }
     (:new, :new) => is_no_later(first_place(asked, first), first_place(asked, second))
     (:had_a_turn, :had_a_turn) => is_no_later(@rotation.row(first), @rotation.row(second))
@@ -83,8 +83,12 @@ spec fn State.went_without(self, session_id: Str, pair_id: Str) -> Bool {
     }
 }
 
+spec fn State.first_carried_from(self, turns: [Turn], session_id: Str) -> Int? {
+  turns.find_where(turn => @carried_out_of(turn) == session_id)
+}
+
 // `places` has just the pairs that one of these turns is owed to, each where it was left.
-spec fn State.has_the_owed(self, places: Places, turns: [Turn]) -> Bool {
+spec fn State.has_the_owed(self, places: LeftAt, turns: [Turn]) -> Bool {
   (every turn in turns {
     if @is_owed(turn) { places.has(turn.pair_id) }
   })
@@ -93,7 +97,8 @@ spec fn State.has_the_owed(self, places: Places, turns: [Turn]) -> Bool {
         turn.pair_id == pair_id
           and @is_owed(turn)
           and @carried_out_of(turn) is some(source)
-          and first_place(@finished_turns(source), pair_id) == place
+          and @first_carried_from(turns, source) == place.0
+          and first_place(@finished_turns(source), pair_id) == place.1
       }
     }
 }
