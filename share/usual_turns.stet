@@ -7,7 +7,8 @@ pub const max_usual_turns = 4
 pub data UsualTurn { key id: Int, music: Music }
 
 pub type UsualTurns = List<UsualTurn>
-  where it.size <= max_usual_turns and has_distinct_ids(it), "A pair can have up to four usual turns."
+  where it.size <= max_usual_turns and has_distinct_ids(it),
+    "A pair can have up to four usual turns."
 
 fn has_distinct_ids(turns: [UsualTurn]) -> Bool {
   turns.all(turn => turns.count(it => it.id == turn.id) == 1)

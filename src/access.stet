@@ -39,6 +39,10 @@ pub fn State.coach(self, user: User) -> Member {
 
 pub fn State.is_in_a_pair(self, _member: Member, user_id: Str) -> Bool { @has_skater(user_id) }
 
+pub fn State.own_pair_id(self, member: Member) -> Text? {
+  @pairs.find(it => it.skater, member.id).map(row => row.0)
+}
+
 pub fn Member.skates_in(self, pair: Pair) -> Bool {
   not pair.is_retired and pair.skater_ids.has(@id)
 }

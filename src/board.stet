@@ -163,7 +163,11 @@ pub fn board_of(db: State, member: Member, id: Str, now: Moment) -> Board {
     done: lineup.done.map(entry => listed(db, member, entry, turns, is_marking)),
     away: away_pairs(db, member, id),
     seconds_gone: max(played_seconds(turns), time.seconds_at(now)).clamp(0, time.seconds()),
-    may_request_for: if stage is :upcoming | :under_way { pair_choices(db, member, id) } else { [] },
+    may_request_for: if stage is :upcoming | :under_way {
+      pair_choices(db, member, id)
+    } else {
+      []
+    },
     may_run: member.runs(session),
     may_take_over: member.is_coach and not member.runs(session) and not session.is_finished,
     is_next: db.is_next(member, id),
@@ -223,10 +227,20 @@ fn listed(
 
 fn away_pairs(db: State, member: Member, session_id: Str) -> List<AwayPair> {
   ids = db.away_ids(member, session_id)
-  owed = if not ids.is_empty() and db.is_next(member, session_id) { db.carried_pair_ids(member) } else { [] }
+  owed = if not ids.is_empty() and db.is_next(member, session_id) {
+    db.carried_pair_ids(member)
+  } else {
+    []
+  }
+
   ids.map(id => {
     pair = db.pair(member, id)
-    AwayPair { id, name: pair.name, kept_count: owed.count(it => it == id), is_mine: member.skates_in(pair) }
+    AwayPair {
+      id,
+      name: pair.name,
+      kept_count: owed.count(it => it == id),
+      is_mine: member.skates_in(pair),
+    }
   })
 }
 

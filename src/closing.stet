@@ -76,7 +76,14 @@ fn carry(edit db: State, edit tx: Tx, coach: Member, session_id: Str, missed_ids
     db.put_turn(left_id, Turn { ..left, session_id, outcome: :unplayed })
     id = tx.new_id()
     spec new_ids += [id]
-    db.add_turn(Turn { ..left, id, requested_at: tx.now, session_id: none, carried_from: left_id, source: :request })
+    db.add_turn(Turn {
+      ..left,
+      id,
+      requested_at: tx.now,
+      session_id: none,
+      carried_from: left_id,
+      source: :request,
+    })
   }
 }
 

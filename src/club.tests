@@ -87,10 +87,13 @@ pub fn save_usual(who: TestClient, pair_id: Str, text: Str) {
 // The music of a pair's waiting turns, as `pieces` reads it.
 pub fn music_in(who: TestClient, session_id: Str, pair: Str) -> Text {
   shown = who.send(Server.board.of_session(session_id))
-  (shown.above + shown.below).filter(it => it.pair == pair).map(listed => {
-    Music { dance, title, .. } = listed.card.music
-    if title.is_empty() { Text(dance.name) } else { "{dance.name}:{title}" }
-  }).join(" ")
+  (shown.above + shown.below)
+    .filter(it => it.pair == pair)
+    .map(listed => {
+      Music { dance, title, .. } = listed.card.music
+      if title.is_empty() { Text(dance.name) } else { "{dance.name}:{title}" }
+    })
+    .join(" ")
 }
 
 // The second turn of the pair "A" is "A2".

@@ -1,6 +1,6 @@
 // Proves that someone who has joined, but isn't a coach or in a pair, can't learn anything about
-// the club's pairs, sessions, turns or absences. Nothing calls this code, and main.stet imports it so that
-// it's proved.
+// the club's pairs, sessions, turns or absences. Nothing calls this code, and main.stet imports it
+// so that it's proved.
 import calls { CallError, Edit, Seen }
 import server/backend { Now, Tx, User }
 import ../share/music { Music }

@@ -51,7 +51,8 @@ fn first_places(turns: [Turn]) -> Places {
   places
 }
 
-// By pair id, a number for the session that left it unplayed, and then its place on that one's list.
+// By pair id, a number for the session that left it unplayed, and then its place on that one's
+// list.
 type LeftAt = Map<Text, (Int, Int)>
 
 // The pairs that have a carried turn among these, and had none played or passed in the session that

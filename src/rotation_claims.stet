@@ -22,7 +22,9 @@ pub spec fn State.may_lead(self, session_id: Str, ahead: Turn, behind: Turn) -> 
   (first, second) = (ahead.pair_id, behind.pair_id)
   match (@group_of(session_id, ahead), @group_of(session_id, behind)) {
     (:left_unplayed, :left_unplayed) => {
-      @left_unplayed(asked).get(first) is some(one) and @left_unplayed(asked).get(second) is some(other) and one <= other
+      @left_unplayed(asked).get(first) is some(one)
+        and @left_unplayed(asked).get(second) is some(other)
+        and one <= other
     }
     (:new, :new) => is_no_later(first_place(asked, first), first_place(asked, second))
     (:had_a_turn, :had_a_turn) => is_no_later(@rotation.row(first), @rotation.row(second))

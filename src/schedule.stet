@@ -7,7 +7,7 @@ import ./pairs { Share }
 import ./state { State }
 
 // `carried_count` is how many turns are owed, whether or not there's a session for them yet.
-pub data Schedule { sessions: List<Board>, carried_count: Int }
+pub data Schedule { sessions: List<Board>, carried_count: Int, own_pair_id: Text? }
 
 export query upcoming(user: User, db: State, now: Now) -> Schedule {
   // So the claims on `board_of` cover the rinkside display too.
@@ -21,6 +21,7 @@ export query upcoming(user: User, db: State, now: Now) -> Schedule {
   Schedule {
     sessions: db.open_sessions(member).map(((id, _)) => board_of(db, member, id, now)),
     carried_count: db.carried_count(member),
+    own_pair_id: db.own_pair_id(member),
   }
 }
 

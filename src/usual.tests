@@ -1,3 +1,4 @@
+import test_tabs { css }
 import server/scenarios { anonymous, wait }
 import ./account { joined }
 import ./club {
@@ -81,5 +82,62 @@ test "a save from an old screen doesn't undo another person's" {
     save_usual(cora, a, "free")
     expect cora.send(Server.usual.save(a, Edit.of([], usual_of("rhythm")))) fails _
     expect cora.send(Server.usual.of_pair(a)).turns == usual_of("free")
+  })
+}
+
+// ## Through the page
+
+test "a skater sets usual turns, puts them in order, and saves again to get one back"
+    with test_tabs {
+  play(() => {
+    cora = new_coach()
+    (ann, id, later) =
+      (new_skater(cora, "Ann", "A"), new_session(cora, 24h), new_session(cora, 48h))
+    tab = ann.client.open_tab("/")
+    tab.click("Usual turns and absences")
+    expect tab.is_visible("No usual turns.")
+    tab.click("Set usual turns")
+    for _ in 0..4 { tab.click("Add a turn") }
+    expect not tab.is_visible("Add a turn")
+    for (n, dance, title, length) in [
+      (1, "Free dance", "Bolero", "4:00"), (3, "Pattern dance", "Waltz", "1:30"),
+    ] {
+      turn = css("[aria-label='Turn {n}'] select")
+      tab.type(turn, dance)
+      tab.type(css("[aria-label='Turn {n}'] [required]"), length)
+      tab.type(css("[aria-label='Turn {n}'] input:not([required])"), title)
+    }
+
+    for n in [4, 2] { tab.click("Remove turn {n}") }
+    tab.click("Move turn 2")
+    tab.press("up")
+    tab.press("enter")
+    tab.click("Save")
+    expect tab.texts(css("ol li > *"))
+      == ["Pattern dance · Waltz", "1:30", "Free dance · Bolero", "4:00"]
+    expect music_in(cora, id, "A") == "pattern:Waltz free:Bolero"
+
+    withdraw_turn(ann.client, id, "A1")
+    tab.click("Set usual turns")
+    tab.click("Save")
+    expect music_in(cora, id, "A") == "free:Bolero pattern:Waltz"
+
+    notice = "Usual turns are still to come. They're added when this becomes the next session."
+    tab.visit("/sessions/{id}")
+    expect not tab.is_visible(notice)
+    tab.visit("/sessions/{later}")
+    expect tab.is_visible(notice)
+  })
+}
+
+test "another pair's usual turns are shown, and only a coach is offered a change" with test_tabs {
+  play(() => {
+    cora = new_coach()
+    save_usual(cora, new_pair(cora, "A"), "free:Bolero")
+    is_coach = each(true, false)
+    tab = (if is_coach { cora } else { new_skater(cora, "Bo", "B").client }).open_tab("/pairs")
+    tab.click("A")
+    expect tab.texts(css("ol li > *")) == ["Free dance · Bolero", "3:00"]
+    expect tab.is_visible("Set usual turns") == is_coach
   })
 }

@@ -3,6 +3,7 @@ import calls { CallError }
 import ./layout { Layout }
 import ./account_screen
 import ./history_screen
+import ./pair_screen
 import ./pairs_screen
 import ./people_screen
 import ./reset_screens

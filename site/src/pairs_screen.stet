@@ -19,7 +19,10 @@ view PairsScreen() at "/pairs" in Shell {
   <title>"Pairs"</title>
   <header>
     <hgroup>
-      <h1>"Pairs"</h1><p>"How the music was shared in the last ten finished sessions."</p>
+      <h1>"Pairs"</h1>
+      <p>
+        "How the music was shared in the last ten finished sessions. Open a pair for its usual turns and absences."
+      </p>
     </hgroup>
     if @me.is_coach {
       <button class="primary" on.click={@is_adding = true}>
@@ -82,7 +85,9 @@ view PairTable(listed: List<ListedPair>, may_change: Bool) {
 view PairName(pair: ListedPair) {
   <div class="two-lines">
     <strong>
-      {pair.details.name} if pair.is_mine { " " <span class="badge you">"You"</span> }
+      <a href="/pairs/{pair.id}">{pair.details.name}</a> if pair.is_mine {
+        " " <span class="badge you">"You"</span>
+      }
     </strong>
     <small>
       if pair.skaters.is_empty() { "No accounts" } else { {pair.skaters} }
@@ -96,7 +101,7 @@ view PairMenu(pair: ListedPair, on.change) {
   action retire() {
     skip if running
 
-    detail = "Their waiting turns are withdrawn, and their skaters can no longer see the lists."
+    detail = "Their waiting turns, usual turns and coming absences are cleared, and their skaters can no longer see the lists."
     if await dialog.confirm(
       "Retire {pair.details.name}?",
       detail,

@@ -73,7 +73,7 @@ view RecentMusic(pair_id: Text, on.pick: Music) {
   }
 }
 
-view MusicFields(edit piece: Draft<Music>) {
+pub view MusicFields(edit piece: Draft<Music>) {
   <div class="two-fields">
     <div>
       <label>

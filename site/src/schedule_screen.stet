@@ -16,6 +16,9 @@ view ScheduleScreen() at "/" in Shell {
 
   <header>
     <h1>"Sessions"</h1>
+    if @upcoming.own_pair_id is some(id) {
+      <a class="button" href="/pairs/{id}">"Usual turns and absences"</a>
+    }
     if @me.is_coach {
       <button class="primary" on.click={@is_posting = true}>
         <Icon name={icons.plus}/>"Post a session"

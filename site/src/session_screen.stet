@@ -44,6 +44,14 @@ view Notices(shown: Board) {
       <Icon name={icons.info}/><span>{text}</span>
     </p>
   }
+  if not shown.is_next and shown.stage is :upcoming | :under_way {
+    <p class="alert">
+      <Icon name={icons.repeat}/>
+      <span>
+        "Usual turns are still to come. They're added when this becomes the next session."
+      </span>
+    </p>
+  }
 }
 
 table advice(stage: Stage, is_next: Bool) -> Str? {
