@@ -1,6 +1,7 @@
 import calls { Seen }
-import server/scenarios { TestClient, anonymous }
-import ./account { joined }
+import test_tabs { css, open_blank_tab }
+import server/scenarios { anonymous, becomes_true, wait }
+import ./account { joined, sign_in_by_form }
 import ./board
 import ./club {
   cancel_session, card_of, done_of, finish_session, list_of, mark_as, new_coach, new_pair,
@@ -12,6 +13,7 @@ import ./pairs { PairDetails }
 import ./people { invited }
 import ./schedule
 import ./season { Season }
+import ./sessions
 
 with scenarios
 
@@ -190,5 +192,80 @@ test "someone who can't see the lists can't see who's away" {
     seeing = Server.away.of_pair(new_pair(new_coach(), "A"))
     expect joined("mal").send(seeing) fails e and e.kind is :forbidden
     expect anonymous().send(seeing) fails e and e.kind is :signed_out
+  })
+}
+
+// ## Through the page
+
+test "a skater chooses sessions by dates and by weekday, as their device has them" with test_tabs {
+  play(() => {
+    cora = new_coach()
+    ann = new_skater(cora, "Ann", "A")
+
+    // In Honolulu these are late on Monday 1, Wednesday 3, Monday 8, Wednesday 10 and Monday 15.
+    ids = [1, 3, 8, 10, 15].map(days => new_session(cora, 24h * days))
+    request(cora, ids[1], ann.pair_id)
+    tab = open_blank_tab()
+    tab.set_time_zone("Pacific/Honolulu")
+    tab.visit("/pairs/{ann.pair_id}")
+    sign_in_by_form(tab, "ann", "a-password")
+    expect tab.texts(css(".sessions small"))[1] == "11:00 PM to 11:10 PM · 1 turn asked for"
+    tab.click("Choose by dates or weekday")
+    tab.type("From", "2027-03-03")
+    tab.type("To", "2027-03-10")
+    tab.click("Choose 3 sessions")
+    tab.click("Mark away (3)")
+    expect tab.has_text(css("dialog"), "Any turns that they've asked for there are dropped.")
+    tab.click("Cancel")
+    expect list_of(cora, ids[1]) == "A1 |"
+    tab.click("Mark away (3)")
+    tab.click("Yes, away")
+    expect list_of(cora, ids[1]) == "|" and tab.count(css(".sessions .badge")) == 3
+
+    for field in ["From", "To"] { tab.type(field, "") }
+    tab.type("Weekday", "Monday")
+    tab.click("Choose 3 sessions")
+    expect tab.is_visible("Mark away (2)")
+    tab.click("Not away (1)")
+    tab.click(css(".sessions li:first-child input"))
+    tab.click("Mark away (1)")
+    tab.click("Yes, away")
+    tab.click("Sessions")
+    expect tab.texts(css(".next .you")) == ["You're away"]
+    expect [1, 2, 3, 4].map(n => tab.texts(css(".later li:nth-child({n}) .you")).join(""))
+      == ["You're away", "", "You're away", ""]
+  })
+}
+
+test "a session that starts after it was ticked is left out" with test_tabs {
+  play(() => {
+    cora = new_coach()
+    (ann, id, _) = (new_skater(cora, "Ann", "A"), new_session(cora, 1h), new_session(cora, 24h))
+    tab = ann.client.open_tab("/pairs/{ann.pair_id}")
+    for n in [1, 2] { tab.click(css(".sessions li:nth-child({n}) input")) }
+    expect tab.is_visible("Mark away (2)")
+    cora.send(Server.sessions.start_now(id))
+    expect becomes_true(3s, () => tab.is_visible("Mark away (1)"))
+    expect tab.is_disabled(css(".sessions li:first-child input"))
+  })
+}
+
+test "a session's screen shows who's away, and the next one's what is kept" with test_tabs {
+  play(() => {
+    season = after_one_session()
+    mark_away(season, 1, "D A B")
+    mark_away(season, 2, "D")
+    rows = css("[aria-label=Away] .two-lines > *")
+    tab = season.coach.open_tab("/sessions/{season.ids[1]}")
+    expect tab.texts(rows) == ["A", "0 turns kept", "B", "0 turns kept", "D", "1 turn kept"]
+    tab.click("Request a turn")
+    expect tab.texts(css("dialog > label option")) == ["C"]
+    tab.visit("/sessions/{season.ids[2]}")
+    expect tab.texts(rows) == ["D"]
+    season.run(1, "C1")
+    tab.visit("/sessions/{season.ids[1]}")
+    expect tab.texts(rows) == ["A", "B", "D"]
+    tab.visit("/sessions/{season.ids[3]}")
+    expect not tab.is_visible("Away")
   })
 }

@@ -1,16 +1,20 @@
-// One pair's usual turns.
+// One pair's usual turns and absences.
 import icons { Icon }
 import ../../share/music { describe }
+import ../../src/away
 import ../../src/usual { Usual }
+import ./absences { Absences }
 import ./layout { Shell }
 import ./usual_form { UsualDialog }
 
 view PairScreen(id: Text) at "/pairs/{id}" in Shell {
   live shown = await Server.usual.of_pair(id)
+  live sessions = await Server.away.of_pair(id)
 
   <title>{@shown.pair}</title>
   <header><h1>{@shown.pair}</h1></header>
   <UsualList pair_id={id} shown={@shown}/>
+  <Absences pair_id={id} pair={@shown.pair} sessions={@sessions}/>
 }
 
 view UsualList(pair_id: Text, shown: Usual) {

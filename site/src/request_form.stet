@@ -7,14 +7,15 @@ import ../../src/board { PairChoice, TurnCard }
 import ../../src/requests
 import ./layout { Field, FormButtons }
 
-// A skater has one pair to choose from, and a coach has them all.
-pub view RequestDialog(session_id: Text, pairs: [PairChoice], on.close) {
+// A skater has one pair to choose from, and a coach has them all. Those who are away are left
+// out, so it then says whose turn this is even if there's no choice.
+pub view RequestDialog(session_id: Text, pairs: [PairChoice], is_anyone_away: Bool, on.close) {
   var pair_id: Text = pairs.first()?.id else ""
   var draft = Draft<Music>.blank().preset((edit new) => new.dance.set(:rhythm))
 
   <dialog.Dialog aria-label="New request" on.close={on.close()}>
     <h2>"New request"</h2>
-    if pairs.size > 1 {
+    if pairs.size > 1 or is_anyone_away {
       <label>
         "Pair"
         <select value={edit @pair_id}>

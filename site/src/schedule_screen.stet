@@ -97,6 +97,8 @@ view MyTime(shown: Board) {
     <span class="badge you">"You skate at {locale.moment_time(at)}"</span>
   } else if shown.below.any(listed => listed.is_mine) {
     <span class="badge you">"You're below the line"</span>
+  } else if shown.away.any(pair => pair.is_mine) {
+    <span class="badge you">"You're away"</span>
   }
 }
 

@@ -35,6 +35,7 @@ pub view SessionActions(shown: Board) {
     <RequestDialog
       session_id={shown.session.id}
       pairs={shown.may_request_for}
+      is_anyone_away={not shown.away.is_empty()}
       on.close={@is_requesting = false}
     />
   }

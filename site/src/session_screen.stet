@@ -1,6 +1,7 @@
 // One session: who skates when, where time runs out, and what has been played.
 import icons { Icon }
 import ../../src/board { Board, Stage }
+import ./away_list { AwayList }
 import ./layout { Shell }
 import ./my_turns { MyTurns }
 import ./session_actions { SessionActions }
@@ -31,6 +32,7 @@ view SessionScreen(id: Text) at "/sessions/{id}" in Shell {
       if not @shown.done.is_empty() { <DoneList shown={@shown}/> }
     </div>
   }
+  <AwayList shown={@shown}/>
 }
 
 view Notices(shown: Board) {
