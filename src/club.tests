@@ -72,16 +72,20 @@ pub fn pieces(text: Str) -> List<Music> {
   })
 }
 
-pub fn usual_of(text: Str) -> UsualTurns {
+pub fn usual_of(text: Str) -> UsualTurns { as_usual(pieces(text)) }
+
+fn as_usual(chosen: [Music]) -> UsualTurns {
   var turns = List<UsualTurn>()
-  for id, music in pieces(text) { turns.push(UsualTurn { id, music }) }
+  for id, music in chosen { turns.push(UsualTurn { id, music }) }
 
   UsualTurns(turns)
 }
 
-pub fn save_usual(who: TestClient, pair_id: Str, text: Str) {
+pub fn save_usual(who: TestClient, pair_id: Str, text: Str) { save_music(who, pair_id, pieces(text)) }
+
+pub fn save_music(who: TestClient, pair_id: Str, chosen: [Music]) {
   saved = who.send(Server.usual.of_pair(pair_id)).turns
-  _ = who.send(Server.usual.save(pair_id, Edit.of(saved, usual_of(text))))
+  _ = who.send(Server.usual.save(pair_id, Edit.of(saved, as_usual(chosen))))
 }
 
 // The music of a pair's waiting turns, as `pieces` reads it.

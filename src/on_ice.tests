@@ -5,10 +5,11 @@ import server/scenarios { TestClient, kill, start, wait }
 import ../share/music { Music }
 import ../share/music_time { Minutes }
 import ./account { signed_in }
+import ./away
 import ./board { Board, ListedTurn }
 import ./club {
   cancel_session, card_of, details_at, finish_session, free_dance, list_of, mark_as, new_coach,
-  new_pair, new_session, request, retire_pair, undo_mark,
+  new_pair, new_session, request, retire_pair, save_usual, undo_mark,
 }
 import ./main { play }
 import ./marks { Mark }
@@ -39,6 +40,19 @@ test "with two minutes left, three don't fit because the turn ahead has gone" {
     }
 
     expect list_of(cora, id) == "| B1"
+  })
+}
+
+test "nor do they fit because the pair ahead is away, or for that pair once it's back" {
+  play(() => {
+    cora = new_coach()
+    (id, a) = two_turns(cora)
+    save_usual(cora, a, "free")
+    wait(8m)
+    cora.send(Server.away.mark(a, [id]))
+    expect list_of(cora, id) == "| B1"
+    cora.send(Server.away.take_back(a, [id]))
+    expect list_of(cora, id) == "| B1 A1"
   })
 }
 
@@ -135,6 +149,9 @@ type Change =
   | change_music(Place, Piece)
   | withdraw(Place)
   | retire(Place)
+  | save_usual(Place)
+  | mark_away(Place)
+  | take_back_away(Place)
   | mark(Place, Mark)
   | undo(Place)
   | add_minutes
@@ -230,6 +247,14 @@ fn make_change(coach: TestClient, next: read Board?, change: Change) {
       coach.send(Server.requests.withdraw(Seen.of(pick(waiting, place)?.card else return)))
     }
     :retire(place) => retire_pair(coach, pick(shown.may_request_for, place)?.id else return)
+    :save_usual(place) =>
+      save_usual(coach, pick(shown.may_request_for, place)?.id else return, "rhythm")
+    :mark_away(place) => {
+      coach.send(Server.away.mark(pick(shown.may_request_for, place)?.id else return, [id]))
+    }
+    :take_back_away(place) => {
+      coach.send(Server.away.take_back(pick(shown.away, place)?.id else return, [id]))
+    }
     :mark(place, chosen) => {
       coach.send(Server.marks.mark(id, Seen.of(pick(waiting, place)?.card else return), chosen))
     }

@@ -1,12 +1,15 @@
 // Several people at once, failures, and long runs of sessions.
-import calls { Seen }
+import calls { Edit, Seen }
 import tasks
 import server/scenarios { TestClient, kill, start }
+import ../share/music { Music, MusicTitle }
 import ./account { signed_in }
+import ./away
 import ./closing
 import ./club {
-  cancel_session, card_of, done_of, finish_session, free_dance, list_of, mark_as, new_coach,
-  new_pair, new_session, new_skater, request, seen_session, withdraw_turn,
+  cancel_session, card_of, details_at, done_of, finish_session, free_dance, list_of, mark_as,
+  new_coach, new_pair, new_session, new_skater, request, save_music, save_usual, seen_session,
+  usual_of, withdraw_turn,
 }
 import ./main { play }
 import ./marks { Mark }
@@ -14,6 +17,7 @@ import ./requests
 import ./sessions
 import ./state { PairName }
 import ./board
+import ./usual
 
 with scenarios
 
@@ -62,17 +66,58 @@ test "a skater who withdraws as the turn ahead is marked is either in time, or s
   })
 }
 
-test "turns are carried once, even if the server crashes or its disk fails" {
+test "a pair is topped up once if it saves and comes back as the session becomes the next" {
+  play(() => {
+    cora = new_coach()
+    (ann, id, next) = (new_skater(cora, "Ann", "A"), new_session(cora, 0m), new_session(cora, 24h))
+    save_usual(cora, ann.pair_id, "rhythm")
+    mark_as(cora, id, "A1", :played)
+    cora.send(Server.away.mark(ann.pair_id, [next]))
+    (session, same) = (seen_session(cora, id), Edit.of(usual_of("rhythm"), usual_of("rhythm")))
+    replies = simulate(only: [], () => tasks.map_index(3, i => match i {
+      0 => cora.post_call(Server.closing.finish(session))
+      1 => ann.client.post_call(Server.usual.save(ann.pair_id, same))
+      else => ann.client.post_call(Server.away.take_back(ann.pair_id, [next]))
+    }))
+
+    expect replies.all(reply => reply.status() == 200) and list_of(cora, next) == "A1 |"
+  })
+}
+
+test "if a pair is marked away as its turn is played and it asks for another, it's one or the other" {
+  play(() => {
+    cora = new_coach()
+    (ann, id) = (new_skater(cora, "Ann", "A"), new_session(cora, 0m))
+    request(cora, id, ann.pair_id)
+    turn = Seen.of(card_of(cora, id, "A1"))
+    replies = simulate(only: [], () => tasks.map_index(3, i => match i {
+      0 => cora.post_call(Server.away.mark(ann.pair_id, [id]))
+      1 => cora.post_call(Server.marks.mark(id, turn, :played))
+      else => ann.client.post_call(Server.requests.add(id, ann.pair_id, free_dance(180)))
+    }))
+
+    expect (
+      replies[0].status(),
+      replies[1].status(),
+      list_of(cora, id)[..],
+      done_of(cora, id)[..],
+    ) is (200, 404, "|", "") | (400, 200, "A2 |", "A1")
+  })
+}
+
+test "turns are carried and topped up once, even if the server crashes or its disk fails" {
   set_time_limit(5m)
   play(() => {
     cora = new_coach()
     (id, next) = (new_session(cora, 0m), new_session(cora, 240h))
     for pair_id in [new_pair(cora, "B"), new_pair(cora, "A")] { request(cora, id, pair_id) }
+    save_usual(cora, new_pair(cora, "C"), "free")
+    mark_as(cora, id, "C1", :played)
     finishing = Server.closing.finish(seen_session(cora, id))
     same_call = cora.with_header("idempotency-key", "finish")
     _ = simulate(() => same_call.post_call(finishing))
     same_call.send(finishing)
-    expect list_of(cora, next) == "B1 A1 |"
+    expect list_of(cora, next) == "B1 A1 C1 |"
   })
 }
 
@@ -93,31 +138,60 @@ test "a request that's made after a restart goes behind the earlier ones" {
 // ## Against a list that's kept on paper
 
 type Letter = a | b | c | d
+type Piece = free | waltz | tango
+type Pieces = List<Piece> where it.size <= 4
 
 type Step =
-  | ask(Letter)
-  | ask_twice(Letter)
+  | ask(Letter, Piece)
+  | ask_twice(Letter, Piece)
+  | ask_later(Letter, Piece)
   | withdraw(Letter)
   | mark(Letter, Mark)
+  | save_usual(Letter, Pieces)
+  | switch_away(Letter)
+  | switch_away_later(Letter)
   | start
   | finish
   | cancel
+  | postpone
 
-// `left_at` is for a carried turn whose pair had none. It's where the pair was on the last list.
+// Each is a second long, so that every turn fits.
+fn music_of(piece: Piece) -> Music {
+  Music {
+    ..free_dance(1),
+    dance: if piece is :free { :free } else { :pattern },
+    title: MusicTitle(piece.name),
+  }
+}
+
+// `left_at` is for a carried turn whose pair had none. It's how many sessions had been finished
+// before that one, and where the pair was on its list.
 data Line {
   pair: Letter,
+  piece: Piece,
   is_late: Bool = false,
+  is_added: Bool = false,
   is_carried: Bool = false,
-  left_at: Int? = none,
+  left_at: (Int, Int)? = none,
   is_crossed_out: Bool = false,
 }
 
-// `lines` are as they were written down. `history` has the pair of each turn that was crossed out
-// on the lists that have been finished.
-data Paper { lines: List<Line> = [], history: List<Letter> = [], has_started: Bool = false }
+// `lines` are the next session's, as they were written down, and there's one session after it.
+// `history` has the pair of each turn that was crossed out on the lists that have been finished.
+data Paper {
+  lines: List<Line> = [],
+  away: List<Letter> = [],
+  kept: List<Line> = [],
+  later_lines: List<Line> = [],
+  later_away: List<Letter> = [],
+  usual: Map<Letter, Pieces> = Map(),
+  history: List<Letter> = [],
+  finished_count: Int = 0,
+  has_started: Bool = false,
+}
 
 fn Paper.pair_order(self) -> List<Letter> {
-  left = @lines.filter(it => it.left_at is not none).sorted_by(it => it.left_at else 0)
+  left = @lines.filter(it => it.left_at is not none).sorted_by(it => it.left_at else (0, 0))
   new = @lines.filter(it => not @history.has(it.pair))
   rest = Letter.all.sorted_by(pair => @history.find_last_where(it => it == pair) else 0)
   Set.of((left + new).map(it => it.pair) + rest).into_list()
@@ -152,20 +226,87 @@ fn Paper.next_of(self, pair: Letter) -> (Int, Text)? {
   (at, "{pair.name}{@lines[..=at].count(it => it.pair == pair)}")
 }
 
-fn Paper.finished(self) -> Paper {
+fn waiting_count(lines: [Line], pair: Letter) -> Int {
+  lines.count(line => line.pair == pair and not line.is_crossed_out)
+}
+
+fn Paper.top_up(edit self, pair: Letter) {
+  if @away.has(pair) { return }
+  usual: List<Piece> = @usual.get(pair) else []
+  have = @lines.filter(it => it.pair == pair).map(it => it.piece)
+  var stand_ins = [0, 0]  // for free dances and pattern dances whose titles match nothing
+  for piece in Piece.all {
+    stand_ins[min(Int(piece), 1)] += max(
+      0,
+      have.count(it => it == piece) - usual.count(it => it == piece),
+    )
+  }
+
+  for i, piece in usual {
+    if usual[..=i].count(it => it == piece) <= have.count(it => it == piece) { continue }
+    if stand_ins[min(Int(piece), 1)] > 0 {
+      stand_ins[min(Int(piece), 1)] -= 1
+    } else if waiting_count(@lines, pair) < 4 {
+      @lines.push(Line { pair, piece, is_added: true, is_late: @has_started })
+    }
+  }
+}
+
+fn Paper.switch_away(edit self, pair: Letter) {
+  if @away.has(pair) {
+    @away.retain(it => it != pair)
+    @lines = @kept.filter(it => it.pair == pair) + @lines
+    @kept.retain(it => it.pair != pair)
+    @top_up(pair)
+  } else {
+    @away.push(pair)
+    @kept += @lines.filter(it => it.pair == pair and it.is_carried)
+    @lines.retain(it => it.pair != pair)
+  }
+}
+
+// The later session becomes the next.
+fn Paper.move_on(edit self) {
+  owed = @kept + @lines.filter(it => it.is_carried)
+  @away = replace(edit @later_away, [])
+  @kept = owed.filter(it => @away.has(it.pair))
+  @lines = owed.filter(it => not @away.has(it.pair)) + replace(edit @later_lines, [])
+  @has_started = false
+  for pair in Letter.all { @top_up(pair) }
+}
+
+fn Paper.finish(edit self) {
   listed = @list().map(it => it.1)
   had_turns = listed.filter(it => it.is_crossed_out).map(it => it.pair)
-  lines = listed.filter(it => not it.is_crossed_out).map(line => Line {
+  @lines = listed.filter(it => not it.is_crossed_out).map(line => Line {
     pair: line.pair,
+    piece: line.piece,
     is_carried: true,
     left_at: if had_turns.has(line.pair) {
       none
     } else {
-      listed.find_where(it => it.pair == line.pair)
+      listed.find_where(it => it.pair == line.pair).map(place => (@finished_count, place))
     },
   })
 
-  Paper { lines, history: @history + had_turns }
+  @history += had_turns
+  @finished_count += 1
+  @move_on()
+}
+
+// The next session is moved to after the later one.
+fn Paper.postpone(edit self) {
+  asked = @lines.filter(it => not it.is_carried and not it.is_added)
+  away = copy @away
+  @move_on()
+  @later_lines = asked.map(line => Line { ..line, is_late: false })
+  @later_away = away
+}
+
+fn send_away(coach: TestClient, id: Str, pair_id: Str, is_away: Bool) {
+  coach.send(
+    if is_away { Server.away.mark(pair_id, [id]) } else { Server.away.take_back(pair_id, [id]) }
+  )
 }
 
 fn start_if_needed(coach: TestClient, id: Str, edit paper: Paper) {
@@ -178,13 +319,40 @@ test "a run of sessions matches the list on paper" (steps: List<Step>) {
   play(() => {
     coach = signed_in("admin")
     pair_ids = Letter.all.map(pair => new_pair(coach, PairName(pair.name)))
-    var id = new_session(coach, 24h, 720), paper = Paper {}, past = Map<Text, List<Text>>()
+    var id = new_session(coach, 24h, 720), later_id = new_session(coach, 48h, 720), free_day = 72h
+    var paper = Paper {}, past = Map<Text, List<Text>>()
     for step in steps {
       match step {
-        :ask(pair) | :ask_twice(pair) => for _ in 0..(if step is :ask(_) { 1 } else { 2 }) {
-          if paper.lines.count(line => line.pair == pair and not line.is_crossed_out) == 4 { break }
-          request(coach, id, pair_ids[Int(pair)], 1)
-          paper.lines.push(Line { pair, is_late: paper.has_started })
+        :ask(pair, piece) | :ask_twice(pair, piece) => for _ in 0..(if step is :ask(_, _) {
+          1
+        } else {
+          2
+        }) {
+          if waiting_count(paper.lines, pair) >= 4 or paper.away.has(pair) { break }
+          coach.send(Server.requests.add(id, pair_ids[Int(pair)], music_of(piece)))
+          paper.lines.push(Line { pair, piece, is_late: paper.has_started })
+        }
+        :ask_later(pair, piece) => {
+          if waiting_count(paper.later_lines, pair) == 4 or paper.later_away.has(pair) { continue }
+          coach.send(Server.requests.add(later_id, pair_ids[Int(pair)], music_of(piece)))
+          paper.later_lines.push(Line { pair, piece })
+        }
+        :save_usual(pair, chosen) => {
+          save_music(coach, pair_ids[Int(pair)], chosen.map(music_of))
+          paper.usual[pair] = chosen
+          paper.top_up(pair)
+        }
+        :switch_away(pair) => {
+          if paper.lines.any(line => line.pair == pair and line.is_crossed_out) { continue }
+          paper.switch_away(pair)
+          send_away(coach, id, pair_ids[Int(pair)], paper.away.has(pair))
+        }
+        :switch_away_later(pair) => {
+          was_away = paper.later_away.has(pair)
+          send_away(coach, later_id, pair_ids[Int(pair)], not was_away)
+          paper.later_lines.retain(it => it.pair != pair)
+          paper.later_away.retain(it => it != pair)
+          if not was_away { paper.later_away.push(pair) }
         }
         :withdraw(pair) => {
           (at, label) = paper.next_of(pair) else continue
@@ -202,22 +370,37 @@ test "a run of sessions matches the list on paper" (steps: List<Step>) {
           start_if_needed(coach, id, edit paper)
           finish_session(coach, id)
           past[id] = paper.list().map(it => it.0)
-          paper = paper.finished()
-          id = new_session(coach, 24h, 720)
+          paper.finish()
+          id = replace(edit later_id, new_session(coach, free_day, 720))
         }
         :cancel => {
           if paper.lines.any(line => line.is_crossed_out) { continue }
           cancel_session(coach, id)
-          paper = Paper { lines: paper.lines.filter(it => it.is_carried), history: paper.history }
-          id = new_session(coach, 24h, 720)
+          paper.move_on()
+          id = replace(edit later_id, new_session(coach, free_day, 720))
+        }
+        :postpone => {
+          if paper.lines.any(line => line.is_crossed_out) { continue }
+          details = coach.send(Server.board.of_session(id)).session.details
+          _ = coach.send(Server.sessions.change(id, Edit.of(details, details_at(free_day, 720))))
+          paper.postpone()
+          id = replace(edit later_id, copy id)
         }
       }
 
+      free_day += 24h
+      shown = coach.send(Server.board.of_session(id))
       waiting = paper.list().filter(it => not it.1.is_crossed_out)
       expect list_of(coach, id) == (waiting.map(it => it.0) + ["|"]).join(" ")
-      expect coach.send(Server.board.of_session(id)).above
-          .map(it => (it.is_carried, it.is_left_unplayed))
-        == waiting.map(((_, line)) => (line.is_carried, paper.is_at_front(line)))
+      expect shown.above.map(it => (it.card.music, it.is_carried, it.is_left_unplayed))
+        == waiting.map(
+          ((_, line)) => (music_of(line.piece), line.is_carried, paper.is_at_front(line))
+        )
+      expect shown.away.map(it => (it.name, it.kept_count))
+        == Letter.all
+          .filter(it => paper.away.has(it))
+          .map(it => (Text(it.name), waiting_count(paper.kept, it)))
+      expect coach.send(Server.board.of_session(later_id)).above.size == paper.later_lines.size
     }
 
     for past_id, labels in past { expect done_of(coach, past_id) == labels.join(" ") }
