@@ -42,6 +42,7 @@ export mutation mark(
   db.check_speaks_for(member, pair_id)
   for id in session_ids {
     session = db.session_to_miss(member, id, tx.now)
+    if db.is_away(member, id, pair_id) { continue }
     if db.turns_of_pair_in(member, id, pair_id).any(turn => turn.is_marked()) {
       fail calls.invalid("This pair already has a marked turn in “{session.details.title}”.")
     }

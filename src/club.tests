@@ -81,7 +81,9 @@ fn as_usual(chosen: [Music]) -> UsualTurns {
   UsualTurns(turns)
 }
 
-pub fn save_usual(who: TestClient, pair_id: Str, text: Str) { save_music(who, pair_id, pieces(text)) }
+pub fn save_usual(who: TestClient, pair_id: Str, text: Str) {
+  save_music(who, pair_id, pieces(text))
+}
 
 pub fn save_music(who: TestClient, pair_id: Str, chosen: [Music]) {
   saved = who.send(Server.usual.of_pair(pair_id)).turns

@@ -162,7 +162,8 @@ pub State is saved_state.Stored {
     music_fits = sessions.all_changes(before.sessions, (id, _, _) => played_music_fits(after, id))
       and turns.all_changes(
         before.turns,
-        (_, _, now) => played_music_fits(after, now?.session_id else next_session),
+        (_, _, now) => now?.outcome != :played
+          or played_music_fits(after, now?.session_id else next_session),
       )
     checks.guard_rule("the music that's played fits its session", music_fits)
 
