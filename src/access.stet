@@ -111,7 +111,11 @@ pub fn State.session_under_way(self, member: Member, id: Str, now: Moment) -> Se
 // The next session is the earliest that hasn't been finished. Carried turns are listed in it.
 pub fn State.is_next(self, _member: Member, id: Str) -> Bool { @is_first_open(id) }
 
-fn State.next_session_id(self) -> Text? { @sessions.all_by(it => it.open).limit(1).keys().first() }
+fn State.next_session_id(self) -> Text? {
+  claim if result is some(id) { @open_start(id) is not none }
+
+  @sessions.all_by(it => it.open).limit(1).keys().first()
+}
 
 fn State.is_first_open(self, id: Str) -> Bool {
   claim if result {
@@ -153,6 +157,8 @@ pub fn State.is_away(self, _member: Member, session_id: Str, pair_id: Str) -> Bo
 }
 
 pub fn State.away_ids(self, _member: Member, session_id: Str) -> List<Text> {
+  claim every pair_id: Text { result.has(pair_id) == @has_absence(session_id, pair_id) }
+
   @absences.all().under(session_id).keys().map(key => key.1)
 }
 
@@ -183,6 +189,15 @@ pub fn State.check_speaks_for(self, member: Member, pair_id: Str) {
 }
 
 pub fn State.turns_in(self, _member: Member, session_id: Str) -> List<Turn> {
+  claim if @is_valid() {
+    every turn in result { @saved_turn(turn.id) == turn }
+  }
+
+  // A pair has no turn on the list of a session that it's away from.
+  claim if @is_valid() and @saved_session(session_id) is not none {
+    every turn in result { not @has_absence(session_id, turn.pair_id) }
+  }
+
   @listed_turns(session_id)
 }
 
@@ -197,6 +212,14 @@ fn State.own_turns(self, session_id: Str, pair_id: Str) -> List<Turn> {
 
 // The ids of the pairs that were left unplayed last time, given a session's turns.
 pub fn State.left_unplayed_ids(self, _member: Member, turns: [Turn]) -> Set<Text> {
+  claim every session_id: Text {
+    if @has_each_turn_once(session_id, turns) {
+      every pair_id: Text {
+        result.has(pair_id) == @was_left_unplayed(session_id, pair_id)
+      }
+    }
+  }
+
   Set.of(@left_unplayed(turns).keys())
 }
 
@@ -215,11 +238,29 @@ fn State.turns_as_asked(self, session_id: Str) -> List<Turn> {
   claim @has_each_turn_once(session_id, result)
 
   var turns = @turns_under(session_id)
-  if @is_first_open(session_id) {
-    turns += @turns_under(next_session).filter(it => not @absences.has((session_id, it.pair_id)))
+  if @is_first_open(session_id) { turns += @carried_into(session_id) }
+  turns.sorted_by(turn => (turn.carried_from is none, turn.id[..]))
+}
+
+// The turns that are owed, apart from those that are kept for pairs that are away from the session.
+fn State.carried_into(self, session_id: Str) -> List<Turn> {
+  claim every id: Text {
+    if @turns.row(id) is some(saved)
+        and (saved.session_id else next_session) == next_session
+        and not @has_absence(session_id, saved.pair_id) {
+      result.has(saved)
+    }
   }
 
-  turns.sorted_by(turn => (turn.carried_from is none, turn.id[..]))
+  claim every found in result {
+    (found.session_id else next_session) == next_session
+      and not @has_absence(session_id, found.pair_id)
+      and any id: Text { @turns.row(id) == found }
+  }
+
+  claim if @is_valid() { has_no_repeats(result) }
+
+  @turns_under(next_session).filter(it => not @absences.has((session_id, it.pair_id)))
 }
 
 // The turns that have this key in the index by session.
@@ -314,6 +355,10 @@ pub fn State.turn_to_withdraw(self, member: Member, id: Str, now: Moment) -> Tur
 
 // While a session's turns can be marked, the first waiting turn on its list is being called.
 fn State.called_turn_id(self, now: Moment) -> Text? {
+  claim if @is_valid() and result is some(id) and @saved_turn(id)?.session_id is some(home) {
+    @open_start(home) is some(starts) and starts <= now
+  }
+
   session_id = try @next_session_id()
   if now < (try @sessions.get(session_id)).details.time.starts { return none }
   in_rounds(@listed_turns(session_id)).filter(it => it.turn.outcome is :waiting).first()?.turn.id

@@ -38,16 +38,49 @@ export mutation mark(
   pair_id: Text,
   session_ids: List<Text>,
 ) {
+  claim if succeeds {
+    every id in session_ids { db.has_absence(id, pair_id) }
+  }
+
+  // It removes only the pair's own waiting requests in those sessions, so no carried turn is lost.
+  claim if succeeds { drops_only_requests(old db, db, pair_id, session_ids) }
+
   member = db.member(user)
   db.check_speaks_for(member, pair_id)
-  for id in session_ids {
+  spec original = db
+  for done, id in session_ids {
+    invariant every earlier in session_ids[..done] { db.has_absence(earlier, pair_id) }
+    invariant drops_only_requests(original, db, pair_id, session_ids[..done])
+    invariant if original.is_valid() { db.is_valid() }
+    invariant every earlier in session_ids[..done] {
+      member.is_coach or (original.open_start(earlier) is some(starts) and tx.now < starts)
+    }
+
     session = db.session_to_miss(member, id, tx.now)
     if db.is_away(member, id, pair_id) { continue }
-    if db.turns_of_pair_in(member, id, pair_id).any(turn => turn.is_marked()) {
+    if not db.turns_of_pair_in(member, id, pair_id).all(turn => turn.outcome is :waiting) {
       fail calls.invalid("This pair already has a marked turn in “{session.details.title}”.")
     }
 
+    prove db.has_only_waiting_turns(id, pair_id)
     db.add_absence(id, pair_id)
+  }
+}
+
+spec fn drops_only_requests(
+  before: State,
+  after: State,
+  pair_id: Str,
+  session_ids: [Text],
+) -> Bool {
+  every id: Text {
+    after.saved_turn(id) == before.saved_turn(id)
+      or (after.saved_turn(id) is none
+        and before.saved_turn(id) is some(was)
+        and was.pair_id == pair_id
+        and was.outcome is :waiting
+        and was.session_id is some(session_id)
+        and session_ids.has(session_id))
   }
 }
 
@@ -58,11 +91,25 @@ export mutation take_back(
   pair_id: Text,
   session_ids: List<Text>,
 ) {
+  claim if succeeds {
+    every id in session_ids { not db.has_absence(id, pair_id) }
+  }
+
+  // No turn is changed or lost, and none that's added is a carried one.
+  claim every key: Text {
+    db.saved_turn(key) == (old db).saved_turn(key)
+      or ((old db).saved_turn(key) is none and db.saved_turn(key)?.carried_from is none)
+  }
+
   member = db.member(user)
   db.check_speaks_for(member, pair_id)
   is_back_for_next =
     session_ids.any(id => db.is_away(member, id, pair_id) and db.is_next(member, id))
-  for id in session_ids {
+  spec original = db
+  for done, id in session_ids {
+    invariant every earlier in session_ids[..done] { not db.has_absence(earlier, pair_id) }
+    invariant if original.is_valid() { db.is_valid() }
+
     _ = db.session_to_miss(member, id, tx.now)
     db.remove_absence(id, pair_id)
   }

@@ -226,6 +226,8 @@ fn listed(
 }
 
 fn away_pairs(db: State, member: Member, session_id: Str) -> List<AwayPair> {
+  claim if db.is_valid() { succeeds }
+
   ids = db.away_ids(member, session_id)
   owed = if not ids.is_empty() and db.is_next(member, session_id) {
     db.carried_pair_ids(member)

@@ -19,6 +19,16 @@ export mutation finish(user: User, edit db: State, edit tx: Tx, seen: Seen<Sessi
     }
   }
 
+  // Nothing is carried for a pair that was away.
+  claim every key: Text {
+    if succeeds
+        and (old db).is_valid()
+        and (old db).saved_turn(key) is none
+        and db.saved_turn(key) is some(added) {
+      not (old db).has_absence(seen.value.id, added.pair_id)
+    }
+  }
+
   // The turns that were played or passed count as their pairs' latest, in the order of the list.
   claim if succeeds {
     db.has_rotated(old db, as_listed((old db).turns_in((old db).coach(user), seen.value.id)))

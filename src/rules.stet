@@ -46,9 +46,7 @@ pub State is saved_state.Stored {
       now is not none or before.called_turn_id(tx.now) != id
     })
 
-    kept_called =
-      tx.keeps_rule("only a coach withdraws the turn that's being called", keeps_called_turn)
-    proved require kept_called
+    tx.guard_rule("only a coach withdraws the turn that's being called", keeps_called_turn)
 
     only_own_marks = turns.all_changes(before.turns, (_, was, now) => {
       may_mark(before, tx.user_id, is_coach, was) and may_mark(before, tx.user_id, is_coach, now)
@@ -150,6 +148,7 @@ pub State is saved_state.Stored {
 
     // These proofs rest on what `invariants` has made sure of.
     if not tx.skips_proof {
+      proved require if before.is_valid() { keeps_called_turn }
       proved require if before.is_valid() { only_open_turns }
       proved require if before.is_valid() { only_where_listed }
       proved require if before.is_valid() { after.is_valid() }
@@ -208,21 +207,32 @@ pub State is saved_state.Stored {
 
     checks.guard_rule("a pair has no turn in a session that it's away from", none_away)
 
+    checks.guard_rule(
+      "no session has the id that stands for the next",
+      not sessions.has(next_session),
+    )
+
     proved require if before.is_valid() and checks.have_passed() { after.is_valid() }
   }
 }
 
-// What's true of all the saved turns and absences. Other proofs rest on this.
+// What's true of all the saved rows. Other proofs rest on this.
 pub spec fn State.is_valid(self) -> Bool {
-  has_valid_turns = every id: Text {
+  @has_valid_turns() and @has_valid_absences() and @sessions.row(next_session) is none
+}
+
+spec fn State.has_valid_turns(self) -> Bool {
+  every id: Text {
     if @turns.row(id) is some(saved) {
       is_well_placed(self, id, saved)
         and @pairs.row(saved.pair_id) is not none
         and not is_pair_away(self, saved)
     }
   }
+}
 
-  has_valid_turns and every key: (Text, Text) {
+spec fn State.has_valid_absences(self) -> Bool {
+  every key: (Text, Text) {
     if @absences.row(key) is not none { @pairs.row(key.1) is not none }
   }
 }

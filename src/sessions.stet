@@ -18,8 +18,15 @@ export mutation post(
   repeats: Repeats,
 ) -> Text {
   coach = db.coach(user)
+  spec original = db
   first_id = add(edit db, edit tx, coach, details)
-  for starts in repeats { _ = add(edit db, edit tx, coach, moved_to(details, starts)) }
+  for starts in repeats {
+    invariant every id: Text {
+      original.saved_session(id) is none or db.saved_session(id) == original.saved_session(id)
+    }
+
+    _ = add(edit db, edit tx, coach, moved_to(details, starts))
+  }
 
   first_id
 }

@@ -126,6 +126,16 @@ pub spec fn State.has_absence(self, session_id: Str, pair_id: Str) -> Bool {
   @absences.row((session_id, pair_id)) is not none
 }
 
+pub spec fn State.has_only_waiting_turns(self, session_id: Str, pair_id: Str) -> Bool {
+  every id: Text {
+    if @turns.row(id) is some(saved)
+        and saved.session_id == session_id
+        and saved.pair_id == pair_id {
+      saved.outcome is :waiting
+    }
+  }
+}
+
 pub spec fn State.has_same_turns_but(self, before: State, id: Str) -> Bool {
   @turns.differs_only_at(before.turns, id)
 }
@@ -159,7 +169,24 @@ pub fn State.remove_session(edit self, id: Str) {
 }
 
 pub fn State.add_absence(edit self, session_id: Str, pair_id: Str) {
-  @remove_waiting_turns(@own_turns(session_id, pair_id).map(turn => turn.id))
+  claim every id: Text {
+    if (old @turns).row(id) is some(was)
+        and was.session_id == session_id
+        and was.outcome is :waiting
+        and was.pair_id == pair_id {
+      @turns.row(id) is none
+    } else {
+      @turns.row(id) == (old @turns).row(id)
+    }
+  }
+
+  claim if old @is_valid()
+      and @saved_pair(pair_id) is not none
+      and (old self).has_only_waiting_turns(session_id, pair_id) {
+    @is_valid()
+  }
+
+  @remove_waiting_turns(@turn_ids_where(session_id, turn => turn.pair_id == pair_id))
   @absences.put((session_id, pair_id), Absence {})
 }
 
@@ -174,7 +201,29 @@ pub fn State.remove_plans_of(edit self, pair_id: Str) {
   @remove_waiting_turns(@turns.all_with_key(it => it.pair, pair_id).keys())
 }
 
+// This leaves out carried turns that are waiting, since those have no session.
+fn State.turn_ids_where(self, session_id: Str, is_wanted: pure fn(Turn) -> Bool) -> List<Text> {
+  claim every id: Text {
+    result.has(id)
+      == (@turns.row(id) is some(saved) and saved.session_id == session_id and is_wanted(saved))
+  }
+
+  @turns
+    .all_with_key(it => it.session, session_id)
+    .to_list()
+    .filter(row => row.1.session_id == session_id and is_wanted(row.1))
+    .map(row => row.0)
+}
+
 fn State.remove_waiting_turns(edit self, ids: [Text]) {
+  claim every key: Text {
+    if ids.has(key) and (old @turns).row(key)?.outcome == :waiting {
+      @turns.row(key) is none
+    } else {
+      @turns.row(key) == (old @turns).row(key)
+    }
+  }
+
   spec original = self
   for done, id in ids {
     invariant every key: Text {

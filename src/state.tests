@@ -287,3 +287,8 @@ test "a pair has no turn in a session that it's away from" {
   before.add_absence("monday", "a")
   expect broken_in(before, "ann", db => db.add_turn(sample_turn("a2"))) == rule
 }
+
+test "no session has the id that stands for the next" {
+  expect broken_by("cora", db => db.add_session(next_session, coras_session()))
+    == "no session has the id that stands for the next"
+}
