@@ -3,8 +3,7 @@
 ## Open questions
 The brief and its tickets leave these open. Each says what the app does today.
 
-- **A pair asks late by hand, and the session then becomes the next. Which is its first turn?** The usual turn that's added, since that's never late. Its own request moves back a round, as it would for a carried turn. The alternative is to keep the request first, at the back of the first round.
-- **A session becomes the next after its music time is over, and is then moved or given more minutes. Is it topped up?** No, since that isn't one of the ticket's occasions. A pair gets its usual turns by saving them again. The alternative is to top up every pair then.
+- **May a pair that's put back end up behind another pair's second turn?** No. The ticket says "the end of the list", but the brief says that no second turn is ahead of a first, and the ticket doesn't lift that. So each turn goes to the end of its own round, which is the end of the list unless that would break the rule. Putting A back in A1 B1 A2 B2 gives B1 A1 B2 A2, and a first turn that's asked for afterward goes ahead of B2 and A2. If A1 is the last first turn, as in A1 B2, it's labeled and its time starts afresh, but it stays first, and the rinkside still shows A. The coach can mark B2 from its menu. The alternative is to exempt these turns from the rule, which gives B1 B2 A1 A2 and B2 A1.
 
 ## Rules that must always hold
 
@@ -15,7 +14,7 @@ The brief and its tickets leave these open. Each says what the app does today.
 - A coach sees all that, and people's email addresses. Only a coach makes pairs, posts sessions, or handles requests, usual turns and absences for any pair.
 - Once a session has started, only a coach changes who's away from it. Any coach may.
 - Only a session's own coach changes, cancels or finishes it.
-- Only a session's own coach marks a turn played or passed, or takes a mark back.
+- Only a session's own coach marks a turn played or passed, takes a mark back, or puts a pair back.
 - While a session's turns can be marked, only a coach withdraws the first waiting turn on its list, whether that's above or below the line. A skater is told to ask the coach to mark it as passed. They may withdraw any other waiting turn of theirs, even one that they've skated.
 - An admin is a coach who also gives out roles.
 
@@ -27,10 +26,12 @@ The brief and its tickets leave these open. Each says what the app does today.
   3. The rest, starting with the pair whose latest turn was longest ago.
 - A pair's latest turn is its last played or passed turn in a finished session. The session that was finished earlier is longer ago. Within one session, the turn that was listed earlier is, whatever order the coach marked them in.
 - But a turn that's asked for at or after its session's start goes to the back of its round, in the order asked. That goes by the start that the session has now. A carried turn is never late, and nor is a usual turn that was added as its session became the next.
-- Among first turns, a pair that was left unplayed, and keeps a carried turn, is ahead of every pair that wasn't.
+- A turn that's put back goes to the back of its round too, even if it was carried or its pair was left unplayed. Late requests and pairs that are put back go there in the order in which that happened.
+- Putting a pair back never adds, drops or marks a turn, and never moves another pair's turn down the list.
+- Among first turns, a pair that was left unplayed, keeps a carried turn and hasn't been put back is ahead of every pair that wasn't left unplayed.
 - Among pairs that have had a turn before, and ask before the start, asking sooner gains nothing.
 - The turns above the line always fit the session, along with those already played. With changeovers and by the clock, each is expected to end by the time that the session does.
-- A turn that comes to the front, or above the line, needs its whole length from the time that's left, unless it's put back by undoing "Played".
+- A turn that comes to the front, or above the line, needs its whole length from the time that's left, unless it returns by undoing "Played".
 - The line is drawn at the first turn that doesn't fit. A shorter turn never jumps it.
 - The music that's marked played never adds up to more than the session's minutes.
 
@@ -62,9 +63,9 @@ The brief and its tickets leave these open. Each says what the app does today.
 - A pair can't ask for another turn while it has four waiting in that session, or once the music time is over.
 - A turn keeps its place when its music is changed, which a skater can do even while it's being called.
 - When a turn is withdrawn, the pair's later turns each move up a round. A pair that has never had a turn is placed by the earliest request that it still has.
-- A waiting turn is labeled "Left unplayed last time" if that's what gave it its place, or else "Carried over" if it was carried. In a finished session and in the totals, "Left unplayed" is any turn that wasn't reached.
+- A waiting turn is labeled "Put back" if it was, or else "Left unplayed last time" if that's what gave it its place, or else "Carried over" if it was carried. In a finished session and in the totals, "Left unplayed" is any turn that wasn't reached.
 - The next session's front turn is taken to be on the ice since the last mark, or since it got to the front and above the line if that's later. Times slip only once it's overdue. In any other session, nobody has begun.
-- Undoing "Played" puts the pair back on the ice, with the time that they had. After "Passed" is undone, they start afresh.
+- Undoing "Played" returns the pair to the ice, with the time that they had. After "Passed" is undone, they start afresh.
 - Retiring a pair withdraws its waiting and kept turns, clears its usual turns and its absences from unfinished sessions, and frees its skaters. Its past turns and absences stay.
 - Turns are marked only once a session has started, and every earlier session has been finished or canceled. They can still be marked after its time is over.
 - The coach may mark pairs out of order, even below the line, but each pair's own turns go in order. Only a pair's latest mark can be undone.
@@ -75,12 +76,22 @@ The brief and its tickets leave these open. Each says what the app does today.
 - Times are shown in the device's time zone. A weekly series keeps its time of day in the zone of the coach who posted it.
 - A pair's share covers the last ten finished sessions, and the history lists the last hundred.
 
+### Putting a pair back
+- "Not ready" is on the first waiting turn, above or below the line, while turns can be marked and another pair has one waiting. It's refused if that turn is no longer first.
+- It puts back all the turns that the pair then has waiting, in their own order. Its marked turns stay where they are, and one that it asks for afterward is an ordinary late request.
+- The turn that's then at the front begins no earlier than that moment.
+- A pair can be put back again, and there's no undo. A turn stays put back if it's marked and that's undone, or if it's kept while its pair is away and then returns.
+- It isn't a mark, so the session can still be moved or canceled, and a turn that isn't reached is carried as any other is.
+- A finished session keeps the order that it ended with. Latest turns go by that, and so does the order in which pairs were left unplayed.
+- Otherwise it's forgotten once the session is finished, moved or canceled. "Restart the clock" moves a session, but changing its minutes or taking it over doesn't.
+
 ### Usual turns
 - A pair keeps up to four usual turns, in order, each with a dance, music title and length. Editing them alters no turn that's already listed.
-- Only the next session is topped up with them. Every pair is as a session becomes the next, in the order in which the pairs were added. One pair is when its usual turns are saved, even unchanged, or it stops being away from that session.
+- Only the next session is topped up with them. Every pair is as a session becomes the next, in the order in which the pairs were added. One pair is when its usual turns are saved, even unchanged, or it stops being away from that session. Moving or lengthening the next session tops nobody up, even if its music time was over when it became the next.
 - Each turn that the pair has in the session, carried, requested or marked, stands for one usual turn of the same dance. Those with the same title are matched first, and the rest take the earliest left. Titles are compared as pairs' names are, so capitals and stray spaces don't count.
 - The unmatched usual turns are added in order, until four are waiting. Nothing is added for a pair that's away, or once the music time is over.
 - An added turn is an ordinary request, made at that moment. If it's withdrawn, it returns only with another top-up.
+- A turn that's added as its session becomes the next goes ahead of its pair's late request, which moves back a round.
 - If an unfinished session stops being the next, its added turns are taken back, even those whose music was changed.
 - A later session's screen says that usual turns are still to come, unless its music time is over.
 
