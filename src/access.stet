@@ -223,6 +223,10 @@ pub fn State.left_unplayed_ids(self, _member: Member, turns: [Turn]) -> Set<Text
   Set.of(@left_unplayed(turns).keys())
 }
 
+pub fn State.put_back_ids(self, _member: Member, session_id: Str) -> PutBackIds {
+  @put_back_in(session_id)
+}
+
 // A session's turns: those that were carried into it, in the order in which they were left, and
 // then its own as they were asked for. A later turn has a greater id.
 fn State.turns_as_asked(self, session_id: Str) -> List<Turn> {

@@ -6,8 +6,8 @@ import ../share/music { Dance, Music }
 import ./account { joined, signed_in }
 import ./away
 import ./club {
-  card_of, finish_session, free_dance, mark_as, new_pair, new_session, new_skater, request,
-  save_usual, undo_mark,
+  card_of, finish_session, free_dance, mark_as, new_pair, new_session, new_skater, not_ready,
+  request, save_usual, undo_mark,
 }
 import ./main { play }
 import ./pairs { PairDetails }
@@ -46,7 +46,7 @@ fn play_with_a_session(scene: fn()) {
 // The first test lets a `:shared` route send anything. This one plays a scene twice, changing only
 // a secret, and fails if any route then sends an outsider something different.
 test "only a coach can tell what a member's email address is" with scenarios {
-  set_time_limit(5m)
+  set_time_limit(20m)
   two_worlds.run(play, worlds => {
     (admin, (bo, _)) = (signed_in("admin"), invited("bo"))
     skater = skater_with_turns(admin, "cy")
@@ -62,6 +62,7 @@ test "only a coach can tell what a member's email address is" with scenarios {
       else panic("she was invited")
     pair_id = admin.send(Server.pairs.add(PairDetails { name: "A", skater_ids: [ann.id] }))
     run_a_session(admin, pair_id, "A1")
+    put_a_pair_back(admin, pair_id)
   })
 }
 
@@ -78,6 +79,7 @@ test "someone who isn't in a pair can't tell that there's a pair, a session or a
       _ = worlds.secretly(owner: admin, outsiders: [stranger, anonymous()], () => {
         pair_id = new_pair(admin, "A")
         run_a_session(admin, pair_id, "A1")
+        put_a_pair_back(admin, pair_id)
         save_usual(admin, pair_id, "rhythm")
         admin.send(Server.away.mark(pair_id, [new_session(admin, 48h)]))
         admin.post_call(Server.requests.add(new_session(admin, 24h), pair_id, free_dance(180)))
@@ -148,4 +150,10 @@ fn run_a_session(coach: TestClient, pair_id: Str, turn_label: Str) {
   undo_mark(coach, id, turn_label)
   mark_as(coach, id, turn_label, :played)
   finish_session(coach, id)
+}
+
+fn put_a_pair_back(coach: TestClient, pair_id: Str) {
+  id = new_session(coach, -1m)
+  for asking in [Text(pair_id), new_pair(coach, "B")] { request(coach, id, asking) }
+  not_ready(coach, id, "A1")
 }

@@ -8,7 +8,7 @@ import ./account
 import ./lineup { Lineup, line_up, total_seconds }
 import ./order { Entry, in_rounds }
 import ./state { Member, Session, State }
-import ./turn { Outcome, Turn, is_last_marked_of_pair, is_next_of_pair, played_seconds }
+import ./turn { Outcome, Turn, is_another_pair_waiting, is_last_marked_of_pair, is_next_of_pair, played_seconds }
 
 // A turn as someone saw it when they chose to mark or withdraw it. Their screen may be out of date,
 // so the page sends this back, and the mutation refuses if any of it has changed.
@@ -32,12 +32,14 @@ pub data ListedTurn {
   round: Int,
   at: Moment?,  // when it's expected, or when it was marked
   is_carried: Bool,
-  // It's waiting near the front because its pair had no turn last time.
+  // It's waiting near the front, unless it's put back, because its pair had no turn last time.
   is_left_unplayed: Bool = false,
+  is_put_back: Bool = false,
   is_mine: Bool,
   may_change: Bool,
   may_withdraw: Bool,
   may_mark: Bool,
+  may_put_back: Bool = false,
   may_undo: Bool,
 }
 
@@ -136,6 +138,7 @@ pub fn board_of(db: State, member: Member, id: Str, now: Moment) -> Board {
   left_ids = db.left_unplayed_ids(member, turns)
   prove every pair_id: Text { left_ids.has(pair_id) == db.was_left_unplayed(id, pair_id) }
 
+  put_back_ids = db.put_back_ids(member, id)
   var above = List<ListedTurn>(), below = List<ListedTurn>()
   for i, entry in lineup.waiting {
     invariant above.size == min(i, lineup.starts.size)
@@ -146,6 +149,8 @@ pub fn board_of(db: State, member: Member, id: Str, now: Moment) -> Board {
     shown = ListedTurn {
       ..listed(db, member, entry, turns, is_marking, is_called: can_be_marked and i == 0),
       is_left_unplayed: left_ids.has(entry.turn.pair_id) and not entry.turn.is_late(time.starts),
+      is_put_back: put_back_ids.has(entry.turn.id),
+      may_put_back: is_marking and i == 0 and is_another_pair_waiting(turns, entry.turn.pair_id),
     }
 
     match lineup.starts.get(i) {

@@ -134,6 +134,10 @@ pub fn undo_mark(who: TestClient, session_id: Str, wanted: Str) {
   who.send(Server.marks.undo(session_id, Seen.of(card_of(who, session_id, wanted))))
 }
 
+pub fn not_ready(who: TestClient, session_id: Str, wanted: Str) {
+  who.send(Server.marks.put_back(session_id, card_of(who, session_id, wanted).id))
+}
+
 pub fn seen_session(who: TestClient, id: Str) -> Seen<SessionCard> {
   Seen.of(who.send(Server.board.of_session(id)).session)
 }

@@ -1,9 +1,10 @@
-// The coach marks each turn played or passed, and can take a mark back.
+// The coach marks each turn played or passed, and can take a mark back or put a pair back.
 import calls { Seen }
 import server/backend { Tx, User }
 import ./board { TurnCard }
+import ./order { as_listed }
 import ./state { State }
-import ./turn { Outcome, Turn, is_last_marked_of_pair, is_next_of_pair, played_seconds }
+import ./turn { Outcome, Turn, is_another_pair_waiting, is_last_marked_of_pair, is_next_of_pair, played_seconds }
 
 pub type Mark = played | passed
 
@@ -58,4 +59,19 @@ export mutation undo(user: User, edit db: State, session_id: Text, seen: Seen<Tu
   var waiting = Turn { ..saved, outcome: :waiting, marked_at: none }
   if waiting.carried_from is not none { waiting.session_id = none }
   db.put_turn(id, waiting)
+}
+
+// "Not ready". This isn't a mark, and all that matters about the turn is that it's still first.
+export mutation put_back(user: User, edit db: State, edit tx: Tx, session_id: Text, id: Text) {
+  coach = db.coach(user)
+  _ = db.session_under_way(coach, session_id, tx.now)
+  turns = as_listed(db.turns_in(coach, session_id))
+  front = turns.first_where(turn => turn.outcome is :waiting)
+  if front?.id != id { fail calls.invalid("That turn is no longer first.") }
+  pair_id = db.turn(coach, id).pair_id
+  if not is_another_pair_waiting(turns, pair_id) {
+    fail calls.invalid("No other pair has a turn waiting.")
+  }
+
+  db.put_pair_back(session_id, pair_id, tx.new_id())
 }

@@ -44,6 +44,7 @@ pub type CoachCall =
   | take_over(Text)
   | mark(Text, Seen<TurnCard>, Mark)
   | undo(Text, Seen<TurnCard>)
+  | put_back(Text, Text)
   | finish(Seen<SessionCard>)
   | cancel(Seen<SessionCard>)
 
@@ -98,6 +99,7 @@ pub fn skater_is_refused(user: User, edit db: State, edit tx: Tx, call: CoachCal
       :take_over(id) => sessions.take_over(user, edit db, id)
       :mark(id, seen, chosen) => marks.mark(user, edit db, edit tx, id, seen, chosen)
       :undo(id, seen) => marks.undo(user, edit db, id, seen)
+      :put_back(id, turn_id) => marks.put_back(user, edit db, edit tx, id, turn_id)
       :finish(seen) => closing.finish(user, edit db, edit tx, seen)
       :cancel(seen) => closing.cancel(user, edit db, seen)
     }

@@ -23,7 +23,8 @@ fn State.listed_turns(self, session_id: Str) -> List<Turn> {
   (left, asked) = (@left_unplayed(turns), first_places(turns))
   prove every pair_id: Text { left.has(pair_id) == @was_left_unplayed(session_id, pair_id) }
 
-  turns.sorted_by(turn => @rank(turn, starts, left, asked))
+  in_rotation = turns.sorted_by(turn => @rank(turn, starts, left, asked))
+  with_put_backs(in_rotation, starts, @put_back_in(session_id))
 }
 
 fn State.open_session_start(self, id: Str) -> Moment? {

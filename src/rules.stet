@@ -14,7 +14,7 @@ pub State is saved_state.Stored {
 
   // `was` is none for a row that's being added, and `now` for one that's being removed.
   fn rules(before: State, after: State, edit tx: saved_state.Tx) {
-    State { names, pairs, sessions, turns, hold: _, rotation, usual, absences } = after
+    State { names, pairs, sessions, turns, hold: _, rotation, usual, absences, put_backs } = after
     is_coach = roles.is_coach(tx.role)
 
     only_own_name = names.all_changes(before.names, (member_id, _, _) => member_id == tx.user_id)
@@ -145,6 +145,20 @@ pub State is saved_state.Stored {
     kept_fixed =
       tx.keeps_rule("who was away from a finished session never changes", only_open_absences)
     proved require kept_fixed
+
+    only_own_put_backs = put_backs.all_changes(before.put_backs, (session_id, _, _) => {
+      session = before.sessions.get(session_id) else return false
+      is_coach and session.coach_id == tx.user_id and not session.is_finished
+    })
+
+    kept_put_backs =
+      tx.keeps_rule("only an unfinished session's coach puts a pair back", only_own_put_backs)
+    proved require kept_put_backs
+
+    no_put_back = put_backs.all_changes(before.put_backs, (_, _, now) => now is none)
+    same_turns = turns.all_changes(before.turns, (_, _, _) => false)
+    kept_same = tx.keeps_rule("putting a pair back changes no turn", no_put_back or same_turns)
+    proved require kept_same
 
     // These proofs rest on what `invariants` has made sure of.
     if not tx.skips_proof {

@@ -2,6 +2,7 @@
 // what.
 part access
 part on_ice
+part put_back
 part rotation
 part rotation_claims
 part rules
@@ -100,6 +101,7 @@ pub type State {
   rotation: store.Table<Text, Int> = store.Table(),
   usual: store.Table<Text, UsualRow> = store.Table(),            // by pair id
   absences: store.Table<(Text, Text), Absence> = store.Table(),  // by session id and pair id
+  put_backs: store.Table<Text, PutBackRow> = store.Table(),      // by session id
 }
 
 pub State is store.Tables

@@ -288,6 +288,30 @@ test "a pair has no turn in a session that it's away from" {
   expect broken_in(before, "ann", db => db.add_turn(sample_turn("a2"))) == rule
 }
 
+test "only an unfinished session's coach puts a pair back" {
+  rule = "only an unfinished session's coach puts a pair back"
+  expect broken_by("cora", db => db.put_pair_back("monday", "a", "z")) is none
+  expect broken_by(each("ann", "dan"), db => db.put_pair_back("monday", "a", "z")) == rule
+  expect broken_by("cora", db => db.put_pair_back(each("sunday", "canceled"), "a", "z")) == rule
+  var before = sample_state()
+  before.put_session("monday", Session { ..coras_session(), coach_id: "ann" })
+  expect broken_in(before, "ann", db => db.put_pair_back("monday", "a", "z")) == rule
+}
+
+test "putting a pair back changes no turn" {
+  outcome = each("added", "dropped", "marked")
+  broken = broken_by("cora", db => {
+    db.put_pair_back("monday", "a", "z")
+    match outcome {
+      "added" => db.add_turn(sample_turn("a2"))
+      "dropped" => db.remove_turn("a1")
+      else => db.put_turn("a1", sample_turn("a1", outcome: :passed))
+    }
+  })
+
+  expect broken == "putting a pair back changes no turn"
+}
+
 test "no session has the id that stands for the next" {
   expect broken_by("cora", db => db.add_session(next_session, coras_session()))
     == "no session has the id that stands for the next"

@@ -37,6 +37,10 @@ pub fn Turn.is_late(self, session_starts: Moment) -> Bool {
   @carried_from is none and @source is not :session_top_up and @requested_at >= session_starts
 }
 
+pub fn is_another_pair_waiting(turns: [Turn], pair_id: Str) -> Bool {
+  turns.any(it => it.pair_id != pair_id and it.outcome is :waiting)
+}
+
 // For these two, `turns` are a session's, in order of priority.
 pub fn is_next_of_pair(turns: [Turn], turn: Turn) -> Bool {
   turns.first_where(it => it.pair_id == turn.pair_id and it.outcome is :waiting)?.id == turn.id

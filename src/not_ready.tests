@@ -1,0 +1,217 @@
+// Putting back a pair that isn't ready. Turns are three minutes.
+import server/scenarios { TestClient, anonymous, kill, start, wait }
+import ../share/music_time { Minutes }
+import ./board { Board, ListedTurn }
+import ./club {
+  card_of, details_at, done_of, finish_session, label, list_of, mark_as, music_in, new_coach,
+  new_pair, new_session, new_skater, not_ready, request, save_usual, undo_mark, withdraw_turn,
+}
+import ./main { play }
+import ./marks
+import ./sessions
+import ./state { PairName }
+
+with scenarios
+
+// One session of a club whose pairs are A to D. It starts `offset` after the scene does.
+data Practice { coach: TestClient, pair_ids: Map<Text, Text>, id: Text, offset: Duration }
+
+// The pairs in `names` ask in that order, before a start at 9:00 on Tuesday.
+fn Practice.new(names: Str, minutes: Minutes = 10) -> Practice {
+  coach = new_coach()
+  pair_ids = Map.of("A B C D".words().list(), name => (Text(name), new_pair(coach, PairName(name))))
+  practice = Practice { id: new_session(coach, 24h, minutes), coach, pair_ids, offset: 24h }
+  practice.ask(names)
+  practice
+}
+
+// The same for a session on the following day.
+fn Practice.following(self, names: Str) -> Practice {
+  practice = Practice { ..self, id: new_session(@coach, @offset + 24h), offset: @offset + 24h }
+  practice.ask(names)
+  practice
+}
+
+fn Practice.pair(self, name: Str) -> Text { @pair_ids.get(name) else panic("no such pair") }
+
+fn Practice.ask(self, names: Str) {
+  for name in names.words() { request(@coach, @id, @pair(name)) }
+}
+
+fn Practice.time(self, elapsed: Duration) -> Moment { details_at(@offset + elapsed).time.starts }
+fn Practice.wait_until(self, elapsed: Duration) { wait(@time(elapsed) - Clock.now()) }
+fn Practice.shown(self) -> Board { @coach.send(Server.board.of_session(@id)) }
+fn Practice.list(self) -> Text { list_of(@coach, @id) }
+fn Practice.put_back(self, wanted: Str) { not_ready(@coach, @id, wanted) }
+
+fn Practice.play(self, labels: Str) {
+  for wanted in labels.words() { mark_as(@coach, @id, wanted, :played) }
+}
+
+fn Practice.turns_where(self, is_wanted: fn(ListedTurn) -> Bool) -> Text {
+  shown = @shown()
+  (shown.above + shown.below + shown.done).filter(is_wanted).map(label).join(" ")
+}
+
+fn Practice.labeled(self) -> Text { @turns_where(it => it.is_put_back) }
+
+fn Practice.expects(self, times: [Duration]) -> Bool {
+  @shown().above.map(it => it.at) == times.map(it => some(@time(it)))
+}
+
+fn started(names: Str, minutes: Minutes = 30) -> Practice {
+  practice = Practice(names, minutes)
+  practice.wait_until(0s)
+  practice
+}
+
+// A1 B1 C1 | D1, in which A is put back at 9:00:30.
+fn a_is_put_back() -> Practice {
+  practice = Practice("A B C D")
+  practice.wait_until(30s)
+  expect practice.list() == "A1 B1 C1 | D1"
+  practice.put_back("A1")
+  practice
+}
+
+test "the pair goes to the end, the times start afresh, and that survives a restart" {
+  play(() => {
+    practice = a_is_put_back()
+    if each(false, true) {
+      kill()
+      start([])
+    }
+
+    expect practice.list() == "B1 C1 D1 | A1" and practice.expects([30s, 210s, 390s])
+    expect practice.labeled() == "A1" and practice.shown().done.is_empty()
+  })
+}
+
+test "what's put back or asked for afterward goes behind, and latest turns go by that order" {
+  play(() => {
+    practice = started("A B C")
+    for wanted in ["A1", "B1"] { practice.put_back(wanted) }
+    expect practice.list() == "C1 A1 B1 |"
+    practice.ask("D")
+    expect practice.list() == "C1 A1 B1 D1 |" and practice.labeled() == "A1 B1"
+    practice.play("C1 A1 B1 D1")
+    finish_session(practice.coach, practice.id)
+    expect practice.following("A B C D").list() == "C1 A1 B1 | D1"
+  })
+}
+
+test "a pair goes behind the late requests that are already there, even if its own was late" {
+  play(() => {
+    (in_time, late) = each(("A", "B C"), ("", "A B C"))
+    practice = started(in_time)
+    practice.ask(late)
+    practice.put_back("A1")
+    practice.ask("D A")
+    expect practice.list() == "B1 C1 A1 D1 A2 |" and practice.labeled() == "A1"
+  })
+}
+
+test "a pair's marked turn stays where it was" {
+  play(() => {
+    practice = started("A A B B C C")
+    practice.play("A1 B1 C1")
+    practice.put_back("A2")
+    expect practice.list() == "B2 C2 A2 |"
+    practice.play("B2 C2 A2")
+    finish_session(practice.coach, practice.id)
+    expect done_of(practice.coach, practice.id) == "A1 B1 C1 B2 C2 A2" and practice.labeled() == ""
+  })
+}
+
+test "it's for the session's own coach, after the start, while that turn is first of two pairs'" {
+  play(() => {
+    (cora, dan) = (new_coach(), new_coach("Dan"))
+    (ann, id) = (new_skater(cora, "Ann", "A"), new_session(cora, 1h))
+    for pair_id in [ann.pair_id, new_pair(cora, "B")] { request(cora, id, pair_id) }
+    expect offered(cora, id) == ""
+    expect not_ready(cora, id, "A1") fails e and e.message == "This session hasn't started yet."
+
+    wait(1h)
+    pressing = Server.marks.put_back(id, card_of(cora, id, "A1").id)
+    for other in [copy ann.client, dan] {
+      expect offered(other, id) == ""
+      expect other.send(pressing) fails e and e.kind is :forbidden
+    }
+
+    expect anonymous().send(pressing) fails e and e.kind is :signed_out
+    expect offered(cora, id) == "A1"
+    cora.send(pressing)
+    expect cora.send(pressing) fails e and e.message == "That turn is no longer first."
+    expect list_of(cora, id) == "B1 A1 |"
+    not_ready(cora, id, "B1")
+    expect list_of(cora, id) == "A1 B1 |"
+    not_ready(cora, id, "A1")
+    expect list_of(cora, id) == "B1 A1 |"
+
+    mark_as(cora, id, "B1", :played)
+    request(cora, id, ann.pair_id)
+    expect offered(cora, id) == ""
+    expect not_ready(cora, id, "A1") fails e and e.message == "No other pair has a turn waiting."
+  })
+}
+
+fn offered(who: TestClient, id: Str) -> Text {
+  shown = who.send(Server.board.of_session(id))
+  (shown.above + shown.below + shown.done).filter(it => it.may_put_back).map(label).join(" ")
+}
+
+test "it waits for earlier sessions to be finished, and works after the music time is over" {
+  play(() => {
+    first = Practice("")
+    second = first.following("A B")
+    second.wait_until(1h)
+    expect offered(second.coach, second.id) == ""
+    expect second.put_back("A1") fails e and e.message.contains("An earlier session")
+    finish_session(first.coach, first.id)
+    expect offered(second.coach, second.id) == "A1"
+    second.put_back("A1")
+    expect second.list() == "| B1 A1"
+  })
+}
+
+test "no second turn gets ahead of a first, so each turn goes to the end of its own round" {
+  play(() => {
+    (names, expected, labeled) = each(
+      ("A A A B", "B1 A1 A2 A3 |", "A1 A2 A3"),
+      ("A B B", "B1 A1 B2 |", "A1"),
+      ("A A B B C", "B1 C1 A1 B2 A2 |", "A1 A2"),
+    )
+    practice = started(names)
+    practice.put_back("A1")
+    expect practice.list() == expected and practice.labeled() == labeled
+  })
+}
+
+test "a pair's turns keep their own order, though its usual turn was added after its request" {
+  play(() => {
+    first = Practice("")
+    second = first.following("B")
+    save_usual(first.coach, first.pair("A"), "rhythm")
+    withdraw_turn(first.coach, first.id, "A1")
+    second.wait_until(1s)
+    second.ask("A")
+    finish_session(first.coach, first.id)
+    second.put_back("B1")
+    expect second.list() == "A1 B1 A2 |" and music_in(second.coach, second.id, "A") == "rhythm free"
+    second.put_back("A1")
+    expect second.list() == "B1 A1 A2 |" and music_in(second.coach, second.id, "A") == "rhythm free"
+  })
+}
+
+test "a turn is still put back once its mark is undone, or the one before it is withdrawn" {
+  play(() => {
+    practice = started("A A B")
+    practice.put_back("A1")
+    practice.play("A1")
+    expect practice.labeled() == "A2"
+    undo_mark(practice.coach, practice.id, "A1")
+    expect practice.list() == "B1 A1 A2 |" and practice.labeled() == "A1 A2"
+    withdraw_turn(practice.coach, practice.id, "A1")
+    expect practice.list() == "B1 A1 |" and practice.labeled() == "A1"
+  })
+}
