@@ -48,6 +48,7 @@ export mutation finish(user: User, edit db: State, edit tx: Tx, seen: Seen<Sessi
   carry(edit db, edit tx, coach, id, missed_ids)
   listed = as_listed(turns)
   db.rotate(listed)
+  db.forget_put_backs(id)
   db.put_session(id, Session { ..session, is_finished: true, listed_ids: listed.map(it => it.id) })
 }
 

@@ -1,10 +1,13 @@
 // Putting back a pair that isn't ready. Turns are three minutes.
+import calls { Edit }
 import server/scenarios { TestClient, anonymous, kill, start, wait }
 import ../share/music_time { Minutes }
+import ./away
 import ./board { Board, ListedTurn }
 import ./club {
-  card_of, details_at, done_of, finish_session, label, list_of, mark_as, music_in, new_coach,
-  new_pair, new_session, new_skater, not_ready, request, save_usual, undo_mark, withdraw_turn,
+  cancel_session, card_of, details_at, done_of, finish_session, label, list_of, mark_as, music_in,
+  new_coach, new_pair, new_session, new_skater, not_ready, request, save_usual, undo_mark,
+  withdraw_turn,
 }
 import ./main { play }
 import ./marks
@@ -213,5 +216,81 @@ test "a turn is still put back once its mark is undone, or the one before it is 
     expect practice.list() == "B1 A1 A2 |" and practice.labeled() == "A1 A2"
     withdraw_turn(practice.coach, practice.id, "A1")
     expect practice.list() == "B1 A1 |" and practice.labeled() == "A1"
+  })
+}
+
+// ## Once the session is finished, moved or canceled
+
+// A was put back and never reached, and B, C and D have asked in the next session.
+fn a_is_carried() -> Practice {
+  first = a_is_put_back()
+  first.play("B1 C1 D1")
+  finish_session(first.coach, first.id)
+  first.following("B C D")
+}
+
+fn Practice.has_a_left_unplayed(self) -> Bool {
+  @turns_where(it => it.is_carried and it.is_left_unplayed) == "A1" and @labeled() == ""
+}
+
+test "a turn that's put back and isn't reached is carried as any other is" {
+  play(() => {
+    second = a_is_carried()
+    expect second.list() == "A1 B1 C1 | D1" and second.has_a_left_unplayed()
+  })
+}
+
+test "a pair that was left unplayed is put back too, and has its place again after a cancel" {
+  play(() => {
+    second = a_is_carried()
+    third = second.following("B")
+    second.wait_until(0s)
+    second.put_back("A1")
+    expect second.list() == "B1 C1 D1 | A1" and second.labeled() == "A1"
+    cancel_session(second.coach, second.id)
+    expect third.list() == "A1 B1 |" and third.has_a_left_unplayed()
+  })
+}
+
+test "a turn that's kept while its pair is away is put back only in that session" {
+  play(() => {
+    second = a_is_carried()
+    (coach, a) = (second.coach, second.pair("A"))
+    second.wait_until(0s)
+    second.put_back("A1")
+    coach.send(Server.away.mark(a, [second.id]))
+    coach.send(Server.away.take_back(a, [second.id]))
+    expect second.list() == "B1 C1 D1 | A1" and second.labeled() == "A1"
+    coach.send(Server.away.mark(a, [second.id]))
+    finish_session(coach, second.id)
+    third = second.following("")
+    expect third.list() == "A1 B1 C1 | D1" and third.labeled() == ""
+  })
+}
+
+fn Practice.change_to(self, offset: Duration, minutes: Minutes = 10) {
+  edited = Edit.of(@shown().session.details, details_at(offset, minutes))
+  _ = @coach.send(Server.sessions.change(@id, edited))
+}
+
+test "moving the session forgets it, even if it's moved back or only its clock is restarted" {
+  play(() => {
+    practice = a_is_put_back()
+    offsets: List<Duration> = each([48h], [48h, 24h], [])
+    for offset in offsets { practice.change_to(offset) }
+    if offsets.is_empty() { practice.coach.send(Server.sessions.start_now(practice.id)) }
+    expect practice.list() == "A1 B1 C1 | D1" and practice.labeled() == ""
+  })
+}
+
+test "adding minutes or taking the session over doesn't forget it" {
+  play(() => {
+    (practice, dan) = (a_is_put_back(), new_coach("Dan"))
+    practice.change_to(24h, 13)
+    dan.send(Server.sessions.take_over(practice.id))
+    expect practice.list() == "B1 C1 D1 A1 |" and practice.labeled() == "A1"
+    expect practice.put_back("B1") fails e and e.kind is :forbidden
+    not_ready(dan, practice.id, "B1")
+    expect practice.list() == "C1 D1 A1 B1 |"
   })
 }

@@ -33,3 +33,5 @@ pub fn State.put_pair_back(edit self, session_id: Str, pair_id: Str, id: Str) {
 
   @put_backs.put(session_id, PutBackRow { ids })
 }
+
+pub fn State.forget_put_backs(edit self, session_id: Str) { @put_backs.remove(session_id) }

@@ -160,6 +160,15 @@ pub State is saved_state.Stored {
     kept_same = tx.keeps_rule("putting a pair back changes no turn", no_put_back or same_turns)
     proved require kept_same
 
+    all_forgotten = sessions.all_changes(before.sessions, (id, was, now) => {
+      starts = was?.details.time.starts else return true
+      not put_backs.has(id) or (now?.is_finished == false and now?.details.time.starts == starts)
+    })
+
+    kept_forgotten =
+      tx.keeps_rule("finishing, moving or canceling forgets who was put back", all_forgotten)
+    proved require kept_forgotten
+
     // These proofs rest on what `invariants` has made sure of.
     if not tx.skips_proof {
       proved require if before.is_valid() { keeps_called_turn }

@@ -69,6 +69,7 @@ fn save_details(edit db: State, coach: Member, id: Str, details: SessionDetails,
     }
 
     check_ahead(details.time, now)
+    db.forget_put_backs(id)
   }
 
   if played_seconds(turns) > details.time.seconds() {

@@ -167,6 +167,7 @@ pub fn State.remove_from_pair(edit self, user_id: Str) {
 pub fn State.remove_session(edit self, id: Str) {
   @remove_waiting_turns(@turns.all_with_key(it => it.session, id).keys())
   for key in @absences.all().under(id).keys() { @absences.remove(key) }
+  @forget_put_backs(id)
   @sessions.remove(id)
 }
 

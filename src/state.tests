@@ -312,6 +312,22 @@ test "putting a pair back changes no turn" {
   expect broken == "putting a pair back changes no turn"
 }
 
+test "finishing, moving or canceling forgets who was put back" {
+  var before = sample_state(), monday = coras_session()
+  before.put_pair_back("monday", "a", "z")
+  monday.details.time.minutes += 1
+  expect broken_in(before, "cora", db => db.put_session("monday", monday)) is none
+  monday.details.time.starts += 1ms
+  ending = each("finished", "moved", "canceled")
+  broken = broken_in(before, "cora", db => match ending {
+    "finished" => carry(edit db, "a1")
+    "moved" => db.put_session("monday", monday)
+    else => db.sessions.remove("monday")
+  })
+
+  expect broken == "finishing, moving or canceling forgets who was put back"
+}
+
 test "no session has the id that stands for the next" {
   expect broken_by("cora", db => db.add_session(next_session, coras_session()))
     == "no session has the id that stands for the next"
