@@ -190,6 +190,33 @@ test "no second turn gets ahead of a first, so each turn goes to the end of its 
   })
 }
 
+test "the last turn of a round stays first, but its time starts afresh with each press" {
+  play(() => {
+    practice = started("A B B", 11)
+    mark_as(practice.coach, practice.id, "B1", :passed)
+    for pressed in [30s, 2m] {
+      practice.wait_until(pressed)
+      practice.put_back("A1")
+      practice.wait_until(pressed + 1m)
+      expect practice.list() == "A1 B2 |" and practice.labeled() == "A1"
+      expect practice.expects([pressed, pressed + 3m])
+    }
+
+    practice.ask("C")
+    expect practice.list() == "A1 C1 B2 |" and practice.expects([2m, 5m, 8m])
+  })
+}
+
+test "the new front turn needs its whole length from the time that's left" {
+  play(() => {
+    practice = started("A B", 10)
+    (pressed, expected) = each((420s, "B1 | A1"), (421s, "| B1 A1"))
+    practice.wait_until(pressed)
+    practice.put_back("A1")
+    expect practice.list() == expected
+  })
+}
+
 test "a pair's turns keep their own order, though its usual turn was added after its request" {
   play(() => {
     first = Practice("")

@@ -15,7 +15,7 @@ fn State.hold_on(self, session_id: Str) -> Moment? {
   if @hold is some(hold) and hold.session_id == session_id { hold.until } else { none }
 }
 
-data Front { session_id: Text, time: MusicTime, turn_id: Text, starts: Moment }
+data Front { session_id: Text, time: MusicTime, turn_id: Text, put_back_id: Text?, starts: Moment }
 
 // The first turn above the line in the next session.
 fn State.front(self, now: Moment) -> Front? {
@@ -23,7 +23,13 @@ fn State.front(self, now: Moment) -> Front? {
   time = session.details.time
   lineup = line_up(@listed_turns(session_id), time, @hold_on(session_id), now)
   starts = time.after(try lineup.starts.first())
-  Front { session_id, time, turn_id: lineup.waiting[0].turn.id, starts }
+  turn_id = lineup.waiting[0].turn.id
+  Front { session_id, time, turn_id, put_back_id: @put_back_in(session_id).get(turn_id), starts }
+}
+
+// The last turn of a round is still at the front after it's put back, but it hasn't begun.
+fn Front.continues(self, was: Front) -> Bool {
+  @turn_id == was.turn_id and (@put_back_id is none or @put_back_id == was.put_back_id)
 }
 
 // Every change ends with this. A turn that it brought to the front, or above the line, begins no
@@ -35,7 +41,7 @@ fn State.hold_front(edit self, before: State, now: Moment) {
   if not @turns.all_old_rows(before.turns, turn => turn.outcome is not :played) { return }
 
   front = @front(now) else return
-  until = if before.front(now) is some(was) and was.turn_id == front.turn_id {
+  until = if before.front(now) is some(was) and front.continues(was) {
     min(was.starts, now)
   } else {
     now

@@ -154,6 +154,7 @@ type Change =
   | take_back_away(Place)
   | mark(Place, Mark)
   | undo(Place)
+  | put_back
   | add_minutes
   | move_earlier
   | switch_changeover
@@ -177,8 +178,10 @@ test "a change never says that a turn began earlier than it could have" (steps: 
     for step in steps {
       wait(1s * step.seconds_before)
       (now, before) = (Clock.now(), coach.send(Server.schedule.upcoming()).sessions)
+      var is_put_back = step.change is :put_back
       _ = make_change(coach, before.first(), step.change) catch refusal {
         expect refusal.kind is :invalid
+        is_put_back = false
       }
 
       // Undoing "Played" says that the pair hadn't finished, so their time is put back.
@@ -187,7 +190,8 @@ test "a change never says that a turn began earlier than it could have" (steps: 
         continue
       }
 
-      front = before.first()?.above.first()
+      // A pair that isn't ready hadn't begun, so no turn keeps its time.
+      front = if is_put_back { none } else { before.first()?.above.first() }
       for shown in coach.send(Server.schedule.upcoming()).sessions {
         for i, row in shown.above { check_time(row, i, front, step.change, now) }
       }
@@ -261,6 +265,7 @@ fn make_change(coach: TestClient, next: read Board?, change: Change) {
     :undo(place) => {
       coach.send(Server.marks.undo(id, Seen.of(pick(shown.done, place)?.card else return)))
     }
+    :put_back => coach.send(Server.marks.put_back(id, waiting.first()?.card.id else return))
     :add_minutes => details.time.minutes += 2
     :move_earlier => details.time.starts -= 2m
     :switch_changeover => details.time.changeover = 60 - details.time.changeover
