@@ -1,6 +1,7 @@
 // Putting back a pair that isn't ready. Turns are three minutes.
 import calls { Edit }
-import server/scenarios { TestClient, anonymous, kill, start, wait }
+import test_tabs { css }
+import server/scenarios { TestClient, anonymous, becomes_true, kill, start, wait }
 import ../share/music_time { Minutes }
 import ./away
 import ./board { Board, ListedTurn }
@@ -319,5 +320,84 @@ test "adding minutes or taking the session over doesn't forget it" {
     expect practice.put_back("B1") fails e and e.kind is :forbidden
     not_ready(dan, practice.id, "B1")
     expect practice.list() == "C1 D1 A1 B1 |"
+  })
+}
+
+// ## Through the page
+
+test "the coach presses Not ready, and the rinkside shows the next pair" with test_tabs {
+  play(() => {
+    practice = Practice("A B C D")
+    practice.wait_until(30s)
+    tab = practice.coach.open_tab("/sessions/{practice.id}")
+    rinkside = practice.coach.open_tab("/rinkside")
+    expect tab.texts(css(".marks button")) == ["Played", "Passed", "Not ready"]
+    tab.double_click("Not ready: A, turn 1")
+    expect tab.texts(css(".above .name > *")) == ["B", "C", "D"]
+    expect tab.texts(css(".above .when")) == ["9:00 AM", "9:03 AM", "9:06 AM"]
+    expect tab.texts(css(".below .name > *")) == ["A", "Put back"]
+    expect tab.count(css(".done")) == 0
+    expect becomes_true(3s, () => rinkside.texts(css("h1")) == ["B"])
+  })
+}
+
+test "Put back is shown in place of the other labels" with test_tabs {
+  play(() => {
+    first = started("A B B")
+    first.play("B1")
+    finish_session(first.coach, first.id)
+    second = first.following("")
+    second.wait_until(0s)
+    tab = second.coach.open_tab("/sessions/{second.id}")
+    expect tab.texts(css(".name > *")) == ["A", "Left unplayed last time", "B", "Carried over"]
+    tab.click("Not ready: A, turn 1")
+    expect tab.texts(css(".name > *")) == ["B", "Carried over", "A", "Put back"]
+    wait(1s)
+    tab.click("Not ready: B, turn 1")
+    expect tab.texts(css(".name > *")) == ["A", "Put back", "B", "Put back"]
+    expect tab.count(css(".hint")) == 0
+    wait(1s)
+    tab.click("Played: A, turn 1")
+    expect tab.texts(css(".done .name > *")) == ["A", "Played"]
+    expect tab.texts(css(".marks button")) == ["Played", "Passed"]
+  })
+}
+
+test "a press that's overtaken by one on another screen is refused, and the coach is told"
+    with test_tabs {
+  play(() => {
+    practice = started("A B")
+    tab = practice.coach.open_tab("/sessions/{practice.id}")
+    tab.set_network(:late_request(2s))
+    tab.click("Not ready: A, turn 1")
+    practice.put_back("A1")
+    expect becomes_true(5s, () => tab.has_text(css("body"), "That turn is no longer first."))
+    expect practice.list() == "B1 A1 |" and practice.labeled() == "A1"
+  })
+}
+
+test "the coach is told why the last turn of a round is still first" with test_tabs {
+  play(() => {
+    practice = started("A B B")
+    practice.play("B1")
+    tab = practice.coach.open_tab("/sessions/{practice.id}")
+    expect tab.count(css(".hint")) == 0
+    tab.click("Not ready: A, turn 1")
+    expect tab.has_text(css(".hint"), "This pair can't go further back")
+  })
+}
+
+test "the three buttons are side by side, and large enough to tap on a phone" with test_tabs {
+  play(() => {
+    practice = started("A B")
+    tab = practice.coach.open_tab("/sessions/{practice.id}")
+    for width in [320, 390, 680] {
+      tab.resize(width, 900)
+      (row, buttons) = (tab.bounding_box(css(".front")), tab.bounding_boxes(css(".marks button")))
+      expect buttons.size == 3 and buttons.all(it => it.y == buttons[0].y)
+      expect buttons.all(it => it.width >= 72.0 and it.height >= 48.0)
+      expect buttons.all(it => it.x >= row.x and it.x + it.width <= row.x + row.width)
+      expect not tab.overflows_horizontally("Not ready: A, turn 1")
+    }
   })
 }

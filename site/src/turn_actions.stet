@@ -19,6 +19,12 @@ pub view TurnActions(session_id: Text, listed: ListedTurn, is_front: Bool) {
     await Server.marks.mark(session_id, @decision.seen, chosen)
   }
 
+  action put_back() {
+    skip if running
+
+    await Server.marks.put_back(session_id, listed.card.id)
+  }
+
   action withdraw() {
     skip if running
 
@@ -45,6 +51,11 @@ pub view TurnActions(session_id: Text, listed: ListedTurn, is_front: Bool) {
       <button aria-label="Passed: {@which}" on.click={mark(:passed)}>
         <Icon name={icons.skip_forward}/>"Passed"
       </button>
+      if listed.may_put_back {
+        <button aria-label="Not ready: {@which}" on.click={put_back()}>
+          <Icon name={icons.arrow_down_to_line}/>"Not ready"
+        </button>
+      }
     </div>
   }
   if listed.may_undo {

@@ -1,4 +1,4 @@
-.turns { margin: 0; padding: 0; list-style: none }
+.turns { container-type: inline-size; margin: 0; padding: 0; list-style: none }
 
 .turns > li { display: flex; flex-wrap: wrap; align-items: center; gap: 0.5rem 0.75rem; margin: 0; padding: 0.6rem 0.75rem }
 .turns > li + li { border-top: 1px solid var(--border) }
@@ -14,6 +14,7 @@
 .turns > .front + li { border-top: 0 }
 .front .badge:not(.you) { background: var(--card) }
 .front strong { font-size: 1.35em }
+.hint { font-size: 0.87em; color: var(--muted-foreground) }
 
 /* This is drawn like the red line across a rink. */
 .turns > .line, .turns > .line + li { border-top: 0 }

@@ -16,7 +16,7 @@ pub view WaitingList(shown: Board) {
     <h2>"Running order"</h2>
     <p class="order">
       "First turns go before second turns, and each round starts with pairs left unplayed last time, then new pairs, then whoever's last turn was longest ago. "
-      "A turn that's asked for once the session has started goes to the back of its round."
+      "A turn that's asked for once the session has started goes to the back of its round, and so does one that's put back."
     </p>
     if shown.session.waiting_ids.is_empty() {
       <p class="empty"><Icon name={icons.music}/>"No turns are waiting."</p>
@@ -32,6 +32,11 @@ pub view WaitingList(shown: Board) {
               class={if i < @line_at { "above" } else { "below" }}
               is_front={i == 0 and (@is_playing or listed.may_mark)}
             />
+            if i == 0 and is_stuck(shown.above + shown.below) {
+              <li class="hint">
+                "This pair can't go further back, since the other turns are in later rounds. You can mark one of those from its menu."
+              </li>
+            }
           }
           if shown.below.is_empty() { <TheLine time={@time}/> }
         </ol>
@@ -45,6 +50,12 @@ pub view WaitingList(shown: Board) {
       </div>
     }
   </section>
+}
+
+// Whether the first turn has been put back, and pressing "Not ready" would leave it first.
+fn is_stuck(waiting: [ListedTurn]) -> Bool {
+  [front, next, ..] = waiting else return false
+  front.may_put_back and front.is_put_back and next.round > front.round
 }
 
 view TheLine(time: MusicTime) {
@@ -85,7 +96,9 @@ view Badges(listed: ListedTurn) {
   if listed.round > 1 { <span class="badge">{turn_name(listed.round)}</span> }
   match listed.card.outcome {
     :waiting => {
-      if listed.is_left_unplayed {
+      if listed.is_put_back {
+        <span class="badge warning">"Put back"</span>
+      } else if listed.is_left_unplayed {
         <span class="badge primary">"Left unplayed last time"</span>
       } else if listed.is_carried {
         <span class="badge">"Carried over"</span>
