@@ -8,7 +8,9 @@ import ./account
 import ./lineup { Lineup, line_up, total_seconds }
 import ./order { Entry, in_rounds }
 import ./state { Member, Session, State }
-import ./turn { Outcome, Turn, is_another_pair_waiting, is_last_marked_of_pair, is_next_of_pair, played_seconds }
+import ./turn {
+  Outcome, Turn, is_another_pair_waiting, is_last_marked_of_pair, is_next_of_pair, played_seconds,
+}
 
 // A turn as someone saw it when they chose to mark or withdraw it. Their screen may be out of date,
 // so the page sends this back, and the mutation refuses if any of it has changed.

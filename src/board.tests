@@ -130,3 +130,15 @@ test "a passed turn isn't counted as music that was played" {
       == ["12:00", "0:00", "8:40", "0:00"]
   })
 }
+
+test "an empty list's icon is centered above its words" {
+  play(() => {
+    cora = new_coach()
+    tab = cora.open_tab("/sessions/{new_session(cora, 1h)}")
+    tab.resize(390, 800)
+    expect tab.texts(css(".empty")) == ["No turns are waiting."]
+    (icon, words) = (tab.bounding_box(css(".empty svg")), tab.bounding_box(css(".empty p")))
+    expect icon.y + icon.height + 4.0 <= words.y
+    expect ((icon.x + icon.width / 2.0) - (words.x + words.width / 2.0)).abs() <= 1.0
+  })
+}

@@ -19,7 +19,7 @@ pub view WaitingList(shown: Board) {
       "A turn that's asked for once the session has started goes to the back of its round, and so does one that's put back."
     </p>
     if shown.session.waiting_ids.is_empty() {
-      <p class="empty"><Icon name={icons.music}/>"No turns are waiting."</p>
+      <div class="empty"><Icon name={icons.music}/><p>"No turns are waiting."</p></div>
     } else {
       <div>
         // It's one list, so that a row keeps its open menu or form when the line moves past it.
