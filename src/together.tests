@@ -8,8 +8,8 @@ import ./away
 import ./closing
 import ./club {
   cancel_session, card_of, details_at, done_of, finish_session, free_dance, list_of, mark_as,
-  new_coach, new_pair, new_session, new_skater, request, save_music, save_usual, seen_session,
-  usual_of, withdraw_turn,
+  new_coach, new_pair, new_session, new_skater, not_ready, request, save_music, save_usual,
+  seen_session, usual_of, withdraw_turn,
 }
 import ./main { play }
 import ./marks { Mark }
@@ -105,6 +105,37 @@ test "if a pair is marked away as its turn is played and it asks for another, it
   })
 }
 
+test "if two screens put a pair back at once, just one press counts" {
+  play(() => {
+    cora = new_coach()
+    id = new_session(cora, 0m)
+    for pair_id in [new_pair(cora, "A"), new_pair(cora, "B")] { request(cora, id, pair_id) }
+    pressing = Server.marks.put_back(id, card_of(cora, id, "A1").id)
+    replies = simulate(only: [], () => tasks.map_index(2, _ => cora.post_call(pressing)))
+    expect replies.map(reply => reply.status()).sorted() == [200, 400]
+    expect list_of(cora, id) == "B1 A1 |"
+  })
+}
+
+test "a skater who withdraws as the pair ahead is put back is either in time, or is called" {
+  play(() => {
+    cora = new_coach()
+    (bo, id) = (new_skater(cora, "Bo", "B"), new_session(cora, 0m))
+    for pair_id in [new_pair(cora, "A"), bo.pair_id] { request(cora, id, pair_id) }
+    (ahead, own) = (card_of(cora, id, "A1").id, Seen.of(card_of(cora, id, "B1")))
+    replies = simulate(only: [], () => tasks.map_index(2, i => match i {
+      0 => cora.post_call(Server.marks.put_back(id, ahead))
+      else => bo.client.post_call(Server.requests.withdraw(own))
+    }))
+
+    expect (replies[0].status(), replies[1].status(), list_of(cora, id)[..]) is (
+      200,
+      403,
+      "B1 A1 |",
+    ) | (400, 200, "A1 |")
+  })
+}
+
 test "turns are carried and topped up once, even if the server crashes or its disk fails" {
   set_time_limit(5m)
   play(() => {
@@ -147,6 +178,8 @@ type Step =
   | ask_later(Letter, Piece)
   | withdraw(Letter)
   | mark(Letter, Mark)
+  | put_back
+  | put_back_twice
   | save_usual(Letter, Pieces)
   | switch_away(Letter)
   | switch_away_later(Letter)
@@ -165,7 +198,8 @@ fn music_of(piece: Piece) -> Music {
 }
 
 // `left_at` is for a carried turn whose pair had none. It's how many sessions had been finished
-// before that one, and where the pair was on its list.
+// before that one, and where the pair was on its list. Late and put-back lines queue at the back by
+// `number`.
 data Line {
   pair: Letter,
   piece: Piece,
@@ -174,6 +208,8 @@ data Line {
   is_carried: Bool = false,
   left_at: (Int, Int)? = none,
   is_crossed_out: Bool = false,
+  is_put_back: Bool = false,
+  number: Int = 0,
 }
 
 // `lines` are the next session's, as they were written down, and there's one session after it.
@@ -188,6 +224,12 @@ data Paper {
   history: List<Letter> = [],
   finished_count: Int = 0,
   has_started: Bool = false,
+  last_number: Int = 0,
+}
+
+fn Paper.write(edit self, line: Line) {
+  @last_number += 1
+  @lines.push(Line { ..line, is_late: @has_started, number: @last_number })
 }
 
 fn Paper.pair_order(self) -> List<Letter> {
@@ -203,13 +245,14 @@ fn Paper.list(self) -> List<(Text, Line)> {
   for round in 1..=@lines.size {
     for pair in @pair_order() {
       line = @lines.filter(it => it.pair == pair).get(round - 1) else continue
-      if not line.is_late { listed.push(("{pair.name}{round}", line)) }
+      if not line.is_late and not line.is_put_back { listed.push(("{pair.name}{round}", line)) }
     }
 
-    for i, line in @lines {
-      if line.is_late and @lines[..=i].count(it => it.pair == line.pair) == round {
-        listed.push(("{line.pair.name}{round}", line))
-      }
+    at_back = Letter.all
+      .filter_map(pair => @lines.filter(it => it.pair == pair).get(round - 1).map(it => copy it))
+      .filter(it => it.is_late or it.is_put_back)
+    for line in at_back.sorted_by(it => it.number) {
+      listed.push(("{line.pair.name}{round}", line))
     }
   }
 
@@ -247,7 +290,7 @@ fn Paper.top_up(edit self, pair: Letter) {
     if stand_ins[min(Int(piece), 1)] > 0 {
       stand_ins[min(Int(piece), 1)] -= 1
     } else if waiting_count(@lines, pair) < 4 {
-      @lines.push(Line { pair, piece, is_added: true, is_late: @has_started })
+      @write(Line { pair, piece, is_added: true })
     }
   }
 }
@@ -265,9 +308,25 @@ fn Paper.switch_away(edit self, pair: Letter) {
   }
 }
 
+// Returns the label of the turn that was first, or none if there's nobody to go behind.
+fn Paper.put_back(edit self) -> Text? {
+  waiting = @list().filter(it => not it.1.is_crossed_out)
+  (label, first) = try waiting.first()
+  if waiting.all(it => it.1.pair == first.pair) { return none }
+  @last_number += 1
+  for edit line in @lines {
+    if line.pair == first.pair and not line.is_crossed_out {
+      line.is_put_back = true
+      line.number = @last_number
+    }
+  }
+
+  label
+}
+
 // The later session becomes the next.
 fn Paper.move_on(edit self) {
-  owed = @kept + @lines.filter(it => it.is_carried)
+  owed = (@kept + @lines.filter(it => it.is_carried)).map(it => Line { ..it, is_put_back: false })
   @away = replace(edit @later_away, [])
   @kept = owed.filter(it => @away.has(it.pair))
   @lines = owed.filter(it => not @away.has(it.pair)) + replace(edit @later_lines, [])
@@ -299,7 +358,7 @@ fn Paper.postpone(edit self) {
   asked = @lines.filter(it => not it.is_carried and not it.is_added)
   away = copy @away
   @move_on()
-  @later_lines = asked.map(line => Line { ..line, is_late: false })
+  @later_lines = asked.map(line => Line { ..line, is_late: false, is_put_back: false })
   @later_away = away
 }
 
@@ -312,6 +371,21 @@ fn send_away(coach: TestClient, id: Str, pair_id: Str, is_away: Bool) {
 fn start_if_needed(coach: TestClient, id: Str, edit paper: Paper) {
   if not paper.has_started { coach.send(Server.sessions.start_now(id)) }
   paper.has_started = true
+}
+
+// This goes by the ticket's words alone, and not by the paper. A label is a letter and a round.
+fn check_put_back(list_before: Str, list_after: Str) {
+  (before, after) = (list_before.cut('|').0.words().list(), list_after.cut('|').0.words().list())
+  (own, others) =
+    (before.filter(it => it[0] == before[0][0]), before.filter(it => it[0] != before[0][0]))
+  expect after.sorted() == before.sorted() and after.filter(it => others.has(it)) == others
+  for label in others {
+    expect (after.find(label) else 0) <= (before.find(label) else 0)
+  }
+
+  // The pair goes to the very end, unless that would put the rounds out of order.
+  rounds = (others + own).map(it => it[1..].to_int() else panic("that's a round"))
+  if rounds == rounds.sorted() { expect after == others + own }
 }
 
 test "a run of sessions matches the list on paper" (steps: List<Step>) {
@@ -330,7 +404,7 @@ test "a run of sessions matches the list on paper" (steps: List<Step>) {
         }) {
           if waiting_count(paper.lines, pair) >= 4 or paper.away.has(pair) { break }
           coach.send(Server.requests.add(id, pair_ids[Int(pair)], music_of(piece)))
-          paper.lines.push(Line { pair, piece, is_late: paper.has_started })
+          paper.write(Line { pair, piece })
         }
         :ask_later(pair, piece) => {
           if waiting_count(paper.later_lines, pair) == 4 or paper.later_away.has(pair) { continue }
@@ -365,6 +439,12 @@ test "a run of sessions matches the list on paper" (steps: List<Step>) {
           mark_as(coach, id, label, chosen)
           paper.lines[at].is_crossed_out = true
         }
+        :put_back | :put_back_twice => for _ in 0..(if step is :put_back { 1 } else { 2 }) {
+          start_if_needed(coach, id, edit paper)
+          before = list_of(coach, id)
+          not_ready(coach, id, paper.put_back() else break)
+          check_put_back(before, list_of(coach, id))
+        }
         :start => start_if_needed(coach, id, edit paper)
         :finish => {
           start_if_needed(coach, id, edit paper)
@@ -396,6 +476,7 @@ test "a run of sessions matches the list on paper" (steps: List<Step>) {
         == waiting.map(
           ((_, line)) => (music_of(line.piece), line.is_carried, paper.is_at_front(line))
         )
+      expect shown.above.map(it => it.is_put_back) == waiting.map(it => it.1.is_put_back)
       expect shown.away.map(it => (it.name, it.kept_count))
         == Letter.all
           .filter(it => paper.away.has(it))
