@@ -4,7 +4,9 @@ import server/backend { Tx, User }
 import ./board { TurnCard }
 import ./order { as_listed }
 import ./state { State }
-import ./turn { Outcome, Turn, is_another_pair_waiting, is_last_marked_of_pair, is_next_of_pair, played_seconds }
+import ./turn {
+  Outcome, Turn, is_another_pair_waiting, is_last_marked_of_pair, is_next_of_pair, played_seconds,
+}
 
 pub type Mark = played | passed
 

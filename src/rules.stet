@@ -160,6 +160,12 @@ pub State is saved_state.Stored {
     kept_same = tx.keeps_rule("putting a pair back changes no turn", no_put_back or same_turns)
     proved require kept_same
 
+    none_moved_down = put_backs.all_changes(before.put_backs, (session_id, _, now) => {
+      now is none or moves_only_front_pair_down(before, after, session_id)
+    })
+
+    tx.guard_rule("putting a pair back moves no other pair's turn down", none_moved_down)
+
     all_forgotten = sessions.all_changes(before.sessions, (id, was, now) => {
       starts = was?.details.time.starts else return true
       not put_backs.has(id) or (now?.is_finished == false and now?.details.time.starts == starts)
@@ -313,6 +319,23 @@ fn tops_up_within_usual(before: State, after: State) -> Bool {
 
 fn is_top_up(was: Turn?, now: Turn?) -> Bool {
   was is none and now is some(added) and added.source is not :request
+}
+
+fn moves_only_front_pair_down(before: State, after: State, session_id: Str) -> Bool {
+  (was, now) = (waiting_as_listed(before, session_id), waiting_as_listed(after, session_id))
+  front = was.first() else return false
+  var places = Map<Text, Int>()
+  for place, turn in now { places[turn.id] = place }
+  for old_place, turn in was {
+    place = places.get(turn.id) else return false
+    if place > old_place and turn.pair_id != front.pair_id { return false }
+  }
+
+  true
+}
+
+fn waiting_as_listed(db: State, session_id: Str) -> List<Turn> {
+  as_listed(db.listed_turns(session_id)).filter(turn => turn.outcome is :waiting)
 }
 
 // Whether the user may give a turn the outcome that this one has, or take it away.

@@ -312,6 +312,18 @@ test "putting a pair back changes no turn" {
   expect broken == "putting a pair back changes no turn"
 }
 
+test "putting a pair back moves no other pair's turn down" {
+  rule = "putting a pair back moves no other pair's turn down"
+  var before = sample_state()
+  for id in ["d", "e"] {
+    before.put_pair(id, Pair { name: PairName(id), skater_ids: [] })
+  }
+
+  for id in ["a2", "d1", "e1"] { before.add_turn(sample_turn(id)) }
+  expect broken_in(before, "cora", db => db.put_pair_back("monday", "a", "z")) is none
+  expect broken_in(before, "cora", db => db.put_pair_back("monday", "d", "z")) == rule
+}
+
 test "finishing, moving or canceling forgets who was put back" {
   var before = sample_state(), monday = coras_session()
   before.put_pair_back("monday", "a", "z")
