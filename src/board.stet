@@ -34,7 +34,7 @@ pub data ListedTurn {
   round: Int,
   at: Moment?,  // when it's expected, or when it was marked
   is_carried: Bool,
-  // It's waiting near the front, unless it's put back, because its pair had no turn last time.
+  // It's waiting near the front because its pair had no turn last time.
   is_left_unplayed: Bool = false,
   is_put_back: Bool = false,
   is_mine: Bool,
@@ -113,7 +113,8 @@ pub fn board_of(db: State, member: Member, id: Str, now: Moment) -> Board {
     }
   }
 
-  // Each round is in rotation. A pair that was left unplayed is at the front, and is shown as such.
+  // Each round is in rotation. A pair that was left unplayed is at the front unless it has been
+  // put back, and is shown as such.
   spec is_open = db.is_valid() and db.open_start(id) is not none
   claim if succeeds and is_open { result.is_in_rotation(db) }
   claim if succeeds and is_open { result.has_left_unplayed_first(db) }
@@ -148,10 +149,13 @@ pub fn board_of(db: State, member: Member, id: Str, now: Moment) -> Board {
     invariant shows_groups(db, id, above + below, lineup.waiting[..i])
     invariant every j in 0..above.size { above[j].at == time.starts + 1s * lineup.starts[j] }
 
+    is_put_back = put_back_ids.has(entry.turn.id)
     shown = ListedTurn {
       ..listed(db, member, entry, turns, is_marking, is_called: can_be_marked and i == 0),
-      is_left_unplayed: left_ids.has(entry.turn.pair_id) and not entry.turn.is_late(time.starts),
-      is_put_back: put_back_ids.has(entry.turn.id),
+      is_left_unplayed: left_ids.has(entry.turn.pair_id)
+        and not entry.turn.is_late(time.starts)
+        and not is_put_back,
+      is_put_back,
       may_put_back: is_marking and i == 0 and is_another_pair_waiting(turns, entry.turn.pair_id),
     }
 

@@ -72,11 +72,12 @@ spec fn Board.is_in_rotation(self, db: State) -> Bool {
   }
 }
 
-// Only first turns of pairs that were left unplayed are ahead of such a pair's first turn.
+// Only first turns of pairs that were left unplayed are ahead of such a pair's first turn, unless
+// it has been put back.
 spec fn Board.has_left_unplayed_first(self, db: State) -> Bool {
   rows = @waiting()
   every j in 0..rows.size {
-    if rows[j].round == 1 and @was_left_unplayed(db, rows[j]) {
+    if rows[j].round == 1 and @is_due_first(db, rows[j]) {
       every i in 0..j { rows[i].round == 1 and @was_left_unplayed(db, rows[i]) }
     }
   }
@@ -86,10 +87,15 @@ spec fn Board.was_left_unplayed(self, db: State, row: ListedTurn) -> Bool {
   db.saved_turn(row.card.id) is some(turn) and db.was_left_unplayed(@session.id, turn.pair_id)
 }
 
+spec fn Board.is_due_first(self, db: State, row: ListedTurn) -> Bool {
+  db.saved_turn(row.card.id) is some(turn) and db.is_due_first(@session.id, turn.pair_id)
+}
+
 spec fn Board.shows_who_was_left(self, db: State) -> Bool {
   every row in @waiting() {
     db.saved_turn(row.card.id) is some(turn)
       and row.is_left_unplayed == (db.group_of(@session.id, turn) is :left_unplayed)
+      and row.is_put_back == (db.put_back_id(@session.id, turn.id) is not none)
   }
 }
 
@@ -97,6 +103,7 @@ spec fn shows_groups(db: State, session_id: Str, rows: [ListedTurn], entries: [E
   db.open_start(session_id) is none
     or (rows.size == entries.size and every i in 0..rows.size {
       rows[i].is_left_unplayed == (db.group_of(session_id, entries[i].turn) is :left_unplayed)
+        and rows[i].is_put_back == (db.put_back_id(session_id, entries[i].turn.id) is not none)
     })
 }
 
@@ -113,7 +120,7 @@ spec fn rounds_rotate(db: State, id: Str, entries: [Entry]) -> Bool {
 spec fn left_unplayed_lead(db: State, id: Str, entries: [Entry]) -> Bool {
   every j in 0..entries.size {
     every i in 0..j {
-      if entries[j].round == 1 and db.was_left_unplayed(id, entries[j].turn.pair_id) {
+      if entries[j].round == 1 and db.is_due_first(id, entries[j].turn.pair_id) {
         entries[i].round == 1 and db.was_left_unplayed(id, entries[i].turn.pair_id)
       }
     }
@@ -132,7 +139,7 @@ proof fn rounds_keep_the_front(db: State, id: Str, turns: [Turn]) {
   claim if in_rounds(turns) returns listed {
     every j in 0..listed.size {
       every i in 0..j {
-        if listed[j].round == 1 and db.was_left_unplayed(id, listed[j].turn.pair_id) {
+        if listed[j].round == 1 and db.is_due_first(id, listed[j].turn.pair_id) {
           listed[i].round == 1 and db.was_left_unplayed(id, listed[i].turn.pair_id)
         }
       }
@@ -160,7 +167,7 @@ proof fn rounds_keep_the_front(db: State, id: Str, turns: [Turn]) {
     }
 
     prove every j in 0..listed.size {
-      if listed[j].round == 1 and db.was_left_unplayed(id, listed[j].turn.pair_id) {
+      if listed[j].round == 1 and db.is_due_first(id, listed[j].turn.pair_id) {
         db.group_of(id, listed[j].turn) is :left_unplayed
       }
     }

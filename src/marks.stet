@@ -2,7 +2,7 @@
 import calls { Seen }
 import server/backend { Tx, User }
 import ./board { TurnCard }
-import ./order { as_listed }
+import ./order { in_rounds }
 import ./state { State }
 import ./turn {
   Outcome, Turn, is_another_pair_waiting, is_last_marked_of_pair, is_next_of_pair, played_seconds,
@@ -65,11 +65,21 @@ export mutation undo(user: User, edit db: State, session_id: Text, seen: Seen<Tu
 
 // "Not ready". This isn't a mark, and all that matters about the turn is that it's still first.
 export mutation put_back(user: User, edit db: State, edit tx: Tx, session_id: Text, id: Text) {
+  claim every key: Text { db.saved_turn(key) == (old db).saved_turn(key) }
+
+  // It's the called pair whose waiting turns are put back, all together, and no other turn is.
+  claim if succeeds { (old db).is_being_called(id, tx.now) }
+  claim if succeeds and (old db).is_valid() {
+    db.saved_turn(id) is some(called)
+      and db.put_back_id(session_id, id) is some(new_id)
+      and db.has_put_back(old db, session_id, called.pair_id, new_id)
+  }
+
   coach = db.coach(user)
   _ = db.session_under_way(coach, session_id, tx.now)
-  turns = as_listed(db.turns_in(coach, session_id))
-  front = turns.first_where(turn => turn.outcome is :waiting)
-  if front?.id != id { fail calls.invalid("That turn is no longer first.") }
+  turns = db.turns_in(coach, session_id)
+  waiting = in_rounds(turns).filter(it => it.turn.outcome is :waiting)
+  if waiting.first()?.turn.id != id { fail calls.invalid("That turn is no longer first.") }
   pair_id = db.turn(coach, id).pair_id
   if not is_another_pair_waiting(turns, pair_id) {
     fail calls.invalid("No other pair has a turn waiting.")

@@ -275,6 +275,7 @@ test "a pair that was left unplayed is put back too, and has its place again aft
     second.wait_until(0s)
     second.put_back("A1")
     expect second.list() == "B1 C1 D1 | A1" and second.labeled() == "A1"
+    expect second.turns_where(it => it.is_left_unplayed) == ""
     cancel_session(second.coach, second.id)
     expect third.list() == "A1 B1 |" and third.has_a_left_unplayed()
   })

@@ -7,12 +7,13 @@ fn State.listed_turns(self, session_id: Str) -> List<Turn> {
   claim if @open_start(session_id) is not none { @is_in_rotation(session_id, result) }
   claim if @open_start(session_id) is not none { @has_left_unplayed_first(session_id, result) }
 
-  // A pair's carried turns come before its own new ones.
+  // A pair's carried turns come before its own new ones, unless they've been put back.
   claim every j in 0..result.size {
     every i in 0..j {
       if @open_start(session_id) is not none
           and result[i].pair_id == result[j].pair_id
-          and result[j].carried_from is not none {
+          and result[j].carried_from is not none
+          and @put_back_id(session_id, result[j].id) is none {
         result[i].carried_from is not none
       }
     }
@@ -24,6 +25,19 @@ fn State.listed_turns(self, session_id: Str) -> List<Turn> {
   prove every pair_id: Text { left.has(pair_id) == @was_left_unplayed(session_id, pair_id) }
 
   in_rotation = turns.sorted_by(turn => @rank(turn, starts, left, asked))
+  prove every j in 0..in_rotation.size {
+    every i in 0..j {
+      (ahead, behind) = (in_rotation[i], in_rotation[j])
+      if @put_back_id(session_id, ahead.id) is none
+          and @put_back_id(session_id, behind.id) is none {
+        @may_lead(session_id, ahead, behind)
+          and if ahead.pair_id == behind.pair_id and behind.carried_from is not none {
+            ahead.carried_from is not none
+          }
+      }
+    }
+  }
+
   with_put_backs(in_rotation, starts, @put_back_in(session_id))
 }
 

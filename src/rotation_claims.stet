@@ -1,15 +1,17 @@
 // What the claims about the rotation mean. None of this is compiled.
 part of state
 
-pub type Group = left_unplayed | new | had_a_turn | late
+// `at_back` has the turns that are late or have been put back.
+pub type Group = left_unplayed | new | had_a_turn | at_back
 
 // The part of its round that a turn belongs in.
 pub spec fn State.group_of(self, session_id: Str, turn: Turn) -> Group {
+  if @put_back_id(session_id, turn.id) is not none { return :at_back }
   if turn.carried_from is none
       and turn.source is not :session_top_up
       and @open_start(session_id) is some(starts)
       and turn.requested_at >= starts {
-    return :late
+    return :at_back
   }
 
   if @was_left_unplayed(session_id, turn.pair_id) { return :left_unplayed }
@@ -28,7 +30,10 @@ pub spec fn State.may_lead(self, session_id: Str, ahead: Turn, behind: Turn) -> 
     }
     (:new, :new) => is_no_later(first_place(asked, first), first_place(asked, second))
     (:had_a_turn, :had_a_turn) => is_no_later(@rotation.row(first), @rotation.row(second))
-    (:late, :late) => ahead.id <= behind.id
+    (:at_back, :at_back) => {
+      (@put_back_id(session_id, ahead.id) else ahead.id)
+        <= (@put_back_id(session_id, behind.id) else behind.id)
+    }
     (one, other) => Int(one) < Int(other)
   }
 }
@@ -64,6 +69,15 @@ pub spec fn State.was_left_unplayed(self, session_id: Str, pair_id: Str) -> Bool
       and @is_listed_in(saved, session_id)
       and saved.pair_id == pair_id
       and @is_owed(saved)
+  }
+}
+
+// The pair was left unplayed, and none of its turns has been put back in this session.
+pub spec fn State.is_due_first(self, session_id: Str, pair_id: Str) -> Bool {
+  @was_left_unplayed(session_id, pair_id) and every id: Text {
+    if @turns.row(id) is some(saved) and saved.pair_id == pair_id {
+      @put_back_id(session_id, saved.id) is none
+    }
   }
 }
 

@@ -128,6 +128,11 @@ pub spec fn State.has_absence(self, session_id: Str, pair_id: Str) -> Bool {
   @absences.row((session_id, pair_id)) is not none
 }
 
+pub spec fn State.put_back_id(self, session_id: Str, turn_id: Str) -> Text? {
+  row = @put_backs.row(session_id) else return none
+  row.ids.get(turn_id)
+}
+
 pub spec fn State.has_only_waiting_turns(self, session_id: Str, pair_id: Str) -> Bool {
   every id: Text {
     if @turns.row(id) is some(saved)

@@ -260,7 +260,9 @@ fn Paper.list(self) -> List<(Text, Line)> {
 }
 
 fn Paper.is_at_front(self, line: Line) -> Bool {
-  not line.is_late and @lines.any(it => it.pair == line.pair and it.left_at is not none)
+  not line.is_late
+    and not line.is_put_back
+    and @lines.any(it => it.pair == line.pair and it.left_at is not none)
 }
 
 // Where the pair's next turn is written, and its label.
