@@ -39,6 +39,7 @@ try {
   const [next] = (await call("schedule/upcoming")).sessions
   assert.deepEqual(labels([...next.above, ...next.below]), ["B1 waiting", "A1 waiting"])
 
+  assert.ok([...next.above, ...next.below].every(row => row.is_put_back === false))
   assert.deepEqual([finished.away, next.away], [[], []])
   for (const pair of await call("pairs/list")) {
     assert.deepEqual((await call("usual/of_pair", { pair_id: pair.id })).turns, [])
