@@ -79,7 +79,7 @@ The brief and its tickets leave these open. Each says what the app does today.
 ### Putting a pair back
 - "Not ready" is on the first waiting turn, above or below the line, while turns can be marked and another pair has one waiting. It's refused if that turn is no longer first.
 - It puts back all the turns that the pair then has waiting, in their own order. Its marked turns stay where they are, and one that it asks for afterward is an ordinary late request.
-- The turn that's then at the front begins no earlier than that moment.
+- The turn that's then at the front begins no earlier than that moment, even if it's the same one. While a put-back turn is first and the last of its round, the coach is told that it can't go further back.
 - A pair can be put back again, and there's no undo. A turn stays put back if it's marked and that's undone, or if it's kept while its pair is away and then returns.
 - It isn't a mark, so the session can still be moved or canceled, and a turn that isn't reached is carried as any other is.
 - A finished session keeps the order that it ended with. Latest turns go by that, and so does the order in which pairs were left unplayed.
