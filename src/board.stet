@@ -131,6 +131,10 @@ pub fn board_of(db: State, member: Member, id: Str, now: Moment) -> Board {
   session = db.session(member, id)
   (time, stage) = (session.details.time, stage_of(session, now))
   (turns, held_until) = (db.turns_in(member, id), db.held_until(member, id, now))
+  prove if is_open {
+    db.is_in_rotation(id, turns) and db.has_left_unplayed_first(id, turns)
+  }
+
   lineup = line_up(turns, time, held_until, now)
   prove if db.is_valid() {
     every entry in in_rounds(turns) { db.saved_pair(entry.turn.pair_id) is not none }
