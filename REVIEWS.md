@@ -1,0 +1,33 @@
+# Reviews
+
+## 2027-01-08, after "Put back a pair that isn't ready"
+
+A1 is pair A's first turn, and | is the line. Unless it says otherwise, a session starts at 9:00 with 10 minutes and no changeover, turns are 3:00, and pairs ask before the start.
+
+### Bugs
+Both give wrong times and a wrong line, with no warning, after "Played" is undone. Neither loses a turn or changes the order.
+
+**1. A turn that doesn't fit is shown above the line, and the front turn begins before it got there.**
+- Input: the list is A1 B1 C1. At 9:02:00 the coach marks C1 played from its menu, by mistake. At 9:02:30 they press Not ready for A1. At 9:02:40 they undo C1's mark.
+- Right answer: B1 C1 | A1, with B1 no earlier than 9:02:30. The ticket says that "the new front turn begins no earlier than that moment". A1 couldn't end before 9:11:30, and SPEC.md says that the turns above the line always fit. The program gives this answer if the undo comes before Not ready.
+- It did: B1 C1 A1 |, at 9:00, 9:03 and 9:06. So every time is two and a half minutes early, and A is promised a turn. A1 falls below the line only when B1 is marked, at 9:05:30.
+- Withdrawing A1 in place of Not ready also leaves B1 at 9:00.
+
+**2. Undoing "Played" doesn't always give a pair back the time that it had.**
+- Input: the list is A1 B1 C1 | D1, and A1 is marked played at 9:04. That leaves B1 C1 | D1, at 9:04 and 9:07. At 9:06:00, while B is still skating, the coach marks B1 played by mistake. They mark C1 passed at 9:06:05, undo that at 9:06:10, and undo B1's mark at 9:06:20.
+- Right answer: B1 C1 | D1, at 9:04 and 9:07 again. NOTES.md says: "Undoing 'Played' returns the pair to the ice, with the time that they had."
+- It did: B1 | C1 D1, with B1 at 9:06:10. C is below the line, though its turn fits.
+- Pressing Not ready for C1 at 9:06:10, in place of passing it and undoing that, also leaves B1 at 9:06:10.
+
+### For the owner to decide
+The program follows NOTES.md in each of these, but they could hurt.
+- **Not ready doesn't move the last pair of a round.** This is the open question in NOTES.md, and it comes up in every session that has second turns. A, B and C each ask for two turns in 15 minutes, and A1 and B1 are played on time, which leaves C1 A2 B2 | C2. Not ready for C1 at 9:06:30 gives C1 A2 | B2 C2. The rinkside still shows C and everyone's time is a turn late, which is what the ticket set out to cure, and the press has pushed B2 below the line. A second press is accepted too, and delays the times again. If the coach has A skate meanwhile, A2 isn't the called turn, so A's skater can withdraw it before it's marked.
+- **"Restart the clock" brings back a pair that was just put back,** and its dialog doesn't say so. After the ticket's case 1, it turns B1 C1 D1 | A1 into A1 B1 C1 | D1. A coach whose first pair wasn't ready is likely to press both.
+- **A turn that overruns can't be marked played if the next session follows at once.** With A1 B1 C1 played and another session at 9:10, marking D1 played is refused with "Add minutes to the session first", and adding them is refused as an overlap. Unless the later session is moved, the coach has to record a pass, or leave D to be carried as unplayed though it skated.
+
+### What was tried, and found right
+- 15,000 random steps on the built server, against a new model written from NOTES.md. They posted, moved, started, finished and canceled sessions, and used requests, marks, undos, Not ready, absences, usual turns and retiring, with 26 kills and restarts. The order, the labels and every refusal matched. The model had no times, which were tried by hand in scenes.
+- A visitor, a newcomer and another pair's skater calling the coach's exports; four Not ready presses at once; a call repeated with the same key; and inviting someone twice.
+- Odd names, lengths and ids. The only blemish is that a 60-letter name with no spaces makes its own screen wider than a phone.
+- In Chromium: double clicks and double taps on Not ready, adding minutes after "Start now", a weekly series across a clock change, and adding and removing usual turns.
+- 200 pairs with four usual turns each, over 50 sessions, and 15 of those finished. Listing, putting back and finishing each took under 0.1 s.
