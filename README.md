@@ -11,52 +11,82 @@ NOTES.md has the rules, and the questions that the brief left open.
 
 ## How sure each rule is
 
-**Proved for the list that the server sends,** to a session's screen, the schedule and the rinkside. Start at `board_of` in src/board.stet.
-- A coach or a skater in a pair can get any session's list. It has each of that session's turns once and no others, and the earliest unfinished session has the carried turns too, apart from those of pairs that are away from it.
-- A pair has no turn on the list of a session that it's away from.
-- No pair's second turn is ahead of another pair's first, and so on for later turns, whoever has been put back.
-- In an unfinished session, a pair that was left unplayed, and keeps a carried turn, is at the front unless it has been put back: only other such pairs' first turns are ahead of its first. Just those pairs' turns are flagged as left unplayed, apart from any that are late or put back. A waiting turn is flagged as put back just when it's saved as that.
-- Each round there takes those pairs by the session that left them and then their place in it, then new pairs in the order of their requests, then the rest by their saved places in the rotation, and then turns that are late or put back, in the order in which that happened. So for the rest, when they asked before the start plays no part, unless two have the same place.
-- Once turns can be marked, the first waiting turn is the one that a skater can't withdraw.
-- The turns above the line, with those already played, fit the session's minutes. Each has a time within the session, a changeover after the one before, and ends by the time that the session does.
-- The front turn begins as early as the music played, the marks, its request, any hold on it and the clock allow. The line is at the first turn that then couldn't end in time.
+A pair was *left unplayed* if it has a turn carried from a session in which it had none played or passed. The *rotation* orders pairs by how long ago their latest turn was. The *called* turn is the first that's waiting, once turns can be marked. A session's *own coach* is whoever posted it or took it over, and any coach may take it over.
 
-Times are in whole seconds, and the front turn's may be in the past, since it's taken to be on the ice. A hold keeps it from beginning before it got there. The order of requests and put-backs is that of their ids. The list also relies on these, which are only tested:
-- The hold is set when it should be, and to the right time.
-- Ids follow the order in which turns were left, asked for or put back, and so say which session was finished earlier.
-- Just the turns that are added as a session becomes the next are saved as never late.
-- A finished session keeps the order that it had, which also says where a pair was left.
-- For data from before there was a rotation, it's filled in correctly as the server starts.
-- No two unfinished sessions start at once, so one is the earliest.
+The proofs are about the server. They take sign-in and Stet's store to work as their authors say, and cover the calls that end without a panic. They say what a change may do, and it's only tested that a valid one is accepted.
+
+**Proved about the order,** as it's sent to a session's screen, the schedule and the rinkside. Start at `board_of` in src/board.stet.
+- A coach, or a skater in a pair, can get any session's list. It has each of that session's turns once, and no others. Carried turns are listed in the earliest unfinished session.
+- A pair has no turn on the list of a session that it's away from.
+- No pair's second turn is ahead of another pair's first, and so on for later turns, even if a pair has been put back.
+- In an unfinished session, each round goes in this order:
+  1. pairs left unplayed, in the order in which they were left
+  2. new pairs, in the order in which they asked
+  3. the rest, by the rotation, and not by who asked first
+  4. turns that are late or put back, in the order in which that happened
+- So pairs left unplayed are at the front, unless they've been put back.
+- Just the waiting turns in the first of those groups are labeled as left unplayed, and just those that were put back are labeled as that.
+
+The order is worked out from what the server has recorded. It's only tested that it correctly records:
+- the order in which turns were asked for, carried and put back, and in which sessions were finished
+- when each turn was asked for, and which usual turns are excused from being late
+- the order that a session ended with, which also says where a pair was left
+- the rotation, for data from before there was one
+
+It's also only tested that no two unfinished sessions start at once.
+
+**Proved about the times and the line,** in whole seconds.
+- The turns above the line, with those already played, fit the session's minutes.
+- Each of them has a time within the session, a changeover after the one before, and is expected to end by the time that the session does.
+- The front turn begins as early as is allowed by the music played, the marks, its request, the clock and the recorded time at which it came to the front.
+- The line is at the first turn that then couldn't end in time.
+
+The front turn is taken to be on the ice, so its time may be in the past. Recording when it came to the front, and when each mark was made, is only tested. If that's wrong, so are the times, and a turn above the line may not fit the time that's really left. REVIEWS.md has two cases of wrong times, both after "Played" is undone.
 
 **Proved for every change that the server can make** (src/rules.stet), and checked as each is saved.
-- Only a session's own coach marks a turn or undoes a mark, and only until it's finished. A turn can't be moved to another session to get round that, and a carried one can only be marked in the next.
-- Only a session's own coach puts a pair back, and only until it's finished. That adds, drops, marks and changes no turn.
-- Once a session is finished, moved or canceled, no turn is saved as put back in it.
+- Only a session's own coach marks a turn, undoes a mark or puts a pair back, and only until it's finished.
+- A turn can't be moved to another session to get round that, and a carried one can only be marked in the next.
+- Putting a pair back adds, drops, marks and changes no turn. It's forgotten once the session is finished, moved or canceled.
 - Only a turn that was waiting when its session was finished is carried, so a passed one never is.
 - A carried turn belongs to the pair that missed it, and no turn ever passes to another pair.
-- A finished session never changes, and no turn or absence is added to it, changed in it or taken from it.
-- Every waiting turn is carried, or is in an unfinished session. Every turn's pair exists.
-- Only its pair or a coach requests, changes or withdraws a turn, and only a coach withdraws the one that's being called.
+- A finished session never changes, and nor do its turns or who was away from it.
+- No waiting turn is stranded in a finished or canceled session, and every turn's pair exists.
+- Only its pair or a coach requests, changes or withdraws a turn, and only a coach withdraws the called one.
 - Only its pair or a coach changes usual turns or absences, and only a coach changes who's away once a session has started.
 - Once there's a rotation, only finishing a session changes it.
-- Only a coach changes pairs. Only its own coach changes a session, though another may take it over.
+- Only a coach changes pairs. Only its own coach changes a session, apart from taking it over.
 
-**Proved for one action each** (src/closing.stet, src/marks.stet and src/away.stet). Finishing carries every turn that's waiting in the list, with its music, and touches no other. So it leaves a kept turn alone, and it carries nothing new for a pair that's away. It moves each pair that had a turn, whether played or passed, to a place of its own at the back of the rotation, by where its last one was listed, and moves no other pair. Canceling loses no carried turn. Marking saves the mark that was sent, on that turn alone. "Not ready" is accepted only for the turn that's being called, and puts back all of that pair's waiting turns on the list, and no others. Marking a pair away removes only its own waiting requests in those sessions, and taking that back changes no turn and adds no carried one. That a valid change is accepted is only tested, for these and all the others.
+**Proved for one action each** (src/closing.stet, src/marks.stet and src/away.stet).
+- Finishing carries every turn that's waiting on the list, with its music, and changes no other. A pair that's away keeps the turns that it was owed, and gains no more.
+- Finishing sends each pair that had a turn, whether played or passed, to the back of the rotation, in the order of their last turns on the list. It moves no other pair.
+- Canceling loses no carried turn.
+- Marking saves the mark that was chosen, on that turn alone.
+- "Not ready" is accepted only for the called turn. It puts back all of that pair's waiting turns on the list, and no others.
+- Marking a pair away removes only its own waiting requests in those sessions. Taking that back changes no turn, and adds no carried one.
 
-**Proved about top-ups** (src/top_up.stet). Given the turns that a pair has, those that are chosen are among its usual ones, and never take it above its usual number of any dance, or above four waiting. Only that limit leaves it short of a dance. Adding them changes no other turn, and adds none for a pair that's away. Taking them back removes just the session's added turns that are waiting. When all this happens, and which title is matched, are only tested.
+**Proved about usual turns** (src/top_up.stet). A top-up chooses the usual turns that a pair lacks in the next session, and adds them.
+- Given the turns that a pair has, it chooses only from its usual ones, and never goes above its usual number of any dance, or above four waiting. It chooses fewer only because of that limit of four.
+- Adding them changes no other turn, and adds none for a pair that's away.
+- Taking them back removes just the session's waiting turns that were recorded as added.
+
+It's only tested that a top-up happens when it should, looks at the right turns, matches the right titles, and then really adds what it chose and records it as added. The same goes for when turns are taken back.
 
 **Proved about who sees what** (src/privacy.stet and src/access.stet).
 - Someone who has joined, but is neither a coach nor in a pair that's still skating, is refused every call about pairs, sessions, turns, usual turns and absences. The refusal doesn't depend on what exists.
 - A skater is refused in the same way if they try to change pairs, run a session or mark a turn.
 
-That covers the calls that src/privacy.stet lists. One that's added later can't read those tables without a `Member`, which only a coach or such a skater gets. The proofs trust sign-in to say who is calling. They say nothing of timing, and an open page is told whenever something is saved.
+That covers the calls that src/privacy.stet lists, so add each new one there. It says nothing of how long a call takes, and an open page is told whenever something is saved.
 
 **Checked on every change, but not proved.** The music that's played fits its session. A turn isn't carried twice. Putting a pair back moves no other pair's waiting turn down the list. What a top-up saves doesn't take a pair above its usual number of a dance. Nobody is in two pairs.
 
-**Only tested.** That visitors are refused, that only coaches see accounts and email addresses, which buttons each person is offered, which sessions the schedule and the rinkside show, the history and the shares, who's shown as away and how many turns are kept, that a pair's place as left unplayed is the same after an absence, that a pair's turns keep their own order when it's put back, that another pair has to be waiting for that, the other rules in NOTES.md, two people acting at once, crashes, and everything on the page.
-
-The proofs take Stet's store to work as its authors say, and cover the calls that end without a panic.
+**Only tested.**
+- Visitors are refused, and only coaches see accounts and email addresses.
+- Requesting, changing, withdrawing and undoing do what was asked, as do posting and editing a session.
+- Which sessions the schedule and the rinkside show, which turns are shown as yours, and which buttons you're offered.
+- The history, the shares, who's shown as away, and how many turns are shown as kept.
+- A pair that was left unplayed has the same place after an absence.
+- A pair is put back only if another is waiting, and its turns keep their own order.
+- The other rules in NOTES.md, two people acting at once, crashes, and everything on the page.
 
 ## The code
 
