@@ -21,8 +21,8 @@ Both give wrong times and a wrong line, with no warning, after "Played" is undon
 
 ### For the owner to decide
 The program follows NOTES.md in each of these, but they could hurt.
-- **Not ready doesn't move the last pair of a round.** This is the open question in NOTES.md, and it comes up in every session that has second turns. A, B and C each ask for two turns in 15 minutes, and A1 and B1 are played on time, which leaves C1 A2 B2 | C2. Not ready for C1 at 9:06:30 gives C1 A2 | B2 C2. The rinkside still shows C and everyone's time is a turn late, which is what the ticket set out to cure, and the press has pushed B2 below the line. A second press is accepted too, and delays the times again. If the coach has A skate meanwhile, A2 isn't the called turn, so A's skater can withdraw it before it's marked.
-- **"Restart the clock" brings back a pair that was just put back,** and its dialog doesn't say so. After the ticket's case 1, it turns B1 C1 D1 | A1 into A1 B1 C1 | D1. A coach whose first pair wasn't ready is likely to press both.
+- **Not ready doesn't move the last pair of a round.** This is the open question in NOTES.md, and it can come up in any session that has second turns. A, B and C each ask for two turns in 15 minutes, and A1 and B1 are played on time, which leaves C1 A2 B2 | C2. Not ready for C1 at 9:06:30 gives C1 A2 | B2 C2. The rinkside still shows C and everyone's time is a turn late, which is what the ticket set out to cure, and the press has pushed B2 below the line. A second press is accepted too, and delays the times again. If the coach has A skate meanwhile, A2 isn't the called turn, so A's skater can withdraw it before it's marked.
+- **"Restart the clock" brings back a pair that was just put back,** and its dialog doesn't say so. After the ticket's case 1, it turns B1 C1 D1 | A1 into A1 B1 C1 | D1.
 - **A turn that overruns can't be marked played if the next session follows at once.** With A1 B1 C1 played and another session at 9:10, marking D1 played is refused with "Add minutes to the session first", and adding them is refused as an overlap. Unless the later session is moved, the coach has to record a pass, or leave D to be carried as unplayed though it skated.
 
 ### What was tried, and found right
