@@ -31,3 +31,26 @@ The program follows NOTES.md in each of these, but they could hurt.
 - Odd names, lengths and ids. The only blemish is that a 60-letter name with no spaces makes its own screen wider than a phone.
 - In Chromium: double clicks and double taps on Not ready, adding minutes after "Start now", a weekly series across a clock change, and adding and removing usual turns.
 - 200 pairs with four usual turns each, over 50 sessions, and 15 of those finished. Listing, putting back and finishing each took under 0.1 s.
+
+## 2027-01-08, a second look at the same code
+
+This looked where the review above didn't, and that one's bugs are still open. Here a session starts at 9:00 with 30 minutes, turns are 3:00, and nine pairs, A to I, each ask for one before the start.
+
+### Bugs
+
+**3. Raising the changeover during a session also charges it to every turn that's already been played.** It gives wrong times and a wrong line, with no warning.
+- Input: the session has no changeover, and A1 to F1 are each marked played on time, the last at 9:18. That leaves G1 H1 I1 |, at 9:18, 9:21 and 9:24. The coach then opens "Edit or add minutes", and sets "Seconds between turns" to 60.
+- Right answer: G1 H1 I1 |, at 9:19, 9:23 and 9:27 at the latest, so that I1 ends at 9:30. The earlier turns had no gaps, planned or real, and NOTES.md says that the front turn is "on the ice since the last mark". SPEC.md draws the line "where time runs out".
+- It did: G1 | H1 I1, with G1 at 9:24. So G is told a time that's five minutes late, and two turns that fit are below the line. Later marks don't mend it. Once G1 is played at 9:22, the list is | H1 I1, with eight minutes left. At 9:26 the rinkside says "Out of time", though I1 still fits.
+
+### For the owner to decide
+- **A session that runs ahead of its plan never gets the time back.** With a changeover of 60 seconds from the start, the list ends G1 | H1 I1. If pairs really take 15 seconds to change over, F1 is marked at 9:19:15, and G is still told 9:24, so they may not be there when they're called. G1 is marked at 9:22:30, and the rinkside says "Out of time", though H1 would end at 9:26:30 even after a full changeover. The same goes for music that's stopped early: with no changeover, A1 marked at 9:00:30 leaves B1 at 9:03. A test asks for that, but NOTES.md says that the front turn is on the ice since the last mark, and doesn't say that times never move earlier.
+- **A skater can change the called turn's length after skating it.** NOTES.md allows this, but it can get round the rule against withdrawing that turn. In 10 minutes, B1 and C1 are played, and at 9:08:50 A's skater changes A1 from 3:00 to 5:00. It falls below the line, and Played is refused for lack of music time. Unless the coach changes it back or adds minutes, finishing puts A first next time, as left unplayed. Changing a turn to 0:01 instead stops the coach's first press of Played, and after the second, the pair's share shows 0:01.
+
+### What was tried, and found right
+- Times and the line, which the model above left out: over 4,000 random steps in scenes, against a new model written from NOTES.md. They used requests, withdrawals, changes of length, marks, undoing "Passed", Not ready, absences, usual turns, changes of minutes and restarts. All matched. They never undid "Played", marked it early or changed the changeover.
+- In Chromium, on the built server: double clicks and double taps on Played, Passed and Undo; dragging usual turns, even with a bad length typed; a reload in the middle of a request; and editing a pair as its skater's invitation is withdrawn.
+- In scenes: 400 random presses from each of four screens, as a coach and as a skater; the rinkside through an outage and a restart; Played pressed while offline; a request for a pair that has just been marked away; and editing a session as it's started elsewhere.
+- The history and the shares after 105 finished sessions, and the tables' pages with 69 pairs.
+- An invitation by its mailed link, inviting someone who has already accepted, and ADMIN_EMAIL set to a skater's address, an invited one and a new one.
+- A data file that's damaged or missing stops the server, and one that's cut short starts it with the earlier data and a warning in the log. A folder reached through a link works, and a second server on the same folder is refused.
