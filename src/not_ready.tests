@@ -12,45 +12,11 @@ import ./club {
 }
 import ./main { play }
 import ./marks
+import ./practice { Practice }
 import ./sessions
 import ./state { PairName }
 
 with scenarios
-
-// One session of a club whose pairs are A to D. It starts `offset` after the scene does.
-data Practice { coach: TestClient, pair_ids: Map<Text, Text>, id: Text, offset: Duration }
-
-// The pairs in `names` ask in that order, before a start at 9:00 on Tuesday.
-fn Practice.new(names: Str, minutes: Minutes = 10) -> Practice {
-  coach = new_coach()
-  pair_ids = Map.of("A B C D".words().list(), name => (Text(name), new_pair(coach, PairName(name))))
-  practice = Practice { id: new_session(coach, 24h, minutes), coach, pair_ids, offset: 24h }
-  practice.ask(names)
-  practice
-}
-
-// The same for a session on the following day.
-fn Practice.following(self, names: Str) -> Practice {
-  practice = Practice { ..self, id: new_session(@coach, @offset + 24h), offset: @offset + 24h }
-  practice.ask(names)
-  practice
-}
-
-fn Practice.pair(self, name: Str) -> Text { @pair_ids.get(name) else panic("no such pair") }
-
-fn Practice.ask(self, names: Str) {
-  for name in names.words() { request(@coach, @id, @pair(name)) }
-}
-
-fn Practice.time(self, elapsed: Duration) -> Moment { details_at(@offset + elapsed).time.starts }
-fn Practice.wait_until(self, elapsed: Duration) { wait(@time(elapsed) - Clock.now()) }
-fn Practice.shown(self) -> Board { @coach.send(Server.board.of_session(@id)) }
-fn Practice.list(self) -> Text { list_of(@coach, @id) }
-fn Practice.put_back(self, wanted: Str) { not_ready(@coach, @id, wanted) }
-
-fn Practice.play(self, labels: Str) {
-  for wanted in labels.words() { mark_as(@coach, @id, wanted, :played) }
-}
 
 fn Practice.turns_where(self, is_wanted: fn(ListedTurn) -> Bool) -> Text {
   shown = @shown()
@@ -58,10 +24,6 @@ fn Practice.turns_where(self, is_wanted: fn(ListedTurn) -> Bool) -> Text {
 }
 
 fn Practice.labeled(self) -> Text { @turns_where(it => it.is_put_back) }
-
-fn Practice.expects(self, times: [Duration]) -> Bool {
-  @shown().above.map(it => it.at) == times.map(it => some(@time(it)))
-}
 
 fn started(names: Str, minutes: Minutes = 30) -> Practice {
   practice = Practice(names, minutes)
