@@ -5,13 +5,15 @@ import ./board { Board }
 import ./club { details_at, list_of, mark_as, new_coach, new_pair, new_session, not_ready, request }
 import ./state { PairName }
 
-// One session of a club whose pairs are A to D. It starts `offset` after the scene does.
+// One session of a club, which starts `offset` after the scene does.
 pub data Practice { coach: TestClient, pair_ids: Map<Text, Text>, id: Text, offset: Duration }
 
-// The pairs in `names` ask in that order, before a start at 9:00 on Tuesday.
+// The pairs in `names` ask in that order, before a start at 9:00 on Tuesday. The club has A to D
+// even if they don't ask.
 pub fn Practice.new(names: Str, minutes: Minutes = 10) -> Practice {
   coach = new_coach()
-  pair_ids = Map.of("A B C D".words().list(), name => (Text(name), new_pair(coach, PairName(name))))
+  pairs = Set.of("A B C D {names}".words().list().map(name => Text(name))).into_list()
+  pair_ids = Map.of(pairs, name => (name, new_pair(coach, PairName(name))))
   practice = Practice { id: new_session(coach, 24h, minutes), coach, pair_ids, offset: 24h }
   practice.ask(names)
   practice

@@ -1,0 +1,89 @@
+// The times that pairs are told, and the line, as a session goes on.
+import calls { Edit }
+import test_tabs { css }
+import server/scenarios { becomes_true }
+import ../share/music_time { Changeover }
+import ./club { label }
+import ./main { play }
+import ./practice { Practice }
+import ./sessions
+
+with scenarios
+
+// `clock` is such as "9:03" or "9:19:15".
+fn Practice.wait_for(self, clock: Str) {
+  parts = clock.split(':').list().map(part => part.to_int() else panic("that's a number"))
+  @wait_until(1h * (parts[0] - 9) + 1m * parts[1] + 1s * (parts.get(2) else 0))
+}
+
+fn Practice.play_at(self, clock: Str, wanted: Str) {
+  @wait_for(clock)
+  @play(wanted)
+}
+
+fn Practice.set_changeover(self, changeover: Changeover) {
+  saved = @shown().session.details
+  var details = copy saved
+  details.time.changeover = changeover
+  _ = @coach.send(Server.sessions.change(@id, Edit.of(saved, details)))
+}
+
+// The list with its times, as in "A1 9:00 B1 9:03:20 | C1".
+fn Practice.timed_list(self) -> Text {
+  shown = @shown()
+  above = shown.above.map(row => {
+    seconds = shown.session.details.time.seconds_at(row.at else panic("it's above the line"))
+    rest = if seconds % 60 == 0 { "" } else { ":{(seconds % 60).zero_pad(2)}" }
+    "{label(row)} 9:{(seconds / 60).zero_pad(2)}{rest}"
+  })
+
+  (above + ["|"] + shown.below.map(label)).join(" ")
+}
+
+// ## Changeovers
+
+test "a session that runs ahead of its changeovers gets the time back" with test_tabs {
+  play(() => {
+    practice = Practice("A B C D E F G H I", 30)
+    practice.set_changeover(60)
+    expect practice.list() == "A1 B1 C1 D1 E1 F1 G1 | H1 I1"
+    for i, wanted in "A1 B1 C1 D1 E1 F1".words().list() {
+      practice.wait_until(3m + 195s * i)
+      practice.play(wanted)
+    }
+
+    expect practice.timed_list() == "G1 9:20:15 H1 9:24:15 | I1"
+    rinkside = practice.coach.open_tab("/rinkside")
+    practice.play_at("9:22:30", "G1")
+    expect practice.timed_list() == "H1 9:23:30 | I1"
+    expect becomes_true(3s, () => rinkside.texts(css("h1")) == ["H"])
+    practice.play_at("9:25:45", "H1")
+    expect practice.timed_list() == "I1 9:26:45 |"
+  })
+}
+
+test "raising the changeover doesn't charge it to the turns that have been played" {
+  play(() => {
+    practice = Practice("A B C D E F G H I", 30)
+    for i, wanted in "A1 B1 C1 D1 E1 F1".words().list() {
+      practice.wait_until(3m + 3m * i)
+      practice.play(wanted)
+    }
+
+    practice.set_changeover(60)
+    expect practice.timed_list() == "G1 9:19 H1 9:23 I1 9:27 |"
+    practice.play_at("9:22", "G1")
+    expect practice.timed_list() == "H1 9:23 I1 9:27 |"
+  })
+}
+
+test "music that's stopped early counts at its whole length, and one changeover follows it all" {
+  play(() => {
+    practice = Practice("A B C")
+    practice.set_changeover(20)
+    practice.play_at("9:00:30", "A1")
+    expect practice.timed_list() == "B1 9:03:20 C1 9:06:40 |"
+    practice.play_at("9:01", "B1")
+    expect practice.timed_list() == "C1 9:06:20 |"
+  })
+}
