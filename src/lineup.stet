@@ -61,6 +61,24 @@ pub fn line_up(turns: [Turn], time: MusicTime, held_until: Moment?, now: Moment)
   Lineup { done: listed.filter(entry => not is_waiting(entry)), waiting, starts }
 }
 
+// However many turns have been played, the front turn waits for one changeover at most. If it
+// would fit after that, it's above the line.
+pub proof fn waits_for_one_changeover(
+  turns: [Turn],
+  time: MusicTime,
+  held_until: Moment?,
+  now: Moment,
+) {
+  claim if line_up(turns, time, held_until, now) returns lineup
+      and line_up(turns, MusicTime { ..time, changeover: 0 }, held_until, now) returns without
+      and without.starts.first() is some(soonest) {
+    match lineup.starts.first() {
+      some(start) => start <= soonest + time.changeover
+      none => without.end_of(0) + time.changeover > time.minutes * 60
+    }
+  }
+}
+
 fn is_waiting(entry: Entry) -> Bool { entry.turn.outcome is :waiting }
 
 pub fn total_seconds(entries: [Entry]) -> Int { entries.sum(entry => entry.turn.seconds()) }
@@ -149,9 +167,18 @@ spec fn may_begin(
   now: Moment,
   start: Int,
 ) -> Bool {
-  start >= played_with_changeovers(turns, time)
+  follows_the_music(turns, time, start)
     and (if held_until is some(until) { start >= time.seconds_at(until) })
     and clock_allows(in_rounds(turns), time, now, start)
+}
+
+// One changeover follows all the music that has been played, each turn at its whole length.
+spec fn follows_the_music(turns: [Turn], time: MusicTime, start: Int) -> Bool {
+  if turns.any(it => it.outcome is :played) {
+    start >= played_seconds(turns) + time.changeover
+  } else {
+    start >= 0
+  }
 }
 
 spec fn played_with_changeovers(turns: [Turn], time: MusicTime) -> Int {

@@ -14,7 +14,6 @@ import ./main { play }
 import ./marks
 import ./practice { Practice }
 import ./sessions
-import ./state { PairName }
 
 with scenarios
 

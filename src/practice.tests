@@ -32,7 +32,10 @@ pub fn Practice.ask(self, names: Str) {
   for name in names.words() { request(@coach, @id, @pair(name)) }
 }
 
-pub fn Practice.time(self, elapsed: Duration) -> Moment { details_at(@offset + elapsed).time.starts }
+pub fn Practice.time(self, elapsed: Duration) -> Moment {
+  details_at(@offset + elapsed).time.starts
+}
+
 pub fn Practice.wait_until(self, elapsed: Duration) { wait(@time(elapsed) - Clock.now()) }
 pub fn Practice.shown(self) -> Board { @coach.send(Server.board.of_session(@id)) }
 pub fn Practice.list(self) -> Text { list_of(@coach, @id) }
