@@ -32,6 +32,7 @@ The brief and its tickets leave these open. Each says what the app does today.
 - Among pairs that have had a turn before, and ask before the start, asking sooner gains nothing.
 - The turns above the line always fit the session, along with those already played. With changeovers and by the clock, each is expected to end by the time that the session does.
 - A turn that comes to the front, or above the line, needs its whole length from the time that's left, unless it returns by undoing "Played".
+- A changeover that was planned between two played turns never delays a waiting one.
 - The line is drawn at the first turn that doesn't fit. A shorter turn never jumps it.
 - The music that's marked played never adds up to more than the session's minutes.
 
@@ -58,6 +59,7 @@ The brief and its tickets leave these open. Each says what the app does today.
 - A pair has a name that no other has, and up to two accounts. It may have none, and a coach then makes its requests.
 - A run-through is up to 5:00 long, and a session has 5 to 720 minutes. So any one turn fits an empty session.
 - A session may leave a changeover between turns, which counts toward the line.
+- Once a turn has been played, the front turn is expected one changeover after the later of two moments: the latest Played mark, and the session's start plus the whole lengths of the turns played. Anything else that holds it up can make that later.
 - A session can't be posted or moved so that it's already over, is more than two years away, or overlaps one that isn't finished. If one of a weekly series would be, none is posted.
 - "Start now" moves the next session's start to the present, and keeps its minutes.
 - A pair can't ask for another turn while it has four waiting in that session, or once the music time is over.

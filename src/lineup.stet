@@ -83,10 +83,15 @@ fn is_waiting(entry: Entry) -> Bool { entry.turn.outcome is :waiting }
 
 pub fn total_seconds(entries: [Entry]) -> Int { entries.sum(entry => entry.turn.seconds()) }
 
+// Earlier changeovers aren't counted, since the marks show how long those really took.
 fn ice_used(turns: [Turn], time: MusicTime) -> Int {
-  claim result == played_with_changeovers(turns, time) and result >= played_seconds(turns)
+  claim result >= played_seconds(turns)
 
-  played_seconds(turns) + turns.count(turn => turn.outcome is :played) * time.changeover
+  if turns.any(turn => turn.outcome is :played) {
+    played_seconds(turns) + time.changeover
+  } else {
+    0
+  }
 }
 
 // A coach marks a turn as it ends, so the one at the front is taken to have begun once the ice was
@@ -179,10 +184,6 @@ spec fn follows_the_music(turns: [Turn], time: MusicTime, start: Int) -> Bool {
   } else {
     start >= 0
   }
-}
-
-spec fn played_with_changeovers(turns: [Turn], time: MusicTime) -> Int {
-  turns.sum(it => if it.outcome is :played { it.music.length.seconds + time.changeover } else { 0 })
 }
 
 // The turn has been asked for, isn't over already, and follows each mark that holds it up.
