@@ -1,9 +1,9 @@
 // The times that pairs are told, and the line, as a session goes on.
 import calls { Edit }
 import test_tabs { css }
-import server/scenarios { becomes_true }
+import server/scenarios { becomes_true, kill, start }
 import ../share/music_time { Changeover }
-import ./club { label }
+import ./club { label, mark_as, undo_mark, withdraw_turn }
 import ./main { play }
 import ./practice { Practice }
 import ./sessions
@@ -19,6 +19,11 @@ fn Practice.wait_for(self, clock: Str) {
 fn Practice.play_at(self, clock: Str, wanted: Str) {
   @wait_for(clock)
   @play(wanted)
+}
+
+fn Practice.undo_at(self, clock: Str, wanted: Str) {
+  @wait_for(clock)
+  undo_mark(@coach, @id, wanted)
 }
 
 fn Practice.set_changeover(self, changeover: Changeover) {
@@ -85,5 +90,65 @@ test "music that's stopped early counts at its whole length, and one changeover 
     expect practice.timed_list() == "B1 9:03:20 C1 9:06:40 |"
     practice.play_at("9:01", "B1")
     expect practice.timed_list() == "C1 9:06:20 |"
+  })
+}
+
+// ## Undoing "Played"
+
+fn maybe_restart() {
+  if each(false, true) {
+    kill()
+    start([])
+  }
+}
+
+test "undoing another turn's mark doesn't let the front turn begin before it got there" {
+  play(() => {
+    practice = Practice("A B C")
+    practice.play_at("9:02", "C1")
+    practice.wait_for("9:02:30")
+    is_put_back = each(true, false)
+    if is_put_back {
+      practice.put_back("A1")
+    } else {
+      withdraw_turn(practice.coach, practice.id, "A1")
+    }
+
+    maybe_restart()
+    practice.undo_at("9:02:40", "C1")
+    expect practice.timed_list()
+      == if is_put_back { "B1 9:02:30 C1 9:05:30 | A1" } else { "B1 9:02:30 C1 9:05:30 |" }
+  })
+}
+
+// B has been on the ice since 9:04, and is marked played by mistake at 9:06.
+fn b_is_marked_by_mistake() -> Practice {
+  practice = Practice("A B C D")
+  practice.play_at("9:04", "A1")
+  practice.play_at("9:06", "B1")
+  practice
+}
+
+test "a turn gets its time back though the next was passed meanwhile, and slips if it's overdue" {
+  play(() => {
+    practice = b_is_marked_by_mistake()
+    practice.wait_for("9:06:05")
+    mark_as(practice.coach, practice.id, "C1", :passed)
+    practice.undo_at("9:06:10", "C1")
+    maybe_restart()
+    (clock, expected) = each(("9:06:20", "B1 9:04 C1 9:07 | D1"), ("9:07:30", "B1 9:04:30 | C1 D1"))
+    practice.undo_at(clock, "B1")
+    expect practice.timed_list() == expected
+  })
+}
+
+test "a turn gets its time back though the next was put back meanwhile" {
+  play(() => {
+    practice = b_is_marked_by_mistake()
+    practice.wait_for("9:06:10")
+    practice.put_back("C1")
+    maybe_restart()
+    practice.undo_at("9:06:20", "B1")
+    expect practice.timed_list() == "B1 9:04 D1 9:07 | C1"
   })
 }
