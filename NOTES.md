@@ -4,6 +4,7 @@
 The brief and its tickets leave these open. Each says what the app does today.
 
 - **May a pair that's put back end up behind another pair's second turn?** No. The ticket says "the end of the list", but the brief says that no second turn is ahead of a first, and the ticket doesn't lift that. So each turn goes to the end of its own round, which is the end of the list unless that would break the rule. Putting A back in A1 B1 A2 B2 gives B1 A1 B2 A2, and a first turn that's asked for afterward goes ahead of B2 and A2. If A1 is the last first turn, as in A1 B2, it's labeled and its time starts afresh, but it stays first, and the rinkside still shows A. The coach can mark B2 from its menu. The alternative is to exempt these turns from the rule, which gives B1 B2 A1 A2 and B2 A1.
+- **Does "the time that it had" include a delay from a mark that has since been undone?** Not if that mark was further down the list. In A1 B1 C1, marking C1 played by mistake moves A1 from 9:00 to 9:03. If A1 is then marked played too, and both marks are undone in either order, A1 is at 9:00 again. The alternative is 9:03, which would leave C1 below the line with nothing played.
 
 ## Rules that must always hold
 
@@ -32,6 +33,7 @@ The brief and its tickets leave these open. Each says what the app does today.
 - Among pairs that have had a turn before, and ask before the start, asking sooner gains nothing.
 - The turns above the line always fit the session, along with those already played. With changeovers and by the clock, each is expected to end by the time that the session does.
 - A turn that comes to the front, or above the line, needs its whole length from the time that's left, unless it returns by undoing "Played".
+- No turn is expected to begin before it first came to the front.
 - A changeover that was planned between two played turns never delays a waiting one.
 - The line is drawn at the first turn that doesn't fit. A shorter turn never jumps it.
 - The music that's marked played never adds up to more than the session's minutes.
@@ -66,8 +68,9 @@ The brief and its tickets leave these open. Each says what the app does today.
 - A turn keeps its place when its music is changed, which a skater can do even while it's being called.
 - When a turn is withdrawn, the pair's later turns each move up a round. A pair that has never had a turn is placed by the earliest request that it still has.
 - A waiting turn is labeled "Put back" if it was, or else "Left unplayed last time" if that's what gave it its place, or else "Carried over" if it was carried. In a finished session and in the totals, "Left unplayed" is any turn that wasn't reached.
-- The next session's front turn is taken to be on the ice since the last mark, or since it got to the front and above the line if that's later. Times slip only once it's overdue. In any other session, nobody has begun.
-- Undoing "Played" returns the pair to the ice, with the time that they had. After "Passed" is undone, they start afresh.
+- The next session's front turn is taken to be on the ice from the time that the marks allow, or since it got to the front and above the line if that's later. A pass further down the list doesn't hold it up. Times slip only once it's overdue. In any other session, nobody has begun.
+- A turn that was at the front and above the line when it was marked played, and returns to the front by an undo, gets back the time that it had. Marks that still stand hold it up, and it slips once it's overdue. Any other turn that an undo brings to the front starts afresh, and so does one that it brings above the line for the first time there.
+- When another turn's Played mark is undone, the front turn is no longer held up by it, but never begins before it came to the front.
 - Retiring a pair withdraws its waiting and kept turns, clears its usual turns and its absences from unfinished sessions, and frees its skaters. Its past turns and absences stay.
 - Turns are marked only once a session has started, and every earlier session has been finished or canceled. They can still be marked after its time is over.
 - The coach may mark pairs out of order, even below the line, but each pair's own turns go in order. Only a pair's latest mark can be undone.

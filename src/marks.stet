@@ -42,7 +42,8 @@ export mutation mark(
   }
 
   outcome: Outcome = if chosen is :played { :played } else { :passed }
-  db.put_turn(id, Turn { ..saved, session_id, outcome, marked_at: tx.now })
+  began_at = if chosen is :played { db.time_on_ice(coach, id, tx.now) } else { none }
+  db.put_turn(id, Turn { ..saved, session_id, outcome, marked_at: tx.now, began_at })
 }
 
 // The turn goes back to the place that it had.
@@ -58,7 +59,7 @@ export mutation undo(user: User, edit db: State, session_id: Text, seen: Seen<Tu
     fail calls.invalid("Only a pair's latest mark in this session can be undone.")
   }
 
-  var waiting = Turn { ..saved, outcome: :waiting, marked_at: none }
+  var waiting = Turn { ..saved, outcome: :waiting, marked_at: none, began_at: none }
   if waiting.carried_from is not none { waiting.session_id = none }
   db.put_turn(id, waiting)
 }

@@ -2,8 +2,9 @@
 // to assume for as long as it has been at the front, and above the line.
 part of state
 
-// The turn at the front of that session can't have begun before `until`.
-pub data Hold { session_id: Text, until: Moment }
+// The turn at the front of that session can't have begun before `until`. `was_above` is whether it
+// had been above the line there, before the latest change.
+pub data Hold { session_id: Text, until: Moment, was_above: Bool = false }
 
 // The earliest that a session's front turn can have begun, whatever the marks allow.
 pub fn State.held_until(self, _member: Member, session_id: Str, now: Moment) -> Moment? {
@@ -15,39 +16,65 @@ fn State.hold_on(self, session_id: Str) -> Moment? {
   if @hold is some(hold) and hold.session_id == session_id { hold.until } else { none }
 }
 
-data Front { session_id: Text, time: MusicTime, turn_id: Text, put_back_id: Text?, starts: Moment }
+// `starts` is none if it's below the line.
+data Front { session_id: Text, time: MusicTime, turn_id: Text, put_back_id: Text?, starts: Moment? }
 
-// The first turn above the line in the next session.
+// The first waiting turn in the next session.
 fn State.front(self, now: Moment) -> Front? {
   (session_id, session) = try @sessions.all_by(it => it.open).limit(1).to_list().first()
   time = session.details.time
   lineup = line_up(@listed_turns(session_id), time, @hold_on(session_id), now)
-  starts = time.after(try lineup.starts.first())
-  turn_id = lineup.waiting[0].turn.id
+  starts = lineup.starts.first().map(start => time.after(start))
+  turn_id = (try lineup.waiting.first()).turn.id
   Front { session_id, time, turn_id, put_back_id: @put_back_in(session_id).get(turn_id), starts }
 }
 
 // The last turn of a round is still at the front after it's put back, but it hasn't begun.
 fn Front.continues(self, was: Front) -> Bool {
-  @turn_id == was.turn_id and (@put_back_id is none or @put_back_id == was.put_back_id)
+  @session_id == was.session_id
+    and @turn_id == was.turn_id
+    and (@put_back_id is none or @put_back_id == was.put_back_id)
 }
 
-// Every change ends with this. A turn that it brought to the front, or above the line, begins no
-// earlier than now, and one that was there already begins no earlier than it did.
+fn Front.starts_before(self, moment: Moment) -> Bool {
+  @starts is some(starts) and @time.seconds_at(starts) < @time.seconds_at(moment)
+}
+
+// The time that a turn has, if it's at the front and above the line. This leaves out the marks
+// further down the list, which should hold it up only for as long as they stand.
+pub fn State.time_on_ice(self, _member: Member, turn_id: Str, now: Moment) -> Moment? {
+  front = try @front(now)
+  if front.turn_id != turn_id or front.starts is none { return none }
+  listed = as_listed(@listed_turns(front.session_id))
+  place = listed.find_where(turn => turn.id == turn_id) else panic("it's at the front")
+  lineup = line_up(listed[..=place], front.time, @hold_on(front.session_id), now)
+  lineup.starts.first().map(start => front.time.after(start))
+}
+
+// Every change ends with this. It records the hold even if a mark holds the turn up for longer,
+// since that mark may be undone.
 fn State.hold_front(edit self, before: State, now: Moment) {
   claim identical(self, State { ..old self, hold: @hold })
 
-  // Undoing "Played" says that the pair hadn't finished, so their time is put back.
-  if not @turns.all_old_rows(before.turns, turn => turn.outcome is not :played) { return }
-
   front = @front(now) else return
-  until = if before.front(now) is some(was) and front.continues(was) {
-    min(was.starts, now)
-  } else {
-    now
-  }
+  session_id = front.session_id
+  if before.front(now) is some(was)
+      and front.continues(was)
+      and (was.starts is not none or @hold?.was_above == true) {
+    // It begins no earlier than it did, unless what held it up was a mark that's being undone.
+    earliest = min(was.starts else now, now)
+    keeps_played = @turns.all_old_rows(before.turns, turn => turn.outcome is not :played)
+    until = if keeps_played and front.starts_before(earliest) {
+      earliest
+    } else {
+      @hold_on(session_id) else earliest
+    }
 
-  if front.time.seconds_at(front.starts) < front.time.seconds_at(until) {
-    @hold = Hold { session_id: front.session_id, until }
+    @hold = Hold { session_id, until, was_above: true }
+  } else if before.turns.get(front.turn_id)?.began_at is some(began) {
+    // Undoing "Played" says that the pair hadn't finished, so they have their time again.
+    @hold = Hold { session_id, until: min(began, now), was_above: true }
+  } else {
+    @hold = Hold { session_id, until: now }
   }
 }

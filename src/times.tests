@@ -2,7 +2,7 @@
 import calls { Edit }
 import test_tabs { css }
 import server/scenarios { becomes_true, kill, start }
-import ../share/music_time { Changeover }
+import ../share/music_time { Changeover, Minutes }
 import ./club { label, mark_as, undo_mark, withdraw_turn }
 import ./main { play }
 import ./practice { Practice }
@@ -24,6 +24,13 @@ fn Practice.play_at(self, clock: Str, wanted: Str) {
 fn Practice.undo_at(self, clock: Str, wanted: Str) {
   @wait_for(clock)
   undo_mark(@coach, @id, wanted)
+}
+
+fn Practice.set_minutes(self, minutes: Minutes) {
+  saved = @shown().session.details
+  var details = copy saved
+  details.time.minutes = minutes
+  _ = @coach.send(Server.sessions.change(@id, Edit.of(saved, details)))
 }
 
 fn Practice.set_changeover(self, changeover: Changeover) {
@@ -150,5 +157,85 @@ test "a turn gets its time back though the next was put back meanwhile" {
     maybe_restart()
     practice.undo_at("9:06:20", "B1")
     expect practice.timed_list() == "B1 9:04 D1 9:07 | C1"
+  })
+}
+
+test "a mark holds up a turn that has returned only while it stands, whichever came first" {
+  play(() => {
+    practice = Practice("A B C")
+    (first, second) = each(("A1", "C1"), ("C1", "A1"))
+    practice.play_at("9:02", first)
+    practice.play_at("9:02:10", second)
+    if each(true, false) {
+      practice.undo_at("9:02:20", "A1")
+      expect practice.timed_list() == "A1 9:03 B1 9:06 |"
+      practice.undo_at("9:02:30", "C1")
+    } else {
+      practice.undo_at("9:02:20", "C1")
+      practice.undo_at("9:02:30", "A1")
+    }
+
+    expect practice.timed_list() == "A1 9:00 B1 9:03 C1 9:06 |"
+  })
+}
+
+test "a turn that began after a changeover gets that time back, though there's now none" {
+  play(() => {
+    practice = Practice("A B C")
+    practice.set_changeover(60)
+    practice.play_at("9:03", "A1")
+    practice.play_at("9:05", "B1")
+    practice.set_changeover(0)
+    practice.undo_at("9:05:30", "B1")
+    expect practice.timed_list() == "B1 9:04 C1 9:07 |"
+  })
+}
+
+test "a pair that's skating keeps its time if a mark that pushed it below the line is undone" {
+  play(() => {
+    practice = Practice("A B C D")
+    practice.play_at("9:04", "A1")
+    practice.play_at("9:07", "B1")
+    practice.play_at("9:08", "D1")
+    expect practice.timed_list() == "| C1"
+    practice.ask("A")
+    maybe_restart()
+    practice.undo_at("9:08:30", "D1")
+    expect practice.timed_list() == "C1 9:07 | D1 A2"
+  })
+}
+
+test "a turn that has only been at the front below the line hasn't begun when a mark is undone" {
+  play(() => {
+    practice = Practice("A B C", 5)
+    practice.play_at("9:00:30", "C1")
+    practice.wait_for("9:01")
+    practice.put_back("A1")
+    expect practice.timed_list() == "| B1 A1"
+    (clock, expected) = each(("9:02", "B1 9:02 | C1 A1"), ("9:02:01", "| B1 C1 A1"))
+    practice.undo_at(clock, "C1")
+    expect practice.timed_list() == expected
+  })
+}
+
+test "a turn that was marked played below the line has no time to get back" {
+  play(() => {
+    practice = Practice("A B")
+    practice.play_at("9:08", "A1")
+    practice.play_at("9:09", "B1")
+    practice.set_minutes(15)
+    practice.undo_at("9:09:30", "B1")
+    expect practice.timed_list() == "B1 9:09:30 |"
+  })
+}
+
+test "a turn that's undone behind another starts afresh once it gets to the front" {
+  play(() => {
+    practice = b_is_marked_by_mistake()
+    practice.undo_at("9:06:10", "A1")
+    practice.undo_at("9:06:20", "B1")
+    practice.wait_for("9:06:30")
+    practice.put_back("A1")
+    expect practice.timed_list() == "B1 9:06:30 | C1 D1 A1"
   })
 }

@@ -23,6 +23,9 @@ pub data Turn {
   outcome: Outcome = :waiting,
   marked_at: Moment? = none,
   source: Source = :request,
+
+  // If it was marked played at the front and above the line, the time that an undo gives back.
+  began_at: Moment? = none,
 }
 
 pub fn Turn.seconds(self) -> Int { @music.length.seconds }
