@@ -175,7 +175,77 @@ test "a second turn is called once it's first on the list, and so is a carried o
   })
 }
 
+const ask_about_length = "That turn is being called. Ask the coach to change its length."
+
+fn change_music(who: TestClient, id: Str, wanted: Str, music: Music) {
+  card = card_of(who, id, wanted)
+  _ = who.send(Server.requests.change(card.id, Edit.of(card.music, music)))
+}
+
+test "a skater can't change the length of a turn that they've skated, so it counts in full" {
+  play(() => {
+    cora = new_coach()
+    (cy, id) = (new_skater(cora, "Cy", "C"), new_session(cora, 1h))
+    for pair_id in [new_pair(cora, "A"), new_pair(cora, "B"), cy.pair_id] {
+      request(cora, id, pair_id)
+    }
+
+    wait(1h)
+    for wanted in ["A1", "B1"] {
+      wait(3m)
+      mark_as(cora, id, wanted, :played)
+    }
+
+    wait(170s)
+    for music in [free_dance(300), Music { ..free_dance(1), title: "Bolero" }] {
+      expect change_music(cy.client, id, "C1", music) fails e
+        and e.kind is :forbidden
+        and e.message == ask_about_length
+      expect card_of(cora, id, "C1").music == free_dance(180)
+    }
+
+    renamed = Music { ..free_dance(180), title: "Bolero" }
+    change_music(cy.client, id, "C1", renamed)
+    mark_as(cora, id, "C1", :played)
+    finish_session(cora, id)
+    expect card_of(cora, id, "C1").music == renamed
+    expect list_of(cora, new_session(cora, 24h)) == "|"
+  })
+}
+
 // ## Through the page
+
+test "a skater who saves a new length once their turn is called is told to ask the coach"
+    with test_tabs {
+  play(() => {
+    cora = new_coach()
+    (ann, bo, id) =
+      (new_skater(cora, "Ann", "A"), new_skater(cora, "Bo", "B"), new_session(cora, 1h))
+    for pair_id in [ann.pair_id, bo.pair_id, new_pair(cora, "C")] { request(cora, id, pair_id) }
+    change_music(ann.client, id, "A1", free_dance(120))
+    wait(61m)
+    change_music(bo.client, id, "B1", free_dance(240))
+    tab = bo.client.open_tab("/sessions/{id}")
+    expect tab.texts(css(".above .when")) == ["10:00 AM", "10:02 AM", "10:06 AM"]
+    change_music(cora, id, "A1", free_dance(180))
+    wait(3s)
+    expect tab.texts(css(".above .when")) == ["10:00 AM", "10:03 AM", "10:07 AM"]
+
+    tab.click("More for B, turn 1")
+    tab.click("Change the music")
+    mark_as(cora, id, "A1", :played)
+    wait(3s)
+    tab.type("Length (min:sec)", "3:00")
+    tab.click("Save")
+    expect card_of(cora, id, "B1").music == free_dance(240)
+    expect tab.has_text(css("dialog"), ask_about_length)
+
+    tab.type("Length (min:sec)", "4:00")
+    tab.type("Dance", "Exhibition")
+    tab.click("Save")
+    expect tab.texts(css(".above small"))[0] == "Exhibition · 4:00"
+  })
+}
 
 test "a skater's menu has no withdrawal for the turn that's being called" with test_tabs {
   play(() => {
