@@ -48,6 +48,13 @@ pub State is saved_state.Stored {
 
     tx.guard_rule("only a coach withdraws the turn that's being called", keeps_called_turn)
 
+    keeps_called_length = is_coach or turns.all_changes(before.turns, (id, was, now) => {
+      (previous, saved) = (was else return true, now else return true)
+      saved.music.length == previous.music.length or before.called_turn_id(tx.now) != id
+    })
+
+    tx.guard_rule("only a coach changes the called turn's length", keeps_called_length)
+
     only_own_marks = turns.all_changes(before.turns, (_, was, now) => {
       may_mark(before, tx.user_id, is_coach, was) and may_mark(before, tx.user_id, is_coach, now)
     })
@@ -178,6 +185,7 @@ pub State is saved_state.Stored {
     // These proofs rest on what `invariants` has made sure of.
     if not tx.skips_proof {
       proved require if before.is_valid() { keeps_called_turn }
+      proved require if before.is_valid() { keeps_called_length }
       proved require if before.is_valid() { only_open_turns }
       proved require if before.is_valid() { only_where_listed }
       proved require if before.is_valid() { after.is_valid() }

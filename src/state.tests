@@ -93,8 +93,20 @@ test "only a coach withdraws the turn that's being called" {
   expect broken_in(before, "ann", db => db.remove_turn("a1"))
     == "only a coach withdraws the turn that's being called"
   expect broken_in(before, "ann", db => db.remove_turn("a2")) is none
-  expect broken_in(before, "ann", db => db.put_turn("a1", sample_turn("a1", 200))) is none
   expect broken_in(before, each("cora", "dan"), db => db.remove_turn("a1")) is none
+}
+
+test "only a coach changes the called turn's length" {
+  var before = sample_state(), renamed = sample_turn("a1")
+  before.add_turn(sample_turn("a2"))
+  renamed.music.title = "Bolero"
+  resized = sample_turn("a1", each(179, 200))
+  expect broken_in(before, "ann", db => db.put_turn("a1", resized))
+    == "only a coach changes the called turn's length"
+  expect broken_in(before, "ann", db => db.put_turn("a1", renamed)) is none
+  expect broken_in(before, "ann", db => db.put_turn("a2", sample_turn("a2", 200))) is none
+  expect broken_in(before_the_start(), "ann", db => db.put_turn("a1", resized)) is none
+  expect broken_in(before, each("cora", "dan"), db => db.put_turn("a1", resized)) is none
 }
 
 test "only an unfinished session's coach marks a turn" {
