@@ -17,6 +17,7 @@ The brief and its tickets leave these open. Each says what the app does today.
 - Only a session's own coach changes, cancels or finishes it.
 - Only a session's own coach marks a turn played or passed, takes a mark back, or puts a pair back.
 - While a session's turns can be marked, only a coach withdraws the first waiting turn on its list, whether that's above or below the line. A skater is told to ask the coach to mark it as passed. They may withdraw any other waiting turn of theirs, even one that they've skated.
+- Only a coach changes the length of the turn that's being called, which is that first waiting turn.
 - An admin is a coach who also gives out roles.
 
 ### The list
@@ -65,7 +66,7 @@ The brief and its tickets leave these open. Each says what the app does today.
 - A session can't be posted or moved so that it's already over, is more than two years away, or overlaps one that isn't finished. If one of a weekly series would be, none is posted.
 - "Start now" moves the next session's start to the present, and keeps its minutes.
 - A pair can't ask for another turn while it has four waiting in that session, or once the music time is over.
-- A turn keeps its place when its music is changed, which a skater can do even while it's being called.
+- A turn keeps its place when its music is changed. While it's being called, a skater may change its dance and title. If they change its length too, or alone, none of it is saved, and they're told to ask the coach.
 - When a turn is withdrawn, the pair's later turns each move up a round. A pair that has never had a turn is placed by the earliest request that it still has.
 - A waiting turn is labeled "Put back" if it was, or else "Left unplayed last time" if that's what gave it its place, or else "Carried over" if it was carried. In a finished session and in the totals, "Left unplayed" is any turn that wasn't reached.
 - The next session's front turn is taken to be on the ice from the time that the marks allow, or since it got to the front and above the line if that's later. A pass further down the list doesn't hold it up. Times slip only once it's overdue. In any other session, nobody has begun.

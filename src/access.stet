@@ -357,6 +357,13 @@ pub fn State.turn_to_withdraw(self, member: Member, id: Str, now: Moment) -> Tur
   saved
 }
 
+// Otherwise a pair could skate, and then make its turn too long to mark, or too short to count.
+pub fn State.check_may_change_length(self, member: Member, id: Str, now: Moment) {
+  if not member.is_coach and @called_turn_id(now) == id {
+    fail calls.forbidden("That turn is being called. Ask the coach to change its length.")
+  }
+}
+
 // While a session's turns can be marked, the first waiting turn on its list is being called.
 fn State.called_turn_id(self, now: Moment) -> Text? {
   claim if @is_valid() and result is some(id) and @saved_turn(id)?.session_id is some(home) {

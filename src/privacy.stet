@@ -67,7 +67,7 @@ pub fn outsider_is_refused(
       :pairs => _ = pairs.list(user, db)
       :recent_music(id) => _ = requests.recent_music(user, db, id)
       :request(id, pair_id, music) => requests.add(user, edit db, edit tx, id, pair_id, music)
-      :change_request(id, edited) => _ = requests.change(user, edit db, id, edited)
+      :change_request(id, edited) => _ = requests.change(user, edit db, edit tx, id, edited)
       :withdraw(seen) => requests.withdraw(user, edit db, edit tx, seen)
       :usual_turns(id) => _ = usual.of_pair(user, db, id)
       :save_usual_turns(id, edited) => _ = usual.save(user, edit db, edit tx, id, edited)

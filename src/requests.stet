@@ -34,9 +34,17 @@ export mutation add(
 }
 
 // The turn keeps its place in the list.
-export mutation change(user: User, edit db: State, id: Text, edited: Edit<Music>) -> Music {
-  saved = db.turn_to_change(db.member(user), id)
+export mutation change(
+  user: User,
+  edit db: State,
+  edit tx: Tx,
+  id: Text,
+  edited: Edit<Music>,
+) -> Music {
+  member = db.member(user)
+  saved = db.turn_to_change(member, id)
   music = edited.over(saved.music)
+  if music.length != saved.music.length { db.check_may_change_length(member, id, tx.now) }
   db.put_turn(id, Turn { ..saved, music })
   music
 }

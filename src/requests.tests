@@ -102,6 +102,7 @@ test "a program is suggested once, with its latest length" {
 // ## The turn that's being called
 
 const ask_the_coach = "That turn is being called. Ask the coach to mark it as passed."
+const ask_about_length = "That turn is being called. Ask the coach to change its length."
 
 // Ten minutes from 10:00, for which the requests are A, A, B. Returns A's skater, and its id.
 fn a_then_b(coach: TestClient) -> (Skater, Text) {
@@ -119,7 +120,7 @@ fn may_withdraw(who: TestClient, id: Str) -> Text {
     .join(" ")
 }
 
-test "a skater can't withdraw the first waiting turn, above or below the line" {
+test "a skater can't withdraw the first waiting turn or change its length, above or below the line" {
   play(() => {
     cora = new_coach()
     (ann, id) = a_then_b(cora)
@@ -130,11 +131,15 @@ test "a skater can't withdraw the first waiting turn, above or below the line" {
     expect list_of(cora, id) == list
 
     withdraw_turn(ann.client, id, "A2")
-    first = card_of(cora, id, "A1")
-    _ = ann.client.send(Server.requests.change(first.id, Edit.of(first.music, free_dance(200))))
-    expect card_of(cora, id, "A1").music == free_dance(200)
+    expect change_music(ann.client, id, "A1", free_dance(200)) fails e
+      and e.message == ask_about_length
+    other_dance = Music { ..free_dance(180), dance: :rhythm }
+    change_music(ann.client, id, "A1", other_dance)
+    expect card_of(cora, id, "A1").music == other_dance
 
     coach = if each(true, false) { copy cora } else { new_coach("Dan") }
+    change_music(coach, id, "A1", free_dance(200))
+    expect card_of(cora, id, "A1").music == free_dance(200)
     expect may_withdraw(coach, id) == "A1 B1"
     withdraw_turn(coach, id, "A1")
     expect may_withdraw(coach, id) == "B1"
@@ -151,6 +156,7 @@ test "a skater can withdraw the first turn before the start, or while an earlier
     }
 
     expect may_withdraw(ann.client, id) == "A1 A2"
+    expect change_music(ann.client, id, "A1", free_dance(200)) succeeds
     withdraw_turn(ann.client, id, "A1")
     expect list_of(cora, id) == "A1 B1 |"
   })
@@ -174,8 +180,6 @@ test "a second turn is called once it's first on the list, and so is a carried o
     expect withdraw_turn(ann.client, next, "A1") fails e and e.message == ask_the_coach
   })
 }
-
-const ask_about_length = "That turn is being called. Ask the coach to change its length."
 
 fn change_music(who: TestClient, id: Str, wanted: Str, music: Music) {
   card = card_of(who, id, wanted)

@@ -66,6 +66,23 @@ test "a skater who withdraws as the turn ahead is marked is either in time, or s
   })
 }
 
+test "a skater who changes a length as the turn ahead is marked is either in time, or refused" {
+  play(() => {
+    cora = new_coach()
+    (bo, id) = (new_skater(cora, "Bo", "B"), new_session(cora, 0m))
+    for pair_id in [new_pair(cora, "A"), bo.pair_id] { request(cora, id, pair_id) }
+    (ahead, own) = (Seen.of(card_of(cora, id, "A1")), card_of(cora, id, "B1"))
+    replies = simulate(only: [], () => tasks.map_index(2, i => match i {
+      0 => cora.post_call(Server.marks.mark(id, ahead, :played))
+      else => bo.client.post_call(Server.requests.change(own.id, Edit.of(own.music, free_dance(1))))
+    }))
+
+    expect replies[0].status() == 200
+    expect (replies[1].status(), card_of(cora, id, "B1").music.length.seconds) is (200, 1)
+      | (403, 180)
+  })
+}
+
 test "a pair is topped up once if it saves and comes back as the session becomes the next" {
   play(() => {
     cora = new_coach()
