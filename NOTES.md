@@ -1,9 +1,8 @@
 # Notes
 
 ## Open questions
-The brief and its tickets leave these open. Each says what the app does today.
+The brief and its tickets leave this open. It says what the app does today.
 
-- **May a pair that's put back end up behind another pair's second turn?** No. The ticket says "the end of the list", but the brief says that no second turn is ahead of a first, and the ticket doesn't lift that. So each turn goes to the end of its own round, which is the end of the list unless that would break the rule. Putting A back in A1 B1 A2 B2 gives B1 A1 B2 A2, and a first turn that's asked for afterward goes ahead of B2 and A2. If A1 is the last first turn, as in A1 B2, it's labeled and its time starts afresh, but it stays first, and the rinkside still shows A. The coach can mark B2 from its menu. The alternative is to exempt these turns from the rule, which gives B1 B2 A1 A2 and B2 A1.
 - **Does "the time that it had" include a delay from a mark that has since been undone?** Not if that mark was further down the list. In A1 B1 C1, marking C1 played by mistake moves A1 from 9:00 to 9:03. If A1 is then marked played too, and both marks are undone in either order, A1 is at 9:00 again. The alternative is 9:03, which would leave C1 below the line with nothing played.
 
 ## Rules that must always hold
@@ -85,11 +84,12 @@ The brief and its tickets leave these open. Each says what the app does today.
 ### Putting a pair back
 - "Not ready" is on the first waiting turn, above or below the line, while turns can be marked and another pair has one waiting. It's refused if that turn is no longer first.
 - It puts back all the turns that the pair then has waiting, in their own order. Its marked turns stay where they are, and one that it asks for afterward is an ordinary late request.
+- Each goes to the back of its own round, even if that leaves it first. Putting A back in A1 B1 A2 B2 gives B1 A1 B2 A2. In A1 B2 it stays first, the rinkside still shows A, and the coach can mark B2 from its menu.
 - The turn that's then at the front begins no earlier than that moment, even if it's the same one. While a put-back turn is first and the last of its round, the coach is told that it can't go further back.
 - A pair can be put back again, and there's no undo. A turn stays put back if it's marked and that's undone, or if it's kept while its pair is away and then returns.
 - It isn't a mark, so the session can still be moved or canceled, and a turn that isn't reached is carried as any other is.
 - A finished session keeps the order that it ended with. Latest turns go by that, and so does the order in which pairs were left unplayed.
-- Otherwise it's forgotten once the session is finished, moved or canceled. "Restart the clock" moves a session, but changing its minutes or taking it over doesn't.
+- Otherwise it's forgotten once the session is finished, moved or canceled. "Restart the clock" moves a session, so it forgets too, but changing the minutes or taking it over doesn't.
 
 ### Usual turns
 - A pair keeps up to four usual turns, in order, each with a dance, music title and length. Editing them alters no turn that's already listed.

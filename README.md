@@ -9,6 +9,11 @@ Both need Node 22.15 or later. Sign in as that admin, who is the first coach, th
 
 NOTES.md has the rules, and the questions that the brief left open.
 
+## Limits
+
+- Music that's stopped early counts at its whole length, so the next pair isn't expected any sooner than if all of it had been played.
+- A turn can't be marked played beyond the session's minutes, even if the next session leaves no room to add any.
+
 ## How sure each rule is
 
 A pair was *left unplayed* if it has a turn carried from a session in which it had none played or passed. The *rotation* orders pairs by how long ago their latest turn was. The *called* turn is the first that's waiting, once turns can be marked. A session's *own coach* is whoever posted it or took it over, and any coach may take it over.
@@ -39,9 +44,10 @@ It's also only tested that no two unfinished sessions start at once.
 - The turns above the line, with those already played, fit the session's minutes.
 - Each of them has a time within the session, a changeover after the one before, and is expected to end by the time that the session does.
 - The front turn begins as early as is allowed by the music played, the marks, its request, the clock and the recorded time at which it came to the front.
+- It waits for one changeover at most, however many turns have been played.
 - The line is at the first turn that then couldn't end in time.
 
-The front turn is taken to be on the ice, so its time may be in the past. Recording when it came to the front, and when each mark was made, is only tested. If that's wrong, so are the times, and a turn above the line may not fit the time that's really left. REVIEWS.md has two cases of wrong times, both after "Played" is undone.
+The front turn is taken to be on the ice, so its time may be in the past. Recording when it came to the front, when each mark was made, and the time that undoing "Played" gives back, is only tested. So it's only tested that no turn is expected to begin before it came to the front. If those records are wrong, so are the times, and a turn above the line may not fit the time that's really left.
 
 **Proved for every change that the server can make** (src/rules.stet), and checked as each is saved.
 - Only a session's own coach marks a turn, undoes a mark or puts a pair back, and only until it's finished.
@@ -51,7 +57,7 @@ The front turn is taken to be on the ice, so its time may be in the past. Record
 - A carried turn belongs to the pair that missed it, and no turn ever passes to another pair.
 - A finished session never changes, and nor do its turns or who was away from it.
 - No waiting turn is stranded in a finished or canceled session, and every turn's pair exists.
-- Only its pair or a coach requests, changes or withdraws a turn, and only a coach withdraws the called one.
+- Only its pair or a coach requests, changes or withdraws a turn, and only a coach withdraws the called one or changes its length.
 - Only its pair or a coach changes usual turns or absences, and only a coach changes who's away once a session has started.
 - Once there's a rotation, only finishing a session changes it.
 - Only a coach changes pairs. Only its own coach changes a session, apart from taking it over.
@@ -101,7 +107,7 @@ The page uses Stet's look, data table, dialogs, menus, toasts, MultiSelect, icon
 ## Putting it online
 Stet's pages are experimental, and `stet doc KNOWN.pages` lists their known bugs.
 
-Back up your data before you upgrade, since an older release may then refuse it. Older data opens with nobody put back, and with no usual turns or absences if it's from before those. If it's from before there was a rotation, upgrade between sessions, because unfinished lists take the new order at once.
+Back up your data before you upgrade, since an older release may then refuse it. Older data opens with nobody put back, and with no usual turns or absences if it's from before those. If it's from before there was a rotation, upgrade between sessions, because unfinished lists take the new order at once. Older data doesn't say what time a played turn had, so if you upgrade during a session and then undo an earlier Played mark, that turn starts afresh.
 
 For a hosting service, run `stet release --verify --target x86_64-linux-gnu` and then `stet deploy docker`, which adds a Dockerfile and out/backup. Ship everything in out/, and give it these settings. `stet doc DEPLOY BACKUPS` has the rest.
 - HOST=0.0.0.0 serves other machines, and PORT is 8080 by default. HOSTS lists the names that people call it by, separated by commas, such as notes.example.com or a router's nas.lan or nas.fritz.box. The server refuses any other, apart from an address or a local name such as localhost.

@@ -1,5 +1,7 @@
 # Reviews
 
+The ticket "Five faults in the times and the line" has since fixed the three bugs below, and settled what was left for the owner.
+
 ## 2027-01-08, after "Put back a pair that isn't ready"
 
 A1 is pair A's first turn, and | is the line. Unless it says otherwise, a session starts at 9:00 with 10 minutes and no changeover, turns are 3:00, and pairs ask before the start.
