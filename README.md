@@ -7,10 +7,12 @@ An ice dance practice list for one club. A coach posts sessions with the minutes
 
 Both need Node 22.15 or later. Sign in as that admin, who is the first coach, then add pairs and post a session. Skaters join with a mailed code, or are invited, and `stet run` prints the mail. They see nothing until a coach puts them in a pair. Admins give out roles, and can demote or disable each other.
 
-NOTES.md has the rules, and the questions that the brief left open.
+NOTES.md has the rules.
 
 ## Limits
 
+- A club has one series of sessions, which are run in order.
+- A session's minutes run by the clock from its start, whether or not music is playing. The coach can add minutes.
 - Music that's stopped early counts at its whole length, so the next pair isn't expected any sooner than if all of it had been played.
 - A turn can't be marked played beyond the session's minutes, even if the next session leaves no room to add any.
 
