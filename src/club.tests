@@ -1,4 +1,5 @@
-// What the scenes share: a small club, and short ways to do things in it.
+// Short ways for a scene to make one call, as whoever it chooses. practice.tests builds a whole
+// club from these.
 import calls { Edit, Seen }
 import time
 import server/scenarios { TestClient }
@@ -114,6 +115,12 @@ pub fn list_of(who: TestClient, session_id: Str) -> Text {
 // The turns that aren't waiting, which in a finished session is all of them.
 pub fn done_of(who: TestClient, session_id: Str) -> Text {
   who.send(Server.board.of_session(session_id)).done.map(label).join(" ")
+}
+
+// The labels of the turns that pass this test, whether they're waiting or not.
+pub fn turns_where(who: TestClient, session_id: Str, is_wanted: fn(ListedTurn) -> Bool) -> Text {
+  shown = who.send(Server.board.of_session(session_id))
+  (shown.above + shown.below + shown.done).filter(is_wanted).map(label).join(" ")
 }
 
 pub fn card_of(who: TestClient, session_id: Str, wanted: Str) -> TurnCard {

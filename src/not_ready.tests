@@ -1,14 +1,11 @@
 // Putting back a pair that isn't ready. Turns are three minutes.
-import calls { Edit }
 import test_tabs { css }
 import server/scenarios { TestClient, anonymous, becomes_true, kill, start, wait }
 import ../share/music_time { Minutes }
 import ./away
-import ./board { Board, ListedTurn }
 import ./club {
-  cancel_session, card_of, details_at, done_of, finish_session, label, list_of, mark_as, music_in,
-  new_coach, new_pair, new_session, new_skater, not_ready, request, save_usual, undo_mark,
-  withdraw_turn,
+  card_of, done_of, list_of, mark_as, music_in, new_coach, new_pair, new_session, new_skater,
+  not_ready, request, save_usual, turns_where,
 }
 import ./main { play }
 import ./marks
@@ -17,23 +14,16 @@ import ./sessions
 
 with scenarios
 
-fn Practice.turns_where(self, is_wanted: fn(ListedTurn) -> Bool) -> Text {
-  shown = @shown()
-  (shown.above + shown.below + shown.done).filter(is_wanted).map(label).join(" ")
-}
-
-fn Practice.labeled(self) -> Text { @turns_where(it => it.is_put_back) }
-
 fn started(names: Str, minutes: Minutes = 30) -> Practice {
   practice = Practice(names, minutes)
-  practice.wait_until(0s)
+  practice.wait_until("9:00")
   practice
 }
 
 // A1 B1 C1 | D1, in which A is put back at 9:00:30.
 fn a_is_put_back() -> Practice {
   practice = Practice("A B C D")
-  practice.wait_until(30s)
+  practice.wait_until("9:00:30")
   expect practice.list() == "A1 B1 C1 | D1"
   practice.put_back("A1")
   practice
@@ -47,8 +37,8 @@ test "the pair goes to the end, the times start afresh, and that survives a rest
       start([])
     }
 
-    expect practice.list() == "B1 C1 D1 | A1" and practice.expects([30s, 210s, 390s])
-    expect practice.labeled() == "A1" and practice.shown().done.is_empty()
+    expect practice.timed_list() == "B1 9:00:30 C1 9:03:30 D1 9:06:30 | A1"
+    expect practice.labeled_put_back() == "A1" and practice.shown().done.is_empty()
   })
 }
 
@@ -58,9 +48,9 @@ test "what's put back or asked for afterward goes behind, and latest turns go by
     for wanted in ["A1", "B1"] { practice.put_back(wanted) }
     expect practice.list() == "C1 A1 B1 |"
     practice.ask("D")
-    expect practice.list() == "C1 A1 B1 D1 |" and practice.labeled() == "A1 B1"
+    expect practice.list() == "C1 A1 B1 D1 |" and practice.labeled_put_back() == "A1 B1"
     practice.play("C1 A1 B1 D1")
-    finish_session(practice.coach, practice.id)
+    practice.finish()
     expect practice.following("A B C D").list() == "C1 A1 B1 | D1"
   })
 }
@@ -72,7 +62,7 @@ test "a pair goes behind the late requests that are already there, even if its o
     practice.ask(late)
     practice.put_back("A1")
     practice.ask("D A")
-    expect practice.list() == "B1 C1 A1 D1 A2 |" and practice.labeled() == "A1"
+    expect practice.list() == "B1 C1 A1 D1 A2 |" and practice.labeled_put_back() == "A1"
   })
 }
 
@@ -83,8 +73,9 @@ test "a pair's marked turn stays where it was" {
     practice.put_back("A2")
     expect practice.list() == "B2 C2 A2 |"
     practice.play("B2 C2 A2")
-    finish_session(practice.coach, practice.id)
-    expect done_of(practice.coach, practice.id) == "A1 B1 C1 B2 C2 A2" and practice.labeled() == ""
+    practice.finish()
+    expect done_of(practice.coach, practice.id) == "A1 B1 C1 B2 C2 A2"
+      and practice.labeled_put_back() == ""
   })
 }
 
@@ -120,19 +111,16 @@ test "it's for the session's own coach, after the start, while that turn is firs
   })
 }
 
-fn offered(who: TestClient, id: Str) -> Text {
-  shown = who.send(Server.board.of_session(id))
-  (shown.above + shown.below + shown.done).filter(it => it.may_put_back).map(label).join(" ")
-}
+fn offered(who: TestClient, id: Str) -> Text { turns_where(who, id, it => it.may_put_back) }
 
 test "it waits for earlier sessions to be finished, and works after the music time is over" {
   play(() => {
     first = Practice("")
     second = first.following("A B")
-    second.wait_until(1h)
+    second.wait_until("10:00")
     expect offered(second.coach, second.id) == ""
     expect second.put_back("A1") fails e and e.message.contains("An earlier session")
-    finish_session(first.coach, first.id)
+    first.finish()
     expect offered(second.coach, second.id) == "A1"
     second.put_back("A1")
     expect second.list() == "| B1 A1"
@@ -148,31 +136,33 @@ test "no second turn gets ahead of a first, so each turn goes to the end of its 
     )
     practice = started(names)
     practice.put_back("A1")
-    expect practice.list() == expected and practice.labeled() == labeled
+    expect practice.list() == expected and practice.labeled_put_back() == labeled
   })
 }
 
 test "the last turn of a round stays first, but its time starts afresh with each press" {
   play(() => {
     practice = started("A B B", 11)
-    mark_as(practice.coach, practice.id, "B1", :passed)
-    for pressed in [30s, 2m] {
+    practice.pass("B1")
+    for (pressed, a_minute_later, expected) in [
+      ("9:00:30", "9:01:30", "A1 9:00:30 B2 9:03:30 |"),
+      ("9:02", "9:03", "A1 9:02 B2 9:05 |"),
+    ] {
       practice.wait_until(pressed)
       practice.put_back("A1")
-      practice.wait_until(pressed + 1m)
-      expect practice.list() == "A1 B2 |" and practice.labeled() == "A1"
-      expect practice.expects([pressed, pressed + 3m])
+      practice.wait_until(a_minute_later)
+      expect practice.timed_list() == expected and practice.labeled_put_back() == "A1"
     }
 
     practice.ask("C")
-    expect practice.list() == "A1 C1 B2 |" and practice.expects([2m, 5m, 8m])
+    expect practice.timed_list() == "A1 9:02 C1 9:05 B2 9:08 |"
   })
 }
 
 test "the new front turn needs its whole length from the time that's left" {
   play(() => {
     practice = started("A B", 10)
-    (pressed, expected) = each((420s, "B1 | A1"), (421s, "| B1 A1"))
+    (pressed, expected) = each(("9:07", "B1 | A1"), ("9:07:01", "| B1 A1"))
     practice.wait_until(pressed)
     practice.put_back("A1")
     expect practice.list() == expected
@@ -184,10 +174,10 @@ test "a pair's turns keep their own order, though its usual turn was added after
     first = Practice("")
     second = first.following("B")
     save_usual(first.coach, first.pair("A"), "rhythm")
-    withdraw_turn(first.coach, first.id, "A1")
-    second.wait_until(1s)
+    first.withdraw("A1")
+    second.wait_until("9:00:01")
     second.ask("A")
-    finish_session(first.coach, first.id)
+    first.finish()
     second.put_back("B1")
     expect second.list() == "A1 B1 A2 |" and music_in(second.coach, second.id, "A") == "rhythm free"
     second.put_back("A1")
@@ -200,11 +190,11 @@ test "a turn is still put back once its mark is undone, or the one before it is 
     practice = started("A A B")
     practice.put_back("A1")
     practice.play("A1")
-    expect practice.labeled() == "A2"
-    undo_mark(practice.coach, practice.id, "A1")
-    expect practice.list() == "B1 A1 A2 |" and practice.labeled() == "A1 A2"
-    withdraw_turn(practice.coach, practice.id, "A1")
-    expect practice.list() == "B1 A1 |" and practice.labeled() == "A1"
+    expect practice.labeled_put_back() == "A2"
+    practice.undo("A1")
+    expect practice.list() == "B1 A1 A2 |" and practice.labeled_put_back() == "A1 A2"
+    practice.withdraw("A1")
+    expect practice.list() == "B1 A1 |" and practice.labeled_put_back() == "A1"
   })
 }
 
@@ -214,18 +204,19 @@ test "a turn is still put back once its mark is undone, or the one before it is 
 fn a_is_carried() -> Practice {
   first = a_is_put_back()
   first.play("B1 C1 D1")
-  finish_session(first.coach, first.id)
+  first.finish()
   first.following("B C D")
 }
 
-fn Practice.has_a_left_unplayed(self) -> Bool {
-  @turns_where(it => it.is_carried and it.is_left_unplayed) == "A1" and @labeled() == ""
+fn has_a_left_unplayed(practice: Practice) -> Bool {
+  practice.turns_where(it => it.is_carried and it.is_left_unplayed) == "A1"
+    and practice.labeled_put_back() == ""
 }
 
 test "a turn that's put back and isn't reached is carried as any other is" {
   play(() => {
     second = a_is_carried()
-    expect second.list() == "A1 B1 C1 | D1" and second.has_a_left_unplayed()
+    expect second.list() == "A1 B1 C1 | D1" and has_a_left_unplayed(second)
   })
 }
 
@@ -233,12 +224,12 @@ test "a pair that was left unplayed is put back too, and has its place again aft
   play(() => {
     second = a_is_carried()
     third = second.following("B")
-    second.wait_until(0s)
+    second.wait_until("9:00")
     second.put_back("A1")
-    expect second.list() == "B1 C1 D1 | A1" and second.labeled() == "A1"
-    expect second.turns_where(it => it.is_left_unplayed) == ""
-    cancel_session(second.coach, second.id)
-    expect third.list() == "A1 B1 |" and third.has_a_left_unplayed()
+    expect second.list() == "B1 C1 D1 | A1" and second.labeled_put_back() == "A1"
+    expect second.left_unplayed() == ""
+    second.cancel()
+    expect third.list() == "A1 B1 |" and has_a_left_unplayed(third)
   })
 }
 
@@ -246,39 +237,34 @@ test "a turn that's kept while its pair is away is put back only in that session
   play(() => {
     second = a_is_carried()
     (coach, a) = (second.coach, second.pair("A"))
-    second.wait_until(0s)
+    second.wait_until("9:00")
     second.put_back("A1")
     coach.send(Server.away.mark(a, [second.id]))
     coach.send(Server.away.take_back(a, [second.id]))
-    expect second.list() == "B1 C1 D1 | A1" and second.labeled() == "A1"
+    expect second.list() == "B1 C1 D1 | A1" and second.labeled_put_back() == "A1"
     coach.send(Server.away.mark(a, [second.id]))
-    finish_session(coach, second.id)
+    second.finish()
     third = second.following("")
-    expect third.list() == "A1 B1 C1 | D1" and third.labeled() == ""
+    expect third.list() == "A1 B1 C1 | D1" and third.labeled_put_back() == ""
   })
-}
-
-fn Practice.change_to(self, offset: Duration, minutes: Minutes = 10) {
-  edited = Edit.of(@shown().session.details, details_at(offset, minutes))
-  _ = @coach.send(Server.sessions.change(@id, edited))
 }
 
 test "moving the session forgets it, even if it's moved back or only its clock is restarted" {
   play(() => {
     practice = a_is_put_back()
     offsets: List<Duration> = each([48h], [48h, 24h], [])
-    for offset in offsets { practice.change_to(offset) }
-    if offsets.is_empty() { practice.coach.send(Server.sessions.start_now(practice.id)) }
-    expect practice.list() == "A1 B1 C1 | D1" and practice.labeled() == ""
+    for offset in offsets { practice.change(offset: offset) }
+    if offsets.is_empty() { practice.start_now() }
+    expect practice.list() == "A1 B1 C1 | D1" and practice.labeled_put_back() == ""
   })
 }
 
 test "adding minutes or taking the session over doesn't forget it" {
   play(() => {
     (practice, dan) = (a_is_put_back(), new_coach("Dan"))
-    practice.change_to(24h, 13)
+    practice.change(minutes: 13)
     dan.send(Server.sessions.take_over(practice.id))
-    expect practice.list() == "B1 C1 D1 A1 |" and practice.labeled() == "A1"
+    expect practice.list() == "B1 C1 D1 A1 |" and practice.labeled_put_back() == "A1"
     expect practice.put_back("B1") fails e and e.kind is :forbidden
     not_ready(dan, practice.id, "B1")
     expect practice.list() == "C1 D1 A1 B1 |"
@@ -290,7 +276,7 @@ test "adding minutes or taking the session over doesn't forget it" {
 test "the coach presses Not ready, and the rinkside shows the next pair" with test_tabs {
   play(() => {
     practice = Practice("A B C D")
-    practice.wait_until(30s)
+    practice.wait_until("9:00:30")
     tab = practice.coach.open_tab("/sessions/{practice.id}")
     rinkside = practice.coach.open_tab("/rinkside")
     expect tab.texts(css(".marks button")) == ["Played", "Passed", "Not ready"]
@@ -307,9 +293,9 @@ test "Put back is shown in place of the other labels" with test_tabs {
   play(() => {
     first = started("A B B")
     first.play("B1")
-    finish_session(first.coach, first.id)
+    first.finish()
     second = first.following("")
-    second.wait_until(0s)
+    second.wait_until("9:00")
     tab = second.coach.open_tab("/sessions/{second.id}")
     expect tab.texts(css(".name > *")) == ["A", "Left unplayed last time", "B", "Carried over"]
     tab.click("Not ready: A, turn 1")
@@ -334,7 +320,7 @@ test "a press that's overtaken by one on another screen is refused, and the coac
     tab.click("Not ready: A, turn 1")
     practice.put_back("A1")
     expect becomes_true(5s, () => tab.has_text(css("body"), "That turn is no longer first."))
-    expect practice.list() == "B1 A1 |" and practice.labeled() == "A1"
+    expect practice.list() == "B1 A1 |" and practice.labeled_put_back() == "A1"
   })
 }
 

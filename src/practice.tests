@@ -1,50 +1,134 @@
-// A session for scenes that go by the clock. Turns are three minutes.
+// A club of lettered pairs, for scenes about the order and the times. Use this unless a scene has
+// to choose who sends each call, for which club.tests has the parts. Add new methods here, and not
+// in the file that needs them.
+//
+// Turns are three minutes. "A B" names two pairs, and "A1 B2" names A's first turn and B's second.
+import calls { Edit }
 import server/scenarios { TestClient, wait }
-import ../share/music_time { Minutes }
-import ./board { Board }
-import ./club { details_at, list_of, mark_as, new_coach, new_pair, new_session, not_ready, request }
+import ../share/music_time { Changeover, Minutes }
+import ./board { Board, ListedTurn }
+import ./club {
+  cancel_session, details_at, finish_session, label, list_of, mark_as, new_coach, new_pair,
+  new_session, not_ready, request, turns_where, undo_mark, withdraw_turn,
+}
+import ./sessions
 import ./state { PairName }
 
-// One session of a club, which starts `offset` after the scene does.
+// One session of the club, which was posted to start `offset` after the scene does.
 pub data Practice { coach: TestClient, pair_ids: Map<Text, Text>, id: Text, offset: Duration }
 
-// The pairs in `names` ask in that order, before a start at 9:00 on Tuesday. The club has A to D
-// even if they don't ask.
-pub fn Practice.new(names: Str, minutes: Minutes = 10) -> Practice {
+// ## Setting up
+
+// A new club, and its session at 9:00 on Tuesday. The pairs in `names` ask in that order, before
+// the start. The club has those in `pairs` even if they don't ask.
+pub fn Practice.new(names: Str, minutes: Minutes = 10, pairs: Str = "A B C D") -> Practice {
   coach = new_coach()
-  pairs = Set.of("A B C D {names}".words().list().map(name => Text(name))).into_list()
-  pair_ids = Map.of(pairs, name => (name, new_pair(coach, PairName(name))))
+  pair_ids = add_pairs(coach, "{pairs} {names}")
   practice = Practice { id: new_session(coach, 24h, minutes), coach, pair_ids, offset: 24h }
   practice.ask(names)
   practice
 }
 
-// The same for a session on the following day.
-pub fn Practice.following(self, names: Str) -> Practice {
-  practice = Practice { ..self, id: new_session(@coach, @offset + 24h), offset: @offset + 24h }
+// The same club's session on the following day.
+pub fn Practice.following(self, names: Str, minutes: Minutes = 10) -> Practice {
+  offset = @offset + 24h
+  practice = Practice { ..self, id: new_session(@coach, offset, minutes), offset }
   practice.ask(names)
   practice
 }
 
+fn add_pairs(coach: TestClient, names: Str) -> Map<Text, Text> {
+  distinct = Set.of(names.words().list().map(name => Text(name))).into_list()
+  Map.of(distinct, name => (name, new_pair(coach, PairName(name))))
+}
+
 pub fn Practice.pair(self, name: Str) -> Text { @pair_ids.get(name) else panic("no such pair") }
+
+// ## Waiting
+
+// `clock` is a time on the day that the session was posted for, such as "9:03" or "9:19:15".
+pub fn Practice.wait_until(self, clock: Str) {
+  parts = clock.split(':').list().map(part => part.to_int() else panic("that's a number"))
+  elapsed = 1h * (parts[0] - 9) + 1m * parts[1] + 1s * (parts.get(2) else 0)
+  wait(@nine_o_clock() + elapsed - Clock.now())
+}
+
+fn Practice.nine_o_clock(self) -> Moment { details_at(@offset).time.starts }
+
+// ## What the coach does
 
 pub fn Practice.ask(self, names: Str) {
   for name in names.words() { request(@coach, @id, @pair(name)) }
 }
 
-pub fn Practice.time(self, elapsed: Duration) -> Moment {
-  details_at(@offset + elapsed).time.starts
-}
-
-pub fn Practice.wait_until(self, elapsed: Duration) { wait(@time(elapsed) - Clock.now()) }
-pub fn Practice.shown(self) -> Board { @coach.send(Server.board.of_session(@id)) }
-pub fn Practice.list(self) -> Text { list_of(@coach, @id) }
-pub fn Practice.put_back(self, wanted: Str) { not_ready(@coach, @id, wanted) }
+pub fn Practice.withdraw(self, wanted: Str) { withdraw_turn(@coach, @id, wanted) }
 
 pub fn Practice.play(self, labels: Str) {
   for wanted in labels.words() { mark_as(@coach, @id, wanted, :played) }
 }
 
-pub fn Practice.expects(self, times: [Duration]) -> Bool {
-  @shown().above.map(it => it.at) == times.map(it => some(@time(it)))
+pub fn Practice.play_at(self, clock: Str, wanted: Str) {
+  @wait_until(clock)
+  @play(wanted)
 }
+
+pub fn Practice.pass(self, wanted: Str) { mark_as(@coach, @id, wanted, :passed) }
+pub fn Practice.undo(self, wanted: Str) { undo_mark(@coach, @id, wanted) }
+
+pub fn Practice.undo_at(self, clock: Str, wanted: Str) {
+  @wait_until(clock)
+  @undo(wanted)
+}
+
+pub fn Practice.put_back(self, wanted: Str) { not_ready(@coach, @id, wanted) }
+
+// Edits the session, and keeps whatever isn't given. `offset` is from when the scene starts.
+pub fn Practice.change(
+  self,
+  offset: Duration? = none,
+  minutes: Minutes? = none,
+  changeover: Changeover? = none,
+) {
+  saved = @shown().session.details
+  var details = copy saved
+  if offset is some(moved) { details.time.starts = details_at(moved).time.starts }
+  details.time.minutes = minutes else saved.time.minutes
+  details.time.changeover = changeover else saved.time.changeover
+  _ = @coach.send(Server.sessions.change(@id, Edit.of(saved, details)))
+}
+
+pub fn Practice.start_now(self) { @coach.send(Server.sessions.start_now(@id)) }
+pub fn Practice.finish(self) { finish_session(@coach, @id) }
+pub fn Practice.cancel(self) { cancel_session(@coach, @id) }
+
+// ## What the coach sees
+
+pub fn Practice.shown(self) -> Board { @coach.send(Server.board.of_session(@id)) }
+
+// The waiting turns, with a bar for the line, as in "A1 B1 | C1".
+pub fn Practice.list(self) -> Text { list_of(@coach, @id) }
+
+// The same with their times, as in "A1 9:00 B1 9:03:20 | C1".
+pub fn Practice.timed_list(self) -> Text {
+  shown = @shown()
+  above = shown.above.map(row => {
+    "{label(row)} {@clock_at(row.at else panic("it's above the line"))}"
+  })
+
+  (above + ["|"] + shown.below.map(label)).join(" ")
+}
+
+fn Practice.clock_at(self, moment: Moment) -> Text {
+  seconds = (moment - @nine_o_clock()).ms() / 1000
+  expect moment == @nine_o_clock() + 1s * seconds
+  rest = if seconds % 60 == 0 { "" } else { ":{(seconds % 60).zero_pad(2)}" }
+  "{9 + seconds / 3600}:{(seconds / 60 % 60).zero_pad(2)}{rest}"
+}
+
+pub fn Practice.turns_where(self, is_wanted: fn(ListedTurn) -> Bool) -> Text {
+  turns_where(@coach, @id, is_wanted)
+}
+
+pub fn Practice.carried(self) -> Text { @turns_where(it => it.is_carried) }
+pub fn Practice.left_unplayed(self) -> Text { @turns_where(it => it.is_left_unplayed) }
+pub fn Practice.labeled_put_back(self) -> Text { @turns_where(it => it.is_put_back) }

@@ -1,68 +1,20 @@
 // The times that pairs are told, and the line, as a session goes on.
-import calls { Edit }
 import test_tabs { css }
 import server/scenarios { becomes_true, kill, start }
-import ../share/music_time { Changeover, Minutes }
-import ./club { label, mark_as, undo_mark, withdraw_turn }
 import ./main { play }
 import ./practice { Practice }
-import ./sessions
 
 with scenarios
-
-// `clock` is such as "9:03" or "9:19:15".
-fn Practice.wait_for(self, clock: Str) {
-  parts = clock.split(':').list().map(part => part.to_int() else panic("that's a number"))
-  @wait_until(1h * (parts[0] - 9) + 1m * parts[1] + 1s * (parts.get(2) else 0))
-}
-
-fn Practice.play_at(self, clock: Str, wanted: Str) {
-  @wait_for(clock)
-  @play(wanted)
-}
-
-fn Practice.undo_at(self, clock: Str, wanted: Str) {
-  @wait_for(clock)
-  undo_mark(@coach, @id, wanted)
-}
-
-fn Practice.set_minutes(self, minutes: Minutes) {
-  saved = @shown().session.details
-  var details = copy saved
-  details.time.minutes = minutes
-  _ = @coach.send(Server.sessions.change(@id, Edit.of(saved, details)))
-}
-
-fn Practice.set_changeover(self, changeover: Changeover) {
-  saved = @shown().session.details
-  var details = copy saved
-  details.time.changeover = changeover
-  _ = @coach.send(Server.sessions.change(@id, Edit.of(saved, details)))
-}
-
-// The list with its times, as in "A1 9:00 B1 9:03:20 | C1".
-fn Practice.timed_list(self) -> Text {
-  shown = @shown()
-  above = shown.above.map(row => {
-    seconds = shown.session.details.time.seconds_at(row.at else panic("it's above the line"))
-    rest = if seconds % 60 == 0 { "" } else { ":{(seconds % 60).zero_pad(2)}" }
-    "{label(row)} 9:{(seconds / 60).zero_pad(2)}{rest}"
-  })
-
-  (above + ["|"] + shown.below.map(label)).join(" ")
-}
 
 // ## Changeovers
 
 test "a session that runs ahead of its changeovers gets the time back" with test_tabs {
   play(() => {
     practice = Practice("A B C D E F G H I", 30)
-    practice.set_changeover(60)
+    practice.change(changeover: 60)
     expect practice.list() == "A1 B1 C1 D1 E1 F1 G1 | H1 I1"
-    for i, wanted in "A1 B1 C1 D1 E1 F1".words().list() {
-      practice.wait_until(3m + 195s * i)
-      practice.play(wanted)
-    }
+    clocks = ["9:03", "9:06:15", "9:09:30", "9:12:45", "9:16", "9:19:15"]
+    for i, wanted in "A1 B1 C1 D1 E1 F1".words().list() { practice.play_at(clocks[i], wanted) }
 
     expect practice.timed_list() == "G1 9:20:15 H1 9:24:15 | I1"
     rinkside = practice.coach.open_tab("/rinkside")
@@ -77,12 +29,10 @@ test "a session that runs ahead of its changeovers gets the time back" with test
 test "raising the changeover doesn't charge it to the turns that have been played" {
   play(() => {
     practice = Practice("A B C D E F G H I", 30)
-    for i, wanted in "A1 B1 C1 D1 E1 F1".words().list() {
-      practice.wait_until(3m + 3m * i)
-      practice.play(wanted)
-    }
+    clocks = ["9:03", "9:06", "9:09", "9:12", "9:15", "9:18"]
+    for i, wanted in "A1 B1 C1 D1 E1 F1".words().list() { practice.play_at(clocks[i], wanted) }
 
-    practice.set_changeover(60)
+    practice.change(changeover: 60)
     expect practice.timed_list() == "G1 9:19 H1 9:23 I1 9:27 |"
     practice.play_at("9:22", "G1")
     expect practice.timed_list() == "H1 9:23 I1 9:27 |"
@@ -92,7 +42,7 @@ test "raising the changeover doesn't charge it to the turns that have been playe
 test "music that's stopped early counts at its whole length, and one changeover follows it all" {
   play(() => {
     practice = Practice("A B C")
-    practice.set_changeover(20)
+    practice.change(changeover: 20)
     practice.play_at("9:00:30", "A1")
     expect practice.timed_list() == "B1 9:03:20 C1 9:06:40 |"
     practice.play_at("9:01", "B1")
@@ -113,13 +63,9 @@ test "undoing another turn's mark doesn't let the front turn begin before it got
   play(() => {
     practice = Practice("A B C")
     practice.play_at("9:02", "C1")
-    practice.wait_for("9:02:30")
+    practice.wait_until("9:02:30")
     is_put_back = each(true, false)
-    if is_put_back {
-      practice.put_back("A1")
-    } else {
-      withdraw_turn(practice.coach, practice.id, "A1")
-    }
+    if is_put_back { practice.put_back("A1") } else { practice.withdraw("A1") }
 
     maybe_restart()
     practice.undo_at("9:02:40", "C1")
@@ -139,8 +85,8 @@ fn b_is_marked_by_mistake() -> Practice {
 test "a turn gets its time back though the next was passed meanwhile, and slips if it's overdue" {
   play(() => {
     practice = b_is_marked_by_mistake()
-    practice.wait_for("9:06:05")
-    mark_as(practice.coach, practice.id, "C1", :passed)
+    practice.wait_until("9:06:05")
+    practice.pass("C1")
     practice.undo_at("9:06:10", "C1")
     maybe_restart()
     (clock, expected) = each(("9:06:20", "B1 9:04 C1 9:07 | D1"), ("9:07:30", "B1 9:04:30 | C1 D1"))
@@ -152,7 +98,7 @@ test "a turn gets its time back though the next was passed meanwhile, and slips 
 test "a turn gets its time back though the next was put back meanwhile" {
   play(() => {
     practice = b_is_marked_by_mistake()
-    practice.wait_for("9:06:10")
+    practice.wait_until("9:06:10")
     practice.put_back("C1")
     maybe_restart()
     practice.undo_at("9:06:20", "B1")
@@ -182,10 +128,10 @@ test "a mark holds up a turn that has returned only while it stands, whichever c
 test "a turn that began after a changeover gets that time back, though there's now none" {
   play(() => {
     practice = Practice("A B C")
-    practice.set_changeover(60)
+    practice.change(changeover: 60)
     practice.play_at("9:03", "A1")
     practice.play_at("9:05", "B1")
-    practice.set_changeover(0)
+    practice.change(changeover: 0)
     practice.undo_at("9:05:30", "B1")
     expect practice.timed_list() == "B1 9:04 C1 9:07 |"
   })
@@ -209,7 +155,7 @@ test "a turn that has only been at the front below the line hasn't begun when a 
   play(() => {
     practice = Practice("A B C", 5)
     practice.play_at("9:00:30", "C1")
-    practice.wait_for("9:01")
+    practice.wait_until("9:01")
     practice.put_back("A1")
     expect practice.timed_list() == "| B1 A1"
     (clock, expected) = each(("9:02", "B1 9:02 | C1 A1"), ("9:02:01", "| B1 C1 A1"))
@@ -223,7 +169,7 @@ test "a turn that was marked played below the line has no time to get back" {
     practice = Practice("A B")
     practice.play_at("9:08", "A1")
     practice.play_at("9:09", "B1")
-    practice.set_minutes(15)
+    practice.change(minutes: 15)
     practice.undo_at("9:09:30", "B1")
     expect practice.timed_list() == "B1 9:09:30 |"
   })
@@ -234,7 +180,7 @@ test "a turn that's undone behind another starts afresh once it gets to the fron
     practice = b_is_marked_by_mistake()
     practice.undo_at("9:06:10", "A1")
     practice.undo_at("9:06:20", "B1")
-    practice.wait_for("9:06:30")
+    practice.wait_until("9:06:30")
     practice.put_back("A1")
     expect practice.timed_list() == "B1 9:06:30 | C1 D1 A1"
   })
