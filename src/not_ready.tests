@@ -4,8 +4,8 @@ import server/scenarios { TestClient, anonymous, becomes_true, kill, start, wait
 import ../share/music_time { Minutes }
 import ./away
 import ./club {
-  card_of, done_of, list_of, mark_as, music_in, new_coach, new_pair, new_session, new_skater,
-  not_ready, request, save_usual, turns_where,
+  card_of, list_of, mark_as, music_in, new_coach, new_pair, new_session, new_skater, not_ready,
+  request, save_usual, turns_where,
 }
 import ./main { play }
 import ./marks
@@ -74,8 +74,7 @@ test "a pair's marked turn stays where it was" {
     expect practice.list() == "B2 C2 A2 |"
     practice.play("B2 C2 A2")
     practice.finish()
-    expect done_of(practice.coach, practice.id) == "A1 B1 C1 B2 C2 A2"
-      and practice.labeled_put_back() == ""
+    expect practice.done() == "A1 B1 C1 B2 C2 A2" and practice.labeled_put_back() == ""
   })
 }
 

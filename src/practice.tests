@@ -8,7 +8,7 @@ import server/scenarios { TestClient, wait }
 import ../share/music_time { Changeover, Minutes }
 import ./board { Board, ListedTurn }
 import ./club {
-  cancel_session, details_at, finish_session, label, list_of, mark_as, new_coach, new_pair,
+  cancel_session, details_at, done_of, finish_session, label, list_of, mark_as, new_coach, new_pair,
   new_session, not_ready, request, turns_where, undo_mark, withdraw_turn,
 }
 import ./sessions
@@ -101,6 +101,20 @@ pub fn Practice.start_now(self) { @coach.send(Server.sessions.start_now(@id)) }
 pub fn Practice.finish(self) { finish_session(@coach, @id) }
 pub fn Practice.cancel(self) { cancel_session(@coach, @id) }
 
+// Starts the session, plays these turns, and finishes it.
+pub fn Practice.run(self, played: Str) {
+  @start_now()
+  @play(played)
+  @finish()
+}
+
+// The same for all that's above the line. Returns the list as it was.
+pub fn Practice.run_to_the_line(self) -> Text {
+  list = @list()
+  @run(list.cut('|').0)
+  list
+}
+
 // ## What the coach sees
 
 pub fn Practice.shown(self) -> Board { @coach.send(Server.board.of_session(@id)) }
@@ -124,6 +138,9 @@ fn Practice.clock_at(self, moment: Moment) -> Text {
   rest = if seconds % 60 == 0 { "" } else { ":{(seconds % 60).zero_pad(2)}" }
   "{9 + seconds / 3600}:{(seconds / 60 % 60).zero_pad(2)}{rest}"
 }
+
+// The turns that aren't waiting, which once the session is finished is all of them.
+pub fn Practice.done(self) -> Text { done_of(@coach, @id) }
 
 pub fn Practice.turns_where(self, is_wanted: fn(ListedTurn) -> Bool) -> Text {
   turns_where(@coach, @id, is_wanted)
