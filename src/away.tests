@@ -1,120 +1,88 @@
 import calls { Seen }
 import test_tabs { css, open_blank_tab }
-import server/scenarios { anonymous, becomes_true, wait }
+import server/scenarios { anonymous, becomes_true }
 import ./account { joined, sign_in_by_form }
-import ./board
 import ./club {
-  cancel_session, card_of, done_of, finish_session, list_of, mark_as, new_coach, new_pair,
-  new_session, new_skater, request, retire_pair, save_usual, undo_mark, withdraw_turn,
+  card_of, list_of, new_coach, new_pair, new_session, new_skater, request, retire_pair,
 }
 import ./main { play }
 import ./marks
-import ./pairs { PairDetails }
-import ./people { invited }
+import ./practice { Practice, new_season }
 import ./schedule
-import ./season { Season }
 import ./sessions
 
 with scenarios
 
-fn mark_away(season: Season, at: Int, names: Str) {
-  for name in names.words() {
-    season.coach.send(Server.away.mark(season.pair(name), [season.ids[at]]))
-  }
-}
-
-fn bring_back(season: Season, at: Int, names: Str) {
-  for name in names.words() {
-    season.coach.send(Server.away.take_back(season.pair(name), [season.ids[at]]))
-  }
-}
-
-// Who's away, each with the number of turns that are kept for it, as in "A:0 D:1".
-fn away_from(season: Season, at: Int) -> Text {
-  shown = season.coach.send(Server.board.of_session(season.ids[at]))
-  shown.away.map(it => "{it.name}:{it.kept_count}").join(" ")
-}
-
-fn left_unplayed(season: Season, at: Int) -> Text {
-  season.turns_where(at, it => it.is_left_unplayed)
-}
-
 // Each of four pairs has one usual turn, and D was left unplayed in the first session.
-fn after_one_session() -> Season {
-  season = Season("A B C D", "free")
-  season.run(0, "A1 B1 C1")
+fn after_one_session() -> List<Practice> {
+  season = new_season("A B C D", "free")
+  season[0].run("A1 B1 C1")
   season
 }
 
 test "a pair that's away is off the list, can't ask, and has its carried turn kept" {
   play(() => {
     season = after_one_session()
-    season.ask(1, "D", "pattern")
-    kept = Seen.of(card_of(season.coach, season.ids[1], "D1"))
-    mark_away(season, 1, "D")
-    mark_away(season, 2, "D")
-    expect season.list(1) == "A1 B1 C1 |"
-    expect away_from(season, 1) == "D:1" and away_from(season, 2) == "D:0"
-    expect season.ask(1, "D", "free") fails e
+    season[1].ask_for("D", "pattern")
+    kept = Seen.of(card_of(season[0].coach, season[1].id, "D1"))
+    season[1].mark_away("D")
+    season[2].mark_away("D")
+    expect season[1].list() == "A1 B1 C1 |"
+    expect season[1].away() == "D:1" and season[2].away() == "D:0"
+    expect season[1].ask_for("D", "free") fails e
       and e.message == "That pair is away from this session."
-    save_usual(season.coach, season.pair("D"), "free rhythm")
-    season.start(1)
-    expect season.coach.send(Server.marks.mark(season.ids[1], kept, :played)) fails _
-    expect season.run_to_the_line(1) == "A1 B1 C1 |" and away_from(season, 2) == "D:1"
-    expect season.run_to_the_line(2) == "A1 B1 C1 |"
-    expect season.list(3) == "D1 A1 B1 | C1 D2" and left_unplayed(season, 3) == "D1 D2"
-    expect season.music(3, "D") == "free rhythm"
+    season[1].save_usual("D", "free rhythm")
+    season[1].start_now()
+    expect season[0].coach.send(Server.marks.mark(season[1].id, kept, :played)) fails _
+    expect season[1].run_to_the_line() == "A1 B1 C1 |" and season[2].away() == "D:1"
+    expect season[2].run_to_the_line() == "A1 B1 C1 |"
+    expect season[3].list() == "D1 A1 B1 | C1 D2" and season[3].left_unplayed() == "D1 D2"
+    expect season[3].music("D") == "free rhythm"
   })
 }
 
 test "of pairs left unplayed in different sessions, those from the earlier go first" {
   play(() => {
     season = after_one_session()
-    mark_away(season, 1, "D")
-    season.run(1, "A1 B1")
-    expect season.list(2) == "D1 C1 A1 | B1" and left_unplayed(season, 2) == "D1 C1"
+    season[1].mark_away("D")
+    season[1].run("A1 B1")
+    expect season[2].list() == "D1 C1 A1 | B1" and season[2].left_unplayed() == "D1 C1"
   })
 }
 
 test "that goes by when the sessions were finished, whenever they started" {
   play(() => {
     season = after_one_session()
-    mark_away(season, 1, "D")
-    season.move(1, -5m)
-    finish_session(season.coach, season.ids[1])
-    expect season.list(2) == "D1 A1 B1 | C1" and left_unplayed(season, 2) == "D1 A1 B1 C1"
+    season[1].mark_away("D")
+    season[1].change(offset: -5m)
+    season[1].finish()
+    expect season[2].list() == "D1 A1 B1 | C1" and season[2].left_unplayed() == "D1 A1 B1 C1"
   })
 }
 
 test "being away doesn't make a pair left unplayed, or change its latest turn" {
   play(() => {
-    season = Season("A B", "rhythm free")
-    season.run(0, "A1 B1 A2")
-    mark_away(season, 1, "B")
-    expect season.run_to_the_line(1) == "A1 A2 |"
-    season.ask(2, "C", "free")
-    expect season.list(2) == "C1 B1 A1 | B2 A2" and season.music(2, "B") == "free rhythm"
-    expect season.turns_where(2, it => it.is_carried) == "B1" and left_unplayed(season, 2) == ""
+    season = new_season("A B", "rhythm free")
+    season[0].run("A1 B1 A2")
+    season[1].mark_away("B")
+    expect season[1].run_to_the_line() == "A1 A2 |"
+    season[2].ask_for("C", "free")
+    expect season[2].list() == "C1 B1 A1 | B2 A2" and season[2].music("B") == "free rhythm"
+    expect season[2].carried() == "B1" and season[2].left_unplayed() == ""
   })
 }
 
 test "a skater changes only their own pair's absences, and only before the start" {
   play(() => {
     season = after_one_session()
-    (ann, ann_id) = invited("Ann")
-    (a, b, ids) = (season.pair("A"), season.pair("B"), season.ids)
-    details = PairDetails { name: "A", skater_ids: [] }
-    _ = season.coach.send(Server.pairs.change(a, calls.Edit.of(details, PairDetails {
-      ..details,
-      skater_ids: [ann_id],
-    })))
-
-    season.start(1)
-    mark_away(season, 2, "B")
+    ann = season[0].add_skater("Ann", "A")
+    (a, b, ids) = (season[0].pair("A"), season[0].pair("B"), season.map(it => it.id))
+    season[1].start_now()
+    season[2].mark_away("B")
     expect ann.send(Server.away.mark(b, [ids[3]])) fails e and e.kind is :forbidden
     expect ann.send(Server.away.take_back(b, [ids[2]])) fails e and e.kind is :forbidden
     expect ann.send(Server.away.mark(a, [ids[2], ids[1]])) fails e and e.kind is :forbidden
-    expect away_from(season, 2) == "B:0"
+    expect season[2].away() == "B:0"
     ann.send(Server.away.mark(a, [ids[2], ids[3]]))
     expect ann.send(Server.away.of_pair(a)).map(it => (it.is_away, it.may_change))
       == [(false, false), (true, true), (true, true)]
@@ -123,67 +91,68 @@ test "a skater changes only their own pair's absences, and only before the start
 
     // Dan doesn't run this session.
     dan = new_coach("Dan")
-    for pair_id in [a, season.pair("D")] { dan.send(Server.away.mark(pair_id, [ids[1]])) }
-    expect season.list(1) == "B1 C1 |"
+    for pair_id in [a, season[0].pair("D")] { dan.send(Server.away.mark(pair_id, [ids[1]])) }
+    expect season[1].list() == "B1 C1 |"
     expect ann.send(Server.away.take_back(a, [ids[1]])) fails e and e.kind is :forbidden
-    bring_back(season, 1, "A D")
-    expect season.list(1) == "D1 B1 C1 | A1"
+    season[1].bring_back("A D")
+    expect season[1].list() == "D1 B1 C1 | A1"
   })
 }
 
 test "a pair can't be marked away once it has a marked turn" {
   play(() => {
     season = after_one_session()
-    season.start(1)
-    mark_as(season.coach, season.ids[1], "D1", each(:played, :passed))
-    expect mark_away(season, 1, "D") fails e
+    season[1].start_now()
+    if each(true, false) { season[1].play("D1") } else { season[1].pass("D1") }
+    expect season[1].mark_away("D") fails e
       and e.message == "This pair already has a marked turn in “Practice”."
-    expect not season.coach.send(Server.away.of_pair(season.pair("D")))[0].may_change
-    undo_mark(season.coach, season.ids[1], "D1")
-    mark_away(season, 1, "D")
-    expect away_from(season, 1) == "D:1"
+    expect not season[0].coach.send(Server.away.of_pair(season[0].pair("D")))[0].may_change
+    season[1].undo("D1")
+    season[1].mark_away("D")
+    expect season[1].away() == "D:1"
   })
 }
 
 test "only stopping being away from the next session tops a pair up" {
   play(() => {
-    season = Season("A", "free")
-    season.ask(1, "A", "pattern")
-    withdraw_turn(season.coach, season.ids[0], "A1")
-    for _ in 0..2 { mark_away(season, 1, "A") }
-    season.coach.send(Server.away.take_back(season.pair("A"), season.ids))
-    expect season.list(0) == "|" and season.list(1) == "|"
-    mark_away(season, 0, "A")
-    season.coach.send(Server.away.take_back(season.pair("A"), season.ids + season.ids))
-    expect season.list(0) == "A1 |"
+    season = new_season("A", "free")
+    ids = season.map(it => it.id)
+    season[1].ask_for("A", "pattern")
+    season[0].withdraw("A1")
+    for _ in 0..2 { season[1].mark_away("A") }
+    season[0].coach.send(Server.away.take_back(season[0].pair("A"), ids))
+    expect season[0].list() == "|" and season[1].list() == "|"
+    season[0].mark_away("A")
+    season[0].coach.send(Server.away.take_back(season[0].pair("A"), ids + ids))
+    expect season[0].list() == "A1 |"
   })
 }
 
 test "moving a session keeps who's away, and the kept turns go to whichever is next" {
   play(() => {
     season = after_one_session()
-    mark_away(season, 1, "D")
-    season.move(1, 80h)
-    expect away_from(season, 1) == "D:0" and season.list(2) == "D1 A1 B1 | C1"
-    cancel_session(season.coach, season.ids[2])
-    expect away_from(season, 1) == "D:1" and season.list(1) == "A1 B1 C1 |"
-    cancel_session(season.coach, season.ids[1])
-    expect season.list(3) == "D1 A1 B1 | C1" and left_unplayed(season, 3) == "D1"
+    season[1].mark_away("D")
+    season[1].change(offset: 80h)
+    expect season[1].away() == "D:0" and season[2].list() == "D1 A1 B1 | C1"
+    season[2].cancel()
+    expect season[1].away() == "D:1" and season[1].list() == "A1 B1 C1 |"
+    season[1].cancel()
+    expect season[3].list() == "D1 A1 B1 | C1" and season[3].left_unplayed() == "D1"
   })
 }
 
 test "finishing fixes who was away, and retiring clears only what's still to come" {
   play(() => {
     season = after_one_session()
-    season.coach.send(Server.away.mark(season.pair("D"), season.ids[1..]))
-    season.run(1, "A1 B1 C1")
-    expect bring_back(season, 1, "D") fails e and e.message == "That session has been finished."
-    expect mark_away(season, 0, "D") fails e and e.message == "That session has been finished."
-    retire_pair(season.coach, season.pair("D"))
-    expect [1, 2, 3].map(at => away_from(season, at)) == ["D:0", "", ""]
-    expect season.coach.send(Server.schedule.upcoming()).carried_count == 0
-    expect done_of(season.coach, season.ids[1]) == "A1 B1 C1"
-    expect mark_away(season, 2, "D") fails e and e.message == "That pair has been retired."
+    season[0].coach.send(Server.away.mark(season[0].pair("D"), season[1..].map(it => it.id)))
+    season[1].run("A1 B1 C1")
+    expect season[1].bring_back("D") fails e and e.message == "That session has been finished."
+    expect season[0].mark_away("D") fails e and e.message == "That session has been finished."
+    retire_pair(season[0].coach, season[0].pair("D"))
+    expect [1, 2, 3].map(at => season[at].away()) == ["D:0", "", ""]
+    expect season[0].coach.send(Server.schedule.upcoming()).carried_count == 0
+    expect season[1].done() == "A1 B1 C1"
+    expect season[2].mark_away("D") fails e and e.message == "That pair has been retired."
   })
 }
 
@@ -253,19 +222,19 @@ test "a session that starts after it was ticked is left out" with test_tabs {
 test "a session's screen shows who's away, and the next one's what is kept" with test_tabs {
   play(() => {
     season = after_one_session()
-    mark_away(season, 1, "D A B")
-    mark_away(season, 2, "D")
+    season[1].mark_away("D A B")
+    season[2].mark_away("D")
     rows = css("[aria-label=Away] .two-lines > *")
-    tab = season.coach.open_tab("/sessions/{season.ids[1]}")
+    tab = season[0].coach.open_tab("/sessions/{season[1].id}")
     expect tab.texts(rows) == ["A", "0 turns kept", "B", "0 turns kept", "D", "1 turn kept"]
     tab.click("Request a turn")
     expect tab.texts(css("dialog > label option")) == ["C"]
-    tab.visit("/sessions/{season.ids[2]}")
+    tab.visit("/sessions/{season[2].id}")
     expect tab.texts(rows) == ["D"]
-    season.run(1, "C1")
-    tab.visit("/sessions/{season.ids[1]}")
+    season[1].run("C1")
+    tab.visit("/sessions/{season[1].id}")
     expect tab.texts(rows) == ["A", "B", "D"]
-    tab.visit("/sessions/{season.ids[3]}")
+    tab.visit("/sessions/{season[3].id}")
     expect not tab.is_visible("Away")
   })
 }

@@ -2,10 +2,9 @@
 import test_tabs { css }
 import server/scenarios { TestClient, anonymous, becomes_true, kill, start, wait }
 import ../share/music_time { Minutes }
-import ./away
 import ./club {
-  card_of, list_of, mark_as, music_in, new_coach, new_pair, new_session, new_skater, not_ready,
-  request, save_usual, turns_where,
+  card_of, list_of, mark_as, new_coach, new_pair, new_session, new_skater, not_ready, request,
+  turns_where,
 }
 import ./main { play }
 import ./marks
@@ -172,15 +171,15 @@ test "a pair's turns keep their own order, though its usual turn was added after
   play(() => {
     first = Practice("")
     second = first.following("B")
-    save_usual(first.coach, first.pair("A"), "rhythm")
+    first.save_usual("A", "rhythm")
     first.withdraw("A1")
     second.wait_until("9:00:01")
     second.ask("A")
     first.finish()
     second.put_back("B1")
-    expect second.list() == "A1 B1 A2 |" and music_in(second.coach, second.id, "A") == "rhythm free"
+    expect second.list() == "A1 B1 A2 |" and second.music("A") == "rhythm free"
     second.put_back("A1")
-    expect second.list() == "B1 A1 A2 |" and music_in(second.coach, second.id, "A") == "rhythm free"
+    expect second.list() == "B1 A1 A2 |" and second.music("A") == "rhythm free"
   })
 }
 
@@ -235,13 +234,12 @@ test "a pair that was left unplayed is put back too, and has its place again aft
 test "a turn that's kept while its pair is away is put back only in that session" {
   play(() => {
     second = a_is_carried()
-    (coach, a) = (second.coach, second.pair("A"))
     second.wait_until("9:00")
     second.put_back("A1")
-    coach.send(Server.away.mark(a, [second.id]))
-    coach.send(Server.away.take_back(a, [second.id]))
+    second.mark_away("A")
+    second.bring_back("A")
     expect second.list() == "B1 C1 D1 | A1" and second.labeled_put_back() == "A1"
-    coach.send(Server.away.mark(a, [second.id]))
+    second.mark_away("A")
     second.finish()
     third = second.following("")
     expect third.list() == "A1 B1 C1 | D1" and third.labeled_put_back() == ""

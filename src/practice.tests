@@ -6,11 +6,15 @@
 import calls { Edit }
 import server/scenarios { TestClient, wait }
 import ../share/music_time { Changeover, Minutes }
+import ./away
 import ./board { Board, ListedTurn }
 import ./club {
-  cancel_session, details_at, done_of, finish_session, label, list_of, mark_as, new_coach, new_pair,
-  new_session, not_ready, request, turns_where, undo_mark, withdraw_turn,
+  cancel_session, details_at, done_of, finish_session, label, list_of, mark_as, music_in, new_coach, new_pair,
+  new_session, not_ready, pieces, request, save_usual, turns_where, undo_mark, withdraw_turn,
 }
+import ./pairs { PairDetails }
+import ./people { invited }
+import ./requests
 import ./sessions
 import ./state { PairName }
 
@@ -37,12 +41,36 @@ pub fn Practice.following(self, names: Str, minutes: Minutes = 10) -> Practice {
   practice
 }
 
+// A new club of the pairs A to D, and its daily sessions from Tuesday on, which are all posted at
+// once. Before that, the pairs in `names` save the same usual turns, in that order.
+pub fn new_season(names: Str, usual: Str, sessions: Int = 4) -> List<Practice> {
+  coach = new_coach()
+  pair_ids = add_pairs(coach, "A B C D")
+  for name in names.words() {
+    save_usual(coach, pair_ids.get(name) else panic("no such pair"), usual)
+  }
+
+  List.filled_by(sessions, day => {
+    offset = 24h * (day + 1)
+    Practice { coach, pair_ids, id: new_session(coach, offset), offset }
+  })
+}
+
 fn add_pairs(coach: TestClient, names: Str) -> Map<Text, Text> {
   distinct = Set.of(names.words().list().map(name => Text(name))).into_list()
   Map.of(distinct, name => (name, new_pair(coach, PairName(name))))
 }
 
 pub fn Practice.pair(self, name: Str) -> Text { @pair_ids.get(name) else panic("no such pair") }
+
+// Gives someone an account, and makes them this pair's one skater.
+pub fn Practice.add_skater(self, name: Str, pair: PairName) -> TestClient {
+  (client, id) = invited(name)
+  saved = PairDetails { name: pair, skater_ids: [] }
+  edited = Edit.of(saved, PairDetails { ..saved, skater_ids: [id] })
+  _ = @coach.send(Server.pairs.change(@pair(pair), edited))
+  client
+}
 
 // ## Waiting
 
@@ -59,6 +87,21 @@ fn Practice.nine_o_clock(self) -> Moment { details_at(@offset).time.starts }
 
 pub fn Practice.ask(self, names: Str) {
   for name in names.words() { request(@coach, @id, @pair(name)) }
+}
+
+// `music` is as `pieces` in club.tests reads it, such as "rhythm pattern:Waltz".
+pub fn Practice.ask_for(self, name: Str, music: Str) {
+  for piece in pieces(music) { @coach.send(Server.requests.add(@id, @pair(name), piece)) }
+}
+
+pub fn Practice.save_usual(self, name: Str, music: Str) { save_usual(@coach, @pair(name), music) }
+
+pub fn Practice.mark_away(self, names: Str) {
+  for name in names.words() { @coach.send(Server.away.mark(@pair(name), [@id])) }
+}
+
+pub fn Practice.bring_back(self, names: Str) {
+  for name in names.words() { @coach.send(Server.away.take_back(@pair(name), [@id])) }
 }
 
 pub fn Practice.withdraw(self, wanted: Str) { withdraw_turn(@coach, @id, wanted) }
@@ -141,6 +184,12 @@ fn Practice.clock_at(self, moment: Moment) -> Text {
 
 // The turns that aren't waiting, which once the session is finished is all of them.
 pub fn Practice.done(self) -> Text { done_of(@coach, @id) }
+
+// The music of a pair's waiting turns, as `ask_for` takes it.
+pub fn Practice.music(self, name: Str) -> Text { music_in(@coach, @id, name) }
+
+// Who's away, each with the number of turns that are kept for it, as in "A:0 D:1".
+pub fn Practice.away(self) -> Text { @shown().away.map(it => "{it.name}:{it.kept_count}").join(" ") }
 
 pub fn Practice.turns_where(self, is_wanted: fn(ListedTurn) -> Bool) -> Text {
   turns_where(@coach, @id, is_wanted)
