@@ -20,8 +20,9 @@ test "a pair goes to the back for a turn that it played or passed, and not for o
   expect longest_ago_first(db) == "c d a b"
 }
 
-// Adds a session as the last release saved it. Its turns are in the order in which they were asked
-// for, and each has its outcome and the minute of its mark.
+// Adds a finished session as it was saved before there was a rotation, with no `listed_ids`. Its
+// turns are in the order in which they were asked for, and each has its outcome and the minute of
+// its mark.
 fn add_old_session(edit db: State, id: Str, start_minute: Int, turns: [(Str, Outcome, Int?)]) {
   time = MusicTime { starts: Moment.epoch() + 1m * start_minute, minutes: 60, changeover: 0 }
   details = SessionDetails { title: "Practice", time, note: "" }
