@@ -36,7 +36,7 @@ These are the rules that must always hold, and then the others that neither SPEC
 The front turn is taken to be on the ice, so its time may be in the past. In any session but the next, nobody has begun.
 - No turn is expected to begin before it first came to the front.
 - A turn that comes to the front, or above the line, starts afresh, so it needs its whole length from the time that's left. That includes a turn that's put back and is still first.
-- The exception is a turn that was marked played at the front and above the line. If an undo returns it to the front, it gets back the time that it had.
+- Only undoing "Played" makes an exception. A turn that was marked played at the front and above the line gets back the time that it had, if the undo returns it to the front. So does one that was on the ice until another turn's mark pushed it below the line.
 - A turn that stays at the front keeps its time. If what held it up is eased, as by a shorter changeover, a time that's still to come moves up as far as the present.
 - Once a turn has been played, the front turn waits for one changeover after the later of two moments: the latest Played mark, and the session's start plus the whole lengths of the turns played. So a changeover that was planned between two played turns never delays a waiting one.
 - A Played mark holds it up only until that mark is undone, and one from further down the list is no part of the time that an undo gives back. A pass further down the list doesn't hold it up at all.

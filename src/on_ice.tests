@@ -6,8 +6,8 @@ import ../share/music_time { Minutes }
 import ./away
 import ./board
 import ./club {
-  cancel_session, card_of, details_at, finish_session, free_dance, list_of, mark_as, new_coach,
-  new_pair, new_session, request, retire_pair, save_usual, undo_mark,
+  change_length, cancel_session, card_of, details_at, finish_session, free_dance, list_of, mark_as,
+  new_coach, new_pair, new_session, request, retire_pair, save_usual, undo_mark,
 }
 import ./main { play }
 import ./practice { Practice }
@@ -217,6 +217,32 @@ test "a pair that's skating keeps its time if a mark that pushed it below the li
   })
 }
 
+test "if that mark came after time was up, it keeps it only if a change had found it on the ice" {
+  play(() => {
+    practice = Practice("A B C")
+    practice.play_at("9:06", "A1")
+    (late, expected) = each(("D", "B1 9:08 | C1 D1"), ("", "| B1 C1"))
+    practice.ask(late)
+    practice.play_at("9:10:30", "C1")
+    practice.change(minutes: 12)
+    practice.undo_at("9:11", "C1")
+    expect practice.timed_list() == expected
+  })
+}
+
+test "a time that's still to come moves up when the changeover is cut, but not into the past" {
+  play(() => {
+    practice = Practice("A B C")
+    practice.change(changeover: 60)
+    practice.play_at("9:03", "A1")
+    expect practice.timed_list() == "B1 9:04 | C1"
+    (clock, expected) = each(("9:03:30", "B1 9:03:30 C1 9:06:30 |"), ("9:05", "B1 9:04 C1 9:07 |"))
+    practice.wait_until(clock)
+    practice.change(changeover: 0)
+    expect practice.timed_list() == expected
+  })
+}
+
 // ## A turn that returns by undoing "Played" gets its time back
 
 test "a turn gets its time back though the next was passed meanwhile, and slips if it's overdue" {
@@ -271,5 +297,47 @@ test "a turn that began after a changeover gets that time back, though there's n
     practice.change(changeover: 0)
     practice.undo_at("9:05:30", "B1")
     expect practice.timed_list() == "B1 9:04 C1 9:07 |"
+  })
+}
+
+test "a turn that was put back gets back the time that it had there, and keeps its label" {
+  play(() => {
+    practice = Practice("A B")
+    practice.wait_until("9:00:30")
+    practice.put_back("A1")
+    practice.play_at("9:03:30", "B1")
+    practice.play_at("9:05", "A1")
+    practice.undo_at("9:05:10", "A1")
+    expect practice.timed_list() == "A1 9:03:30 |" and practice.labeled_put_back() == "A1"
+  })
+}
+
+test "a turn gets its time back from the coach who has taken the session over" {
+  play(() => {
+    (practice, dan) = (Practice("A B C"), new_coach("Dan"))
+    practice.play_at("9:04", "A1")
+    practice.play_at("9:06", "B1")
+    dan.send(Server.sessions.take_over(practice.id))
+    expect practice.undo_at("9:06:20", "B1") fails e and e.kind is :forbidden
+    undo_mark(dan, practice.id, "B1")
+    expect practice.timed_list() == "B1 9:04 C1 9:07 |"
+  })
+}
+
+test "a carried turn is called, gets its time back, and is carried again as any other is" {
+  play(() => {
+    first = Practice("A")
+    ann = first.add_skater("Ann", "A")
+    first.run("")
+    second = first.following("B")
+    second.wait_until("9:01")
+    expect change_length(ann, second.id, "A1", 120) fails e and e.kind is :forbidden
+    second.play("A1")
+    second.undo_at("9:01:30", "A1")
+    expect second.timed_list() == "A1 9:00 B1 9:03 |" and second.left_unplayed() == "A1"
+    second.play_at("9:03", "B1")
+    second.finish()
+    third = second.following("")
+    expect third.list() == "A1 |" and third.left_unplayed() == "A1"
   })
 }

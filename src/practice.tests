@@ -188,6 +188,12 @@ pub fn Practice.done(self) -> Text { done_of(@coach, @id) }
 // The music of a pair's waiting turns, as `ask_for` takes it.
 pub fn Practice.music(self, name: Str) -> Text { music_in(@coach, @id, name) }
 
+// The waiting turns' lengths, as in "3:00 2:50".
+pub fn Practice.lengths(self) -> Text {
+  shown = @shown()
+  (shown.above + shown.below).map(it => "{it.card.music.length}").join(" ")
+}
+
 // Who's away, each with the number of turns that are kept for it, as in "A:0 D:1".
 pub fn Practice.away(self) -> Text { @shown().away.map(it => "{it.name}:{it.kept_count}").join(" ") }
 

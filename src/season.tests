@@ -1,8 +1,8 @@
 // Usual turns from one session to the next. Sessions have ten minutes, and turns are three.
 import server/scenarios { kill, start, wait }
 import ./club {
-  cancel_session, details_at, list_of, new_coach, new_pair, new_session, request, retire_pair,
-  save_usual,
+  cancel_session, details_at, free_dance, list_of, new_coach, new_pair, new_session, request,
+  retire_pair, save_music, save_usual,
 }
 import ./main { play }
 import ./practice { Practice, new_season }
@@ -57,6 +57,21 @@ test "a request by hand stands for a usual turn, and a withdrawn one returns onl
     expect season[1].music("A") == "free:Bolero"
     season[1].save_usual("A", "rhythm free")
     expect season[1].music("A") == "free:Bolero rhythm"
+  })
+}
+
+test "a usual turn that's lengthened while it's being called is longer only in the next session" {
+  play(() => {
+    first = Practice("", pairs: "A")
+    ann = first.add_skater("Ann", "A")
+    first.save_usual("A", "free")
+    first.wait_until("9:01")
+    save_music(ann, first.pair("A"), [free_dance(240)])
+    expect first.list() == "A1 |" and first.lengths() == "3:00"
+    first.play("A1")
+    first.finish()
+    second = first.following("")
+    expect second.list() == "A1 |" and second.lengths() == "4:00"
   })
 }
 

@@ -175,6 +175,20 @@ test "a finished session keeps its list as the rotation moves on" {
   })
 }
 
+test "an undo can leave a pair five turns waiting, and all five are carried" {
+  play(() => {
+    first = Practice("A A A A", 30, pairs: "A")
+    first.play_at("9:03", "A1")
+    first.ask("A")
+    first.undo("A1")
+    expect first.list() == "A1 A2 A3 A4 A5 |"
+    expect first.ask("A") fails e
+      and e.message == "A pair can have up to 4 turns waiting in a session."
+    first.finish()
+    expect first.following("", 30).list() == "A1 A2 A3 A4 A5 |"
+  })
+}
+
 // ## Through the page
 
 test "the screen says who was left unplayed, what was carried, and how the order works"
