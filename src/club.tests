@@ -133,10 +133,9 @@ pub fn withdraw_turn(who: TestClient, session_id: Str, wanted: Str) {
   who.send(Server.requests.withdraw(Seen.of(card_of(who, session_id, wanted))))
 }
 
-pub fn change_length(who: TestClient, session_id: Str, wanted: Str, seconds: Seconds) {
-  card = card_of(who, session_id, wanted)
-  resized = Music { ..card.music, length: Length { seconds } }
-  _ = who.send(Server.requests.change(card.id, Edit.of(card.music, resized)))
+pub fn change_music(who: TestClient, id: Str, wanted: Str, music: Music) {
+  card = card_of(who, id, wanted)
+  _ = who.send(Server.requests.change(card.id, Edit.of(card.music, music)))
 }
 
 pub fn mark_as(who: TestClient, session_id: Str, wanted: Str, chosen: Mark) {

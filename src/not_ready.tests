@@ -3,8 +3,8 @@ import test_tabs { css }
 import server/scenarios { TestClient, anonymous, becomes_true, kill, start, wait }
 import ../share/music_time { Minutes }
 import ./club {
-  card_of, change_length, list_of, mark_as, new_coach, new_pair, new_session, new_skater, not_ready,
-  request, turns_where,
+  card_of, change_music, free_dance, list_of, mark_as, new_coach, new_pair, new_session, new_skater,
+  not_ready, request, turns_where,
 }
 import ./main { play }
 import ./marks
@@ -202,8 +202,8 @@ test "the next pair is then being called, so it's theirs whose length is fixed" 
     (ann, bo) = (practice.add_skater("Ann", "A"), practice.add_skater("Bo", "B"))
     practice.wait_until("9:00:30")
     practice.put_back("A1")
-    expect change_length(bo, practice.id, "B1", 120) fails e and e.kind is :forbidden
-    change_length(ann, practice.id, "A1", 120)
+    expect change_music(bo, practice.id, "B1", free_dance(120)) fails e and e.kind is :forbidden
+    change_music(ann, practice.id, "A1", free_dance(120))
     expect practice.timed_list() == "B1 9:00:30 A1 9:03:30 |"
     expect practice.lengths() == "3:00 2:00" and practice.labeled_put_back() == "A1"
   })

@@ -6,7 +6,7 @@ import ../share/music_time { Minutes }
 import ./away
 import ./board
 import ./club {
-  change_length, cancel_session, card_of, details_at, finish_session, free_dance, list_of, mark_as,
+  cancel_session, card_of, change_music, details_at, finish_session, free_dance, list_of, mark_as,
   new_coach, new_pair, new_session, request, retire_pair, save_usual, undo_mark,
 }
 import ./main { play }
@@ -331,7 +331,7 @@ test "a carried turn is called, gets its time back, and is carried again as any 
     first.run("")
     second = first.following("B")
     second.wait_until("9:01")
-    expect change_length(ann, second.id, "A1", 120) fails e and e.kind is :forbidden
+    expect change_music(ann, second.id, "A1", free_dance(120)) fails e and e.kind is :forbidden
     second.play("A1")
     second.undo_at("9:01:30", "A1")
     expect second.timed_list() == "A1 9:00 B1 9:03 |" and second.left_unplayed() == "A1"

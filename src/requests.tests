@@ -2,8 +2,8 @@ import test_tabs { css }
 import server/scenarios { TestClient, becomes_true, wait }
 import ./account { joined }
 import ./club {
-  Skater, card_of, finish_session, free_dance, list_of, mark_as, new_coach, new_pair, new_session,
-  new_skater, request, retire_pair, withdraw_turn,
+  Skater, card_of, change_music, finish_session, free_dance, list_of, mark_as, new_coach, new_pair,
+  new_session, new_skater, request, retire_pair, withdraw_turn,
 }
 import ./main { play }
 import ./pairs { PairDetails }
@@ -179,11 +179,6 @@ test "a second turn is called once it's first on the list, and so is a carried o
     expect may_withdraw(ann.client, next) == ""
     expect withdraw_turn(ann.client, next, "A1") fails e and e.message == ask_the_coach
   })
-}
-
-fn change_music(who: TestClient, id: Str, wanted: Str, music: Music) {
-  card = card_of(who, id, wanted)
-  _ = who.send(Server.requests.change(card.id, Edit.of(card.music, music)))
 }
 
 test "a skater can't change the length of a turn that they've skated, so it counts in full" {
