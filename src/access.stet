@@ -108,38 +108,7 @@ pub fn State.session_under_way(self, member: Member, id: Str, now: Moment) -> Se
   session
 }
 
-// The next session is the earliest that hasn't been finished. Carried turns are listed in it.
-pub fn State.is_next(self, _member: Member, id: Str) -> Bool { @is_first_open(id) }
-
-fn State.next_session_id(self) -> Text? {
-  claim if result is some(id) { @open_start(id) is not none }
-
-  @sessions.all_by(it => it.open).limit(1).keys().first()
-}
-
-fn State.is_first_open(self, id: Str) -> Bool {
-  claim if result {
-    @open_start(id) is some(starts) and every other: Text {
-      if @open_start(other) is some(later) { starts <= later }
-    }
-  }
-
-  claim if @is_earliest(id) { result }
-
-  @sessions.all_by(it => it.open).limit(1).keys().has(id)
-}
-
-// When a session starts, or none if it's finished or there's no such session.
-pub spec fn State.open_start(self, id: Str) -> Moment? {
-  session = @sessions.row(id) else return none
-  if session.is_finished { none } else { session.details.time.starts }
-}
-
-pub spec fn State.is_earliest(self, id: Str) -> Bool {
-  @open_start(id) is some(starts) and every other: Text {
-    if other != id and @open_start(other) is some(later) { starts < later }
-  }
-}
+pub fn State.is_next(self, _member: Member, id: Str) -> Bool { @is_next_session(id) }
 
 // Sessions are run in order, or one could go by without the turns that it's owed.
 pub fn State.check_is_next(self, member: Member, id: Str) {
@@ -188,6 +157,7 @@ pub fn State.check_speaks_for(self, member: Member, pair_id: Str) {
   }
 }
 
+// In order of priority. `as_listed` in order.stet makes that into the running order.
 pub fn State.turns_in(self, _member: Member, session_id: Str) -> List<Turn> {
   claim if @is_valid() {
     every turn in result { @saved_turn(turn.id) == turn }
@@ -198,16 +168,12 @@ pub fn State.turns_in(self, _member: Member, session_id: Str) -> List<Turn> {
     every turn in result { not @has_absence(session_id, turn.pair_id) }
   }
 
-  @listed_turns(session_id)
+  @turns_by_priority(session_id)
 }
 
 // This leaves out carried turns that are waiting, since those don't belong to the session.
 pub fn State.turns_of_pair_in(self, _member: Member, session_id: Str, pair_id: Str) -> List<Turn> {
   @own_turns(session_id, pair_id)
-}
-
-fn State.own_turns(self, session_id: Str, pair_id: Str) -> List<Turn> {
-  @turns_under(session_id).filter(turn => turn.pair_id == pair_id)
 }
 
 // The ids of the pairs that were left unplayed last time, given a session's turns.
@@ -227,101 +193,13 @@ pub fn State.put_back_ids(self, _member: Member, session_id: Str) -> PutBackIds 
   @put_back_in(session_id)
 }
 
-// A session's turns: those that were carried into it, in the order in which they were left, and
-// then its own as they were asked for. A later turn has a greater id.
-fn State.turns_as_asked(self, session_id: Str) -> List<Turn> {
-  claim has_carried_first(result)
-  claim every j in 0..result.size {
-    every i in 0..j {
-      if (result[i].carried_from is none) == (result[j].carried_from is none) {
-        result[i].id <= result[j].id
-      }
-    }
-  }
-
-  claim @has_each_turn_once(session_id, result)
-
-  var turns = @turns_under(session_id)
-  if @is_first_open(session_id) { turns += @carried_into(session_id) }
-  turns.sorted_by(turn => (turn.carried_from is none, turn.id[..]))
-}
-
-// The turns that are owed, apart from those that are kept for pairs that are away from the session.
-fn State.carried_into(self, session_id: Str) -> List<Turn> {
-  claim every id: Text {
-    if @turns.row(id) is some(saved)
-        and (saved.session_id else next_session) == next_session
-        and not @has_absence(session_id, saved.pair_id) {
-      result.has(saved)
-    }
-  }
-
-  claim every found in result {
-    (found.session_id else next_session) == next_session
-      and not @has_absence(session_id, found.pair_id)
-      and any id: Text { @turns.row(id) == found }
-  }
-
-  claim if @is_valid() { has_no_repeats(result) }
-
-  @turns_under(next_session).filter(it => not @absences.has((session_id, it.pair_id)))
-}
-
-// The turns that have this key in the index by session.
-fn State.turns_under(self, key: Str) -> List<Turn> {
-  claim every id: Text {
-    if @turns.row(id) is some(saved) and (saved.session_id else next_session) == key {
-      result.has(saved)
-    }
-  }
-
-  claim every found in result {
-    (found.session_id else next_session) == key and any id: Text { @turns.row(id) == found }
-  }
-
-  claim if @is_valid() { has_no_repeats(result) }
-
-  // A proof knows that `to_list` has each row once, but not that `values` does.
-  @turns.all_with_key(it => it.session, key).to_list().map(row => row.1)
-}
-
-// The list has each of the session's turns once, and no others.
-pub spec fn State.has_each_turn_once(self, session_id: Str, turns: [Turn]) -> Bool {
-  has_all = every id: Text {
-    if @turns.row(id) is some(saved) and @is_listed_in(saved, session_id) { turns.has(saved) }
-  }
-
-  has_no_others = every found in turns {
-    @is_listed_in(found, session_id) and any id: Text { @turns.row(id) == found }
-  }
-
-  has_all
-    and has_no_others
-    and if @is_valid() and session_id != next_session { has_no_repeats(turns) }
-}
-
-spec fn has_no_repeats(turns: [Turn]) -> Bool {
-  every j in 0..turns.size {
-    every i in 0..j { turns[i].id != turns[j].id }
-  }
-}
-
-// A turn that has no session is listed in the next one, unless its pair is away from that.
-pub spec fn State.is_listed_in(self, saved: Turn, session_id: Str) -> Bool {
-  home = saved.session_id else next_session
-  home == session_id
-    or (home == next_session
-      and @is_first_open(session_id)
-      and not @has_absence(session_id, saved.pair_id))
-}
-
 pub fn State.carried_count(self, _member: Member) -> Int {
-  @turns.count_by(it => it.session, next_session)
+  @turns.count_by(it => it.session, carried_key)
 }
 
 // The pair of each turn that's owed, whether it's on the next session's list or kept.
 pub fn State.carried_pair_ids(self, _member: Member) -> List<Text> {
-  @turns_under(next_session).map(turn => turn.pair_id)
+  @turns_under(carried_key).map(turn => turn.pair_id)
 }
 
 pub fn State.latest_turns_of(self, _member: Member, pair_id: Str, limit: Int) -> List<Turn> {
@@ -362,19 +240,4 @@ pub fn State.check_may_change_length(self, member: Member, id: Str, now: Moment)
   if not member.is_coach and @called_turn_id(now) == id {
     fail calls.forbidden("That turn is being called. Ask the coach to change its length.")
   }
-}
-
-// While a session's turns can be marked, the first waiting turn on its list is being called.
-fn State.called_turn_id(self, now: Moment) -> Text? {
-  claim if @is_valid() and result is some(id) and @saved_turn(id)?.session_id is some(home) {
-    @open_start(home) is some(starts) and starts <= now
-  }
-
-  session_id = try @next_session_id()
-  if now < (try @sessions.get(session_id)).details.time.starts { return none }
-  in_rounds(@listed_turns(session_id)).filter(it => it.turn.outcome is :waiting).first()?.turn.id
-}
-
-pub spec fn State.is_being_called(self, turn_id: Str, now: Moment) -> Bool {
-  @called_turn_id(now) == turn_id
 }

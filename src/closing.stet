@@ -137,7 +137,7 @@ spec fn makes_up_for(db: State, id: Str, missed_id: Str) -> Bool {
 
 // Its own requests go with it. Turns that were carried into it wait for the session after.
 export mutation cancel(user: User, edit db: State, seen: Seen<SessionCard>) {
-  // No pair loses a turn that it's owed. An id of "" stands for the next session, so none has it.
+  // No pair loses a turn that it's owed. No session's id is "", which is carried turns' key.
   claim every key: Text {
     if (old db).is_valid()
         and seen.value.id != ""

@@ -9,7 +9,7 @@ pub data Hold { session_id: Text, until: Moment, was_above: Bool = false }
 // The earliest that a session's front turn can have begun, whatever the marks allow.
 pub fn State.held_until(self, _member: Member, session_id: Str, now: Moment) -> Moment? {
   // Nobody skates in a session until those before it are finished.
-  if @is_first_open(session_id) { @hold_on(session_id) } else { now }
+  if @is_next_session(session_id) { @hold_on(session_id) } else { now }
 }
 
 fn State.hold_on(self, session_id: Str) -> Moment? {
@@ -21,9 +21,9 @@ data Front { session_id: Text, time: MusicTime, turn_id: Text, put_back_id: Text
 
 // The first waiting turn in the next session.
 fn State.front(self, now: Moment) -> Front? {
-  (session_id, session) = try @sessions.all_by(it => it.open).limit(1).to_list().first()
-  time = session.details.time
-  lineup = line_up(@listed_turns(session_id), time, @hold_on(session_id), now)
+  session_id = try @next_session_id()
+  time = (try @sessions.get(session_id)).details.time
+  lineup = line_up(@turns_by_priority(session_id), time, @hold_on(session_id), now)
   starts = lineup.starts.first().map(start => time.after(start))
   turn_id = (try lineup.waiting.first()).turn.id
   Front { session_id, time, turn_id, put_back_id: @put_back_in(session_id).get(turn_id), starts }
@@ -45,7 +45,7 @@ fn Front.starts_before(self, moment: Moment) -> Bool {
 pub fn State.time_on_ice(self, _member: Member, turn_id: Str, now: Moment) -> Moment? {
   front = try @front(now)
   if front.turn_id != turn_id or front.starts is none { return none }
-  listed = as_listed(@listed_turns(front.session_id))
+  listed = as_listed(@turns_by_priority(front.session_id))
   place = listed.find_where(turn => turn.id == turn_id) else panic("it's at the front")
   lineup = line_up(listed[..=place], front.time, @hold_on(front.session_id), now)
   lineup.starts.first().map(start => front.time.after(start))

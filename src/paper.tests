@@ -15,7 +15,6 @@ import ./requests
 import ./sessions
 import ./state { PairName }
 import ./board
-import ./usual
 
 with scenarios
 

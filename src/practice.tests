@@ -9,8 +9,9 @@ import ../share/music_time { Changeover, Minutes }
 import ./away
 import ./board { Board, ListedTurn }
 import ./club {
-  cancel_session, details_at, done_of, finish_session, label, list_of, mark_as, music_in, new_coach, new_pair,
-  new_session, not_ready, pieces, request, save_usual, turns_where, undo_mark, withdraw_turn,
+  cancel_session, details_at, done_of, finish_session, label, list_of, mark_as, music_in, new_coach,
+  new_pair, new_session, not_ready, pieces, request, save_usual, turns_where, undo_mark,
+  withdraw_turn,
 }
 import ./pairs { PairDetails }
 import ./people { invited }
@@ -195,7 +196,9 @@ pub fn Practice.lengths(self) -> Text {
 }
 
 // Who's away, each with the number of turns that are kept for it, as in "A:0 D:1".
-pub fn Practice.away(self) -> Text { @shown().away.map(it => "{it.name}:{it.kept_count}").join(" ") }
+pub fn Practice.away(self) -> Text {
+  @shown().away.map(it => "{it.name}:{it.kept_count}").join(" ")
+}
 
 pub fn Practice.turns_where(self, is_wanted: fn(ListedTurn) -> Bool) -> Text {
   turns_where(@coach, @id, is_wanted)

@@ -1,8 +1,9 @@
 // Whose turn it is: the order in which each round takes the pairs.
 part of state
 
-// A session's turns in order of priority.
-fn State.listed_turns(self, session_id: Str) -> List<Turn> {
+// A session's turns in order of priority. They aren't in rounds yet, so this isn't the running
+// order.
+fn State.turns_by_priority(self, session_id: Str) -> List<Turn> {
   claim @has_each_turn_once(session_id, result)
   claim if @open_start(session_id) is not none { @is_in_rotation(session_id, result) }
   claim if @open_start(session_id) is not none { @has_left_unplayed_first(session_id, result) }
@@ -39,11 +40,6 @@ fn State.listed_turns(self, session_id: Str) -> List<Turn> {
   }
 
   with_put_backs(in_rotation, starts, @put_back_in(session_id))
-}
-
-fn State.open_session_start(self, id: Str) -> Moment? {
-  session = try @sessions.get(id)
-  if session.is_finished { none } else { session.details.time.starts }
 }
 
 // The lowest goes first, and turns that tie stay as they were asked for.

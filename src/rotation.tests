@@ -59,6 +59,6 @@ test "an old session keeps the order that it had, with second turns as they were
     ["a1", "b1", "b2", "a2"].map(name => (name, Outcome.played, some(1))),
   )
   db.fill_in_rotation()
-  expect as_listed(db.listed_turns("x")).map(it => it.pair_id) == ["a", "b", "b", "a"]
+  expect as_listed(db.turns_by_priority("x")).map(it => it.pair_id) == ["a", "b", "b", "a"]
   expect longest_ago_first(db) == "b a"
 }

@@ -199,7 +199,7 @@ pub State is saved_state.Stored {
       and turns.all_changes(
         before.turns,
         (_, _, now) => now?.outcome != :played
-          or played_music_fits(after, now?.session_id else next_session),
+          or played_music_fits(after, now?.session_id else carried_key),
       )
     checks.guard_rule("the music that's played fits its session", music_fits)
 
@@ -245,8 +245,8 @@ pub State is saved_state.Stored {
     checks.guard_rule("a pair has no turn in a session that it's away from", none_away)
 
     checks.guard_rule(
-      "no session has the id that stands for the next",
-      not sessions.has(next_session),
+      "no session's id is the key of the carried turns",
+      not sessions.has(carried_key),
     )
 
     proved require if before.is_valid() and checks.have_passed() { after.is_valid() }
@@ -255,7 +255,7 @@ pub State is saved_state.Stored {
 
 // What's true of all the saved rows. Other proofs rest on this.
 pub spec fn State.is_valid(self) -> Bool {
-  @has_valid_turns() and @has_valid_absences() and @sessions.row(next_session) is none
+  @has_valid_turns() and @has_valid_absences() and @sessions.row(carried_key) is none
 }
 
 spec fn State.has_valid_turns(self) -> Bool {
@@ -295,8 +295,8 @@ fn is_in_finished_session(db: State, row: Turn?) -> Bool {
 // A carried turn has no session while it waits, and can only be given the next one.
 fn stays_in_its_list(before: State, was: Turn, now: Turn) -> Bool {
   id = now.session_id else return now.carried_from is not none or was.session_id is none
-  home = was.session_id else next_session
-  home == id or (home == next_session and before.is_first_open(id))
+  home = was.session_id else carried_key
+  home == id or (home == carried_key and before.is_next_session(id))
 }
 
 // All that another coach can do to a session is take it over.
@@ -343,7 +343,7 @@ fn moves_only_front_pair_down(before: State, after: State, session_id: Str) -> B
 }
 
 fn waiting_as_listed(db: State, session_id: Str) -> List<Turn> {
-  as_listed(db.listed_turns(session_id)).filter(turn => turn.outcome is :waiting)
+  as_listed(db.turns_by_priority(session_id)).filter(turn => turn.outcome is :waiting)
 }
 
 // Whether the user may give a turn the outcome that this one has, or take it away.

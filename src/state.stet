@@ -1,11 +1,13 @@
 // What the server saves. rules.stet says how it may change, and access.stet who may see and do
 // what.
 part access
+part next_session
 part on_ice
 part put_back
 part rotation
 part rotation_claims
 part rules
+part session_turns
 part top_up
 
 import calls
@@ -76,12 +78,12 @@ pub data TurnIndexes {
   carried_from: store.Index<Text>,
 }
 
-// The index key of the turns that are waiting for whichever session is next.
-const next_session = ""
+// A carried turn has no session while it waits, so it has this key in the index by session.
+const carried_key = ""
 
 pub TurnIndexes is store.Indexes<Text, Turn> {
   fn add_keys(edit self, _id: Text, turn: Turn) {
-    @session.add(turn.session_id else next_session)
+    @session.add(turn.session_id else carried_key)
     @pair.add(turn.pair_id)
     if turn.carried_from is some(source) { @carried_from.add_unique(source) }
   }

@@ -352,7 +352,7 @@ test "finishing, moving or canceling forgets who was put back" {
   expect broken == "finishing, moving or canceling forgets who was put back"
 }
 
-test "no session has the id that stands for the next" {
-  expect broken_by("cora", db => db.add_session(next_session, coras_session()))
-    == "no session has the id that stands for the next"
+test "no session's id is the key of the carried turns" {
+  expect broken_by("cora", db => db.add_session(carried_key, coras_session()))
+    == "no session's id is the key of the carried turns"
 }
