@@ -225,10 +225,14 @@ pub fn State.turn_to_change(self, member: Member, id: Str) -> Turn {
   saved
 }
 
+pub fn State.is_called(self, _member: Member, id: Str, now: Moment) -> Bool {
+  @called_turn_id(now) == id
+}
+
 // Otherwise a pair could skate and withdraw before the coach's mark, and that turn wouldn't count.
 pub fn State.turn_to_withdraw(self, member: Member, id: Str, now: Moment) -> Turn {
   saved = @turn_to_change(member, id)
-  if not member.is_coach and @called_turn_id(now) == id {
+  if not member.is_coach and @is_called(member, id, now) {
     fail calls.forbidden("That turn is being called. Ask the coach to mark it as passed.")
   }
 
@@ -237,7 +241,7 @@ pub fn State.turn_to_withdraw(self, member: Member, id: Str, now: Moment) -> Tur
 
 // Otherwise a pair could skate, and then make its turn too long to mark, or too short to count.
 pub fn State.check_may_change_length(self, member: Member, id: Str, now: Moment) {
-  if not member.is_coach and @called_turn_id(now) == id {
+  if not member.is_coach and @is_called(member, id, now) {
     fail calls.forbidden("That turn is being called. Ask the coach to change its length.")
   }
 }

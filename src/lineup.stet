@@ -49,8 +49,7 @@ pub fn line_up(turns: [Turn], time: MusicTime, held_until: Moment?, now: Moment)
 
   listed = in_rounds(turns)
   waiting = listed.filter(is_waiting)
-  var begins = max(ice_used(turns, time), start_by_the_clock(listed, time, now))
-  if held_until is some(until) { begins = max(begins, time.seconds_at(until)) }
+  begins = earliest_start(listed, time, held_until, now)
   prove every start: Int {
     may_begin(turns, time, held_until, now, start) == (start >= begins)
   }
@@ -59,6 +58,26 @@ pub fn line_up(turns: [Turn], time: MusicTime, held_until: Moment?, now: Moment)
   proof done_has_all_played(listed)
   starts = start_times(waiting, time, begins)
   Lineup { done: listed.filter(entry => not is_waiting(entry)), waiting, starts }
+}
+
+// When the first waiting turn begins, or none if it's below the line. `listed` is a running order,
+// and only the marks that are in it count.
+pub fn front_start(listed: [Entry], time: MusicTime, held_until: Moment?, now: Moment) -> Int? {
+  place = try listed.find_where(is_waiting)
+  start_times(listed[place..=place], time, earliest_start(listed, time, held_until, now)).first()
+}
+
+// That's the time that the list shows.
+pub proof fn front_start_is_shown(
+  turns: [Turn],
+  time: MusicTime,
+  held_until: Moment?,
+  now: Moment,
+) {
+  claim if line_up(turns, time, held_until, now) returns lineup
+      and front_start(in_rounds(turns), time, held_until, now) returns start {
+    start == lineup.starts.first()
+  }
 }
 
 // However many turns have been played, the front turn waits for one changeover at most. If it
@@ -80,15 +99,22 @@ pub proof fn waits_for_one_changeover(
 }
 
 fn is_waiting(entry: Entry) -> Bool { entry.turn.outcome is :waiting }
+fn is_played(entry: Entry) -> Bool { entry.turn.outcome is :played }
 
 pub fn total_seconds(entries: [Entry]) -> Int { entries.sum(entry => entry.turn.seconds()) }
 
-// Earlier changeovers aren't counted, since the marks show how long those really took.
-fn ice_used(turns: [Turn], time: MusicTime) -> Int {
-  claim result >= played_seconds(turns)
+// The front turn waits for the music that has been played, for the clock, and for its hold.
+fn earliest_start(listed: [Entry], time: MusicTime, held_until: Moment?, now: Moment) -> Int {
+  start = max(ice_used(listed, time), start_by_the_clock(listed, time, now))
+  if held_until is some(until) { max(start, time.seconds_at(until)) } else { start }
+}
 
-  if turns.any(turn => turn.outcome is :played) {
-    played_seconds(turns) + time.changeover
+// Earlier changeovers aren't counted, since the marks show how long those really took.
+fn ice_used(listed: [Entry], time: MusicTime) -> Int {
+  claim result >= played_seconds(listed.map(entry => entry.turn))
+
+  if listed.any(is_played) {
+    listed.sum(entry => if is_played(entry) { entry.turn.seconds() } else { 0 }) + time.changeover
   } else {
     0
   }

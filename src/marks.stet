@@ -2,7 +2,6 @@
 import calls { Seen }
 import server/backend { Tx, User }
 import ./board { TurnCard }
-import ./order { in_rounds }
 import ./state { State }
 import ./turn {
   Outcome, Turn, is_another_pair_waiting, is_last_marked_of_pair, is_next_of_pair, played_seconds,
@@ -78,11 +77,9 @@ export mutation put_back(user: User, edit db: State, edit tx: Tx, session_id: Te
 
   coach = db.coach(user)
   _ = db.session_under_way(coach, session_id, tx.now)
-  turns = db.turns_in(coach, session_id)
-  waiting = in_rounds(turns).filter(it => it.turn.outcome is :waiting)
-  if waiting.first()?.turn.id != id { fail calls.invalid("That turn is no longer first.") }
+  if not db.is_called(coach, id, tx.now) { fail calls.invalid("That turn is no longer first.") }
   pair_id = db.turn(coach, id).pair_id
-  if not is_another_pair_waiting(turns, pair_id) {
+  if not is_another_pair_waiting(db.turns_in(coach, session_id), pair_id) {
     fail calls.invalid("No other pair has a turn waiting.")
   }
 

@@ -1,4 +1,4 @@
-// Which session is next, and which of its turns is being called.
+// Which session is next, which turn is at its front, and whether that's being called.
 part of state
 
 // The next session is the earliest that hasn't been finished. Carried turns are listed in it.
@@ -25,17 +25,29 @@ fn State.open_session_start(self, id: Str) -> Moment? {
   if session.is_finished { none } else { session.details.time.starts }
 }
 
-// While a session's turns can be marked, the first waiting turn on its list is being called.
+// The front turn is the first that's waiting in the next session, above or below the line. `listed`
+// is that session's running order, and `place` is where the turn is in it.
+data Front { session_id: Text, time: MusicTime, listed: List<Entry>, place: Int }
+  where 0 <= place < listed.size
+
+fn Front.turn(self) -> read Turn { @listed[@place].turn }
+
+fn State.front(self) -> Front? {
+  session_id = try @next_session_id()
+  time = (try @sessions.get(session_id)).details.time
+  listed = in_rounds(@turns_by_priority(session_id))
+  place = try listed.find_where(it => it.turn.outcome is :waiting)
+  Front { session_id, time, listed, place }
+}
+
+// The front turn is being called once its session has started.
 fn State.called_turn_id(self, now: Moment) -> Text? {
   claim if @is_valid() and result is some(id) and @saved_turn(id)?.session_id is some(home) {
     @open_start(home) is some(starts) and starts <= now
   }
 
-  session_id = try @next_session_id()
-  if now < (try @sessions.get(session_id)).details.time.starts { return none }
-  in_rounds(@turns_by_priority(session_id))
-    .filter(it => it.turn.outcome is :waiting)
-    .first()?.turn.id
+  starts = try @open_session_start(try @next_session_id())
+  if now < starts { none } else { (try @front()).turn().id }
 }
 
 // ## What the claims mean

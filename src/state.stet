@@ -20,8 +20,8 @@ import ../share/music { Dance, Music }
 import ../share/music_time { MusicTime }
 import ../share/session_details { SessionDetails }
 import ../share/usual_turns { UsualTurns }
-import ./lineup { line_up }
-import ./order { as_listed, has_carried_first, in_rounds }
+import ./lineup { front_start }
+import ./order { Entry, as_listed, has_carried_first, in_rounds }
 import ./roles
 import ./roles { Role }
 import ./turn { Source, Turn, max_waiting_per_pair, played_seconds }
