@@ -1,5 +1,5 @@
-// Putting back a pair that isn't ready. Its turns go to the end of the order of priority, so
-// order.stet lists each at the end of its round, and no second turn gets ahead of a first.
+// Putting back a pair that isn't ready. This records it, and `rank` in rotation.stet then sends its
+// turns to the back of their rounds.
 part of state
 
 // By turn id, an id that was made when that turn was last put back. Ids sort in the order that
@@ -12,27 +12,6 @@ fn State.put_back_in(self, session_id: Str) -> PutBackIds {
   claim every turn_id: Text { result.get(turn_id) == @put_back_id(session_id, turn_id) }
 
   @put_backs.get(session_id)?.ids else Map()
-}
-
-// `turns` are in rotation. Those that tie stay as they are, so a pair's turns keep their own order.
-fn with_put_backs(turns: [Turn], starts: Moment, ids: PutBackIds) -> List<Turn> {
-  claim is_permutation(result, turns)
-  claim every j in 0..result.size {
-    every i in 0..j {
-      (one, other) = (place_at_back(result[i], starts, ids), place_at_back(result[j], starts, ids))
-      (ids.is_empty() or one <= other)
-        and if ids.is_empty() or one == other { appears_before(turns, result[i], result[j]) }
-    }
-  }
-
-  if ids.is_empty() { return turns }
-  turns.sorted_by(turn => place_at_back(turn, starts, ids))
-}
-
-// Whether a turn has gone to the back, and when.
-fn place_at_back(turn: Turn, starts: Moment, ids: PutBackIds) -> (Bool, Text) {
-  if ids.get(turn.id) is some(id) { return (true, id) }
-  if turn.is_late(starts) { (true, turn.id) } else { (false, "") }
 }
 
 // `id` is a new one.

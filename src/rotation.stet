@@ -20,34 +20,60 @@ fn State.turns_by_priority(self, session_id: Str) -> List<Turn> {
     }
   }
 
+  claim if @open_start(session_id) is not none { @keeps_each_pairs_order(session_id, result) }
+
   starts = @open_session_start(session_id) else return @finished_turns(session_id)
   turns = @turns_as_asked(session_id)
   (left, asked) = (@left_unplayed(turns), first_places(turns))
   prove every pair_id: Text { left.has(pair_id) == @was_left_unplayed(session_id, pair_id) }
 
-  in_rotation = turns.sorted_by(turn => @rank(turn, starts, left, asked))
-  prove every j in 0..in_rotation.size {
-    every i in 0..j {
-      (ahead, behind) = (in_rotation[i], in_rotation[j])
-      if @put_back_id(session_id, ahead.id) is none
-          and @put_back_id(session_id, behind.id) is none {
-        @may_lead(session_id, ahead, behind)
-          and if ahead.pair_id == behind.pair_id and behind.carried_from is not none {
-            ahead.carried_from is not none
-          }
-      }
-    }
-  }
-
-  with_put_backs(in_rotation, starts, @put_back_in(session_id))
+  put_back_ids = @put_back_in(session_id)
+  turns.sorted_by(turn => @rank(turn, starts, left, asked, put_back_ids))
 }
 
-// The lowest goes first, and turns that tie stay as they were asked for.
-fn State.rank(self, turn: Turn, starts: Moment, left: LeftAt, asked: Places) -> (Int, Int, Int) {
-  if turn.is_late(starts) { return (4, 0, 0) }
-  if left.get(turn.pair_id) is some((session, place)) { return (1, session, place) }
-  if @rotation.get(turn.pair_id) is some(latest) { return (3, latest, 0) }
-  (2, asked.get(turn.pair_id) else panic("it's one of the session's turns"), 0)
+// The parts of a round, in order. The claims have their own `Group`, so that they'd notice a slip.
+type Part = left_unplayed | new | had_a_turn | at_back
+
+// The lowest goes first, comparing field by field, and turns that tie stay as they were asked for.
+// A field that doesn't matter to a turn's part has its default.
+data Rank {
+  part: Int,
+  left_by: Int = 0,         // a number for the session that left the pair unplayed
+  sent_back_at: Text = "",  // an id, since those sort in the order that they're made
+  place: Int = 0,
+  is_late: Bool = false,
+}
+
+Rank is Ordered
+
+fn State.rank(
+  self,
+  turn: Turn,
+  starts: Moment,
+  left: LeftAt,
+  asked: Places,
+  put_back_ids: PutBackIds,
+) -> Rank {
+  // A pair's turns are put back together, so `is_late` keeps them in the order that they had.
+  is_late = turn.is_late(starts)
+  if put_back_ids.get(turn.id) is some(id) {
+    return Rank { part: Int(Part.at_back), sent_back_at: id, is_late }
+  }
+
+  if is_late {
+    return Rank { part: Int(Part.at_back), sent_back_at: turn.id, is_late }
+  }
+
+  if left.get(turn.pair_id) is some((left_by, place)) {
+    return Rank { part: Int(Part.left_unplayed), left_by, place }
+  }
+
+  if @rotation.get(turn.pair_id) is some(latest) {
+    return Rank { part: Int(Part.had_a_turn), place: latest }
+  }
+
+  place = asked.get(turn.pair_id) else panic("it's one of the session's turns")
+  Rank { part: Int(Part.new), place }
 }
 
 // By pair id, where in a list each pair's first turn is.

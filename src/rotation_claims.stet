@@ -62,6 +62,22 @@ pub spec fn State.has_left_unplayed_first(self, session_id: Str, turns: [Turn]) 
   }
 }
 
+// Putting a pair back doesn't reorder its turns. Whether they were put back together or not at all,
+// the carried ones are first and the late ones last, and otherwise they're as they were asked for.
+spec fn State.keeps_each_pairs_order(self, session_id: Str, turns: [Turn]) -> Bool {
+  starts = @open_start(session_id) else return false
+  every j in 0..turns.size {
+    every i in 0..j {
+      (ahead, behind) = (turns[i], turns[j])
+      if ahead.pair_id == behind.pair_id
+          and @put_back_id(session_id, ahead.id) == @put_back_id(session_id, behind.id) {
+        (ahead.is_late(starts), ahead.carried_from is none, ahead.id[..])
+          <= (behind.is_late(starts), behind.carried_from is none, behind.id[..])
+      }
+    }
+  }
+}
+
 // The pair has a turn in this session that was carried from one in which it had none.
 pub spec fn State.was_left_unplayed(self, session_id: Str, pair_id: Str) -> Bool {
   any id: Text {
