@@ -3,11 +3,12 @@ part board_claims
 
 import server/backend { Now, User }
 import ../share/music { Music }
+import ../share/music_time { MusicTime }
 import ../share/session_details { SessionDetails }
 import ./account
 import ./lineup { Lineup, line_up, total_seconds }
 import ./order { Entry, in_rounds }
-import ./state { Member, Session, State }
+import ./state { Member, PutBackIds, Session, State }
 import ./turn {
   Outcome, Turn, is_another_pair_waiting, is_last_marked_of_pair, is_next_of_pair, played_seconds,
 }
@@ -35,13 +36,13 @@ pub data ListedTurn {
   at: Moment?,  // when it's expected, or when it was marked
   is_carried: Bool,
   // It's waiting near the front because its pair had no turn last time.
-  is_left_unplayed: Bool = false,
-  is_put_back: Bool = false,
+  is_left_unplayed: Bool,
+  is_put_back: Bool,
   is_mine: Bool,
   may_change: Bool,
   may_withdraw: Bool,
   may_mark: Bool,
-  may_put_back: Bool = false,
+  may_put_back: Bool,
   may_undo: Bool,
 }
 
@@ -141,33 +142,22 @@ pub fn board_of(db: State, member: Member, id: Str, now: Moment) -> Board {
   }
 
   can_be_marked = stage is not :upcoming and db.is_next(member, id)
-  is_marking = member.runs(session) and can_be_marked
-  left_ids = db.left_unplayed_ids(member, turns)
-  prove every pair_id: Text { left_ids.has(pair_id) == db.was_left_unplayed(id, pair_id) }
-
-  put_back_ids = db.put_back_ids(member, id)
-  var above = List<ListedTurn>(), below = List<ListedTurn>()
-  for i, entry in lineup.waiting {
-    invariant above.size == min(i, lineup.starts.size)
-    invariant shows_all(db, above + below, lineup.waiting[..i])
-    invariant shows_groups(db, id, above + below, lineup.waiting[..i])
-    invariant every j in 0..above.size { above[j].at == time.starts + 1s * lineup.starts[j] }
-
-    is_put_back = put_back_ids.has(entry.turn.id)
-    shown = ListedTurn {
-      ..listed(db, member, entry, turns, is_marking, is_called: can_be_marked and i == 0),
-      is_left_unplayed: left_ids.has(entry.turn.pair_id)
-        and not entry.turn.is_late(time.starts)
-        and not is_put_back,
-      is_put_back,
-      may_put_back: is_marking and i == 0 and is_another_pair_waiting(turns, entry.turn.pair_id),
-    }
-
-    match lineup.starts.get(i) {
-      some(start) => above.push(ListedTurn { ..shown, at: time.after(start) })
-      none => below.push(shown)
-    }
+  facts = RowFacts {
+    member,
+    turns,
+    time,
+    can_be_marked,
+    is_marking: member.runs(session) and can_be_marked,
+    left_ids: db.left_unplayed_ids(member, turns),
+    put_back_ids: db.put_back_ids(member, id),
   }
+
+  prove every pair_id: Text {
+    facts.left_ids.has(pair_id) == db.was_left_unplayed(id, pair_id)
+  }
+
+  (above, below) = draw_line(db, facts, lineup)
+  prove shows_groups(db, id, above + below, lineup.waiting)
 
   board = Board {
     session: SessionCard(id, session, turns),
@@ -175,7 +165,7 @@ pub fn board_of(db: State, member: Member, id: Str, now: Moment) -> Board {
     stage,
     above,
     below,
-    done: lineup.done.map(entry => listed(db, member, entry, turns, is_marking)),
+    done: lineup.done.map(entry => row_of(db, facts, entry)),
     away: away_pairs(db, member, id),
     seconds_gone: max(played_seconds(turns), time.seconds_at(now)).clamp(0, time.seconds()),
     may_request_for: if stage is :upcoming | :under_way {
@@ -212,30 +202,77 @@ fn stage_of(session: Session, now: Moment) -> Stage {
   if now < session.details.time.ends() { :under_way } else { :out_of_time }
 }
 
-fn listed(
-  db: State,
+// What the rows of one board are worked out from. `turns` are in order of priority.
+data RowFacts {
   member: Member,
-  entry: Entry,
   turns: [Turn],
-  is_marking: Bool,
-  is_called: Bool = false,
+  time: MusicTime,
+  can_be_marked: Bool,
+  is_marking: Bool,  // whether it's this member who can mark them
+  left_ids: Set<Text>,
+  put_back_ids: PutBackIds,
+}
+
+// The waiting turns' rows, above the line and below it.
+fn draw_line(db: State, facts: RowFacts, lineup: Lineup) -> (List<ListedTurn>, List<ListedTurn>) {
+  proved require lineup.starts.size <= lineup.waiting.size
+  proved require every entry in lineup.waiting { entry.turn.outcome is :waiting }
+  claim succeeds == every entry in lineup.waiting { db.saved_pair(entry.turn.pair_id) is not none }
+  claim if succeeds { shows_all(db, result.0 + result.1, lineup.waiting) }
+  claim if succeeds { shows_labels(facts, result.0 + result.1, lineup.waiting) }
+  claim if succeeds {
+    result.0.size == lineup.starts.size and every i in 0..result.0.size {
+      result.0[i].at == facts.time.starts + 1s * lineup.starts[i]
+    }
+  }
+
+  var above = List<ListedTurn>(), below = List<ListedTurn>()
+  for i, entry in lineup.waiting {
+    invariant above.size == min(i, lineup.starts.size)
+    invariant shows_all(db, above + below, lineup.waiting[..i])
+    invariant shows_labels(facts, above + below, lineup.waiting[..i])
+    invariant every j in 0..above.size { above[j].at == facts.time.starts + 1s * lineup.starts[j] }
+
+    expected = lineup.starts.get(i).map(start => facts.time.after(start))
+    row = row_of(db, facts, entry, is_front: i == 0, expected: expected)
+    if expected is none { below.push(row) } else { above.push(row) }
+  }
+
+  (above, below)
+}
+
+// Only a turn that's above the line is `expected` at some time.
+fn row_of(
+  db: State,
+  facts: RowFacts,
+  entry: Entry,
+  is_front: Bool = false,
+  expected: Moment? = none,
 ) -> ListedTurn {
   claim succeeds == (db.saved_pair(entry.turn.pair_id) is not none)
   claim if succeeds { result.shows(db, entry) }
 
+  RowFacts { member, turns, is_marking, .. } = facts
   Entry { turn, round } = entry
   pair = db.pair(member, turn.pair_id)
-  may_change = member.speaks_for(pair) and turn.outcome is :waiting
+  is_waiting = turn.outcome is :waiting
+  is_called = is_front and facts.can_be_marked
+  is_put_back = is_waiting and facts.put_back_ids.has(turn.id)
+  is_at_back = is_put_back or turn.is_late(facts.time.starts)
+  may_change = is_waiting and member.speaks_for(pair)
   ListedTurn {
     card: TurnCard(turn),
     pair: pair.name,
     round,
-    at: turn.marked_at,
+    at: if expected is none { turn.marked_at } else { expected },
     is_carried: turn.carried_from is not none,
+    is_left_unplayed: is_waiting and not is_at_back and facts.left_ids.has(turn.pair_id),
+    is_put_back,
     is_mine: member.skates_in(pair),
     may_change,
     may_withdraw: may_change and (member.is_coach or not is_called),
     may_mark: is_marking and is_next_of_pair(turns, turn),
+    may_put_back: is_marking and is_called and is_another_pair_waiting(turns, turn.pair_id),
     may_undo: is_marking and is_last_marked_of_pair(turns, turn) and not pair.is_retired,
   }
 }

@@ -107,6 +107,16 @@ spec fn shows_groups(db: State, session_id: Str, rows: [ListedTurn], entries: [E
     })
 }
 
+// The same, going by the facts that `board_of` has gathered.
+spec fn shows_labels(facts: RowFacts, rows: [ListedTurn], entries: [Entry]) -> Bool {
+  rows.size == entries.size and every i in 0..rows.size {
+    (row, turn) = (rows[i], entries[i].turn)
+    is_at_back = row.is_put_back or turn.is_late(facts.time.starts)
+    row.is_put_back == facts.put_back_ids.has(turn.id)
+      and row.is_left_unplayed == (facts.left_ids.has(turn.pair_id) and not is_at_back)
+  }
+}
+
 // ## Lemmas
 
 spec fn rounds_rotate(db: State, id: Str, entries: [Entry]) -> Bool {
