@@ -1,13 +1,39 @@
 # Whose Music Plays Next
 
-An ice dance practice list for one club. A coach posts sessions with the minutes available for music, and pairs request run-throughs. First turns come before second turns, a red line shows where time runs out, and everyone sees their expected time change as the coach marks turns played or passed. Pairs take turns in rotation, and one that isn't ready can be put back to the end of its round. Turns that aren't reached are carried into the next session, where a pair that had no turn goes to the front. A pair can keep usual turns, which are asked for in each session for it, and can be marked away, which keeps its carried turns until it's back. There's also a display for the rinkside, and a record of each pair's share.
+This is a web app that shares out the music at an ice dance club's practices. Only one pair can skate to its own music at a time, and there's seldom time for everyone. So a coach posts a session with the minutes that are available, pairs ask for turns, and the app puts them in a fair order. Every pair's first turn comes before anyone's second, and a red line shows where time runs out. Turns that aren't reached are carried into the next session, where a pair that had no turn goes to the front.
 
-    ADMIN_EMAIL=you@example.com ADMIN_PASSWORD=… stet run --watch    # http://127.0.0.1:8081
-    stet prove --thorough && stet test --thorough --scripts
+The coach marks each turn played or passed, and everyone sees their expected time change. A pair that isn't ready can be put back to the end of its round. A pair can keep usual turns, which are asked for in each session for it, and can be marked away, which keeps its carried turns until it's back. There's also a display for the rinkside, and a record of each pair's share. NOTES.md has the rules in full.
 
-Both need Node 22.15 or later. Sign in as that admin, who is the first coach, then add pairs and post a session. Skaters join with a mailed code, or are invited, and `stet run` prints the mail. They see nothing until a coach puts them in a pair. Admins give out roles, and can demote or disable each other.
+## Run a practice
 
-NOTES.md has the rules.
+You need Stet, and Node 22.15 or later. Start the server from this folder. It saves the club in data/, and this password is only for trying it out.
+
+    ADMIN_EMAIL=admin@example.com ADMIN_PASSWORD=a-password stet run --watch
+
+1. **Sign in.** Open http://127.0.0.1:8081, and sign in as `admin@example.com` with the password `a-password`. That admin is the club's first coach.
+2. **Add pairs.** Go to *Pairs*, and use *Add a pair* to add Ann & Al, Bo & Bea, Cy & Cat and Di & Dev. They need no accounts, since a coach can ask for their turns.
+3. **Post a session.** Go to *Sessions*, and press *Post a session*. Name it First practice, have the music start tomorrow at 9:00 AM, give it 10 minutes for music, and press *Post*.
+4. **Ask for turns.** Press *Request a turn*, choose a pair, give the length as 3:00, and press *Add to the list*. Do that twice for Ann & Al, and then once each for Bo & Bea, Cy & Cat and Di & Dev.
+5. **See the list and the line.** Three turns fit. Ann & Al's second turn is behind every first turn, though they asked for it sooner.
+
+       9:00 AM  Ann & Al
+       9:03 AM  Bo & Bea
+       9:06 AM  Cy & Cat
+       ---- Time runs out at 9:10 AM ----
+       –        Di & Dev
+       –        Ann & Al   Second turn
+
+6. **Mark turns.** Press *Start now* and then *Start*, so that you needn't wait for tomorrow. Press *Played* for Ann & Al, *Played* for Bo & Bea, and *Passed* for Cy & Cat. A pass uses no time, so Di & Dev move above the line.
+7. **Finish.** Suppose that the ice is needed before they can skate. Press *Finish* and then *Finish it*, and the two waiting turns are carried.
+8. **See who leads next time.** Post Second practice as in step 3, and ask for a turn of 3:00 for Cy & Cat and then for Bo & Bea. Di & Dev lead, since they had no turn. The others follow by whose last turn was longest ago, and a pass counts as a turn.
+
+       9:00 AM  Di & Dev   Left unplayed last time
+       9:03 AM  Ann & Al   Carried over
+       9:06 AM  Bo & Bea
+       ---- Time runs out at 9:10 AM ----
+       –        Cy & Cat
+
+In a real club, skaters ask for their own turns. Anyone may join with a code that's mailed to them, or a coach can invite them from *People*, and `stet run` prints that mail. They see nothing until a coach puts them in a pair. Admins give out roles, and can demote or disable each other.
 
 ## Limits
 
@@ -16,13 +42,19 @@ NOTES.md has the rules.
 - Music that's stopped early counts at its whole length, so the next pair isn't expected any sooner than if all of it had been played.
 - A turn can't be marked played beyond the session's minutes, even if the next session leaves no room to add any.
 
-## How sure each rule is
+## What's proved, and what's only tested
 
-A pair was *left unplayed* if it has a turn carried from a session in which it had none played or passed. The *rotation* orders pairs by how long ago their latest turn was. The *called* turn is the first that's waiting, once turns can be marked. A session's *own coach* is whoever posted it or took it over, and any coach may take it over.
+A rule that's *proved* holds for every input, and one that's *tested* has held for the cases that were tried. This command checks both kinds, and takes a few minutes.
+
+    stet prove --thorough && stet test --thorough --scripts
+
+A pair was *left unplayed* if it has a turn carried from a session in which it had none played or passed. The *rotation* orders pairs by how long ago their latest turn was. The *front* turn is the first that's waiting, and it's the *called* turn once turns can be marked. A session's *own coach* is whoever posted it or took it over, and any coach may take it over.
 
 The proofs are about the server. They take sign-in and Stet's store to work as their authors say, and cover the calls that end without a panic. They say what a change may do, and it's only tested that a valid one is accepted.
 
-**Proved about the order,** as it's sent to a session's screen, the schedule and the rinkside. Start at `board_of` in src/board.stet.
+### The order
+
+These are proved of the list that's sent to a session's screen, the schedule and the rinkside. The claims start at `board_of` in src/board.stet.
 - A coach, or a skater in a pair, can get any session's list. It has each of that session's turns once, and no others. Carried turns are listed in the earliest unfinished session.
 - A pair has no turn on the list of a session that it's away from.
 - No pair's second turn is ahead of another pair's first, and so on for later turns, even if a pair has been put back.
@@ -42,7 +74,9 @@ The order is worked out from what the server has recorded. It's only tested that
 
 It's also only tested that no two unfinished sessions start at once.
 
-**Proved about the times and the line,** in whole seconds.
+### The times and the line
+
+These are proved, with times in whole seconds.
 - The turns above the line, with those already played, fit the session's minutes.
 - Each of them has a time within the session, a changeover after the one before, and is expected to end by the time that the session does.
 - The front turn begins as early as is allowed by the music played, the marks, its request, the clock and the recorded time at which it came to the front.
@@ -51,7 +85,9 @@ It's also only tested that no two unfinished sessions start at once.
 
 The front turn is taken to be on the ice, so its time may be in the past. Recording when it came to the front, when each mark was made, and the time that undoing "Played" gives back, is only tested. So it's only tested that no turn is expected to begin before it came to the front. If those records are wrong, so are the times, and a turn above the line may not fit the time that's really left.
 
-**Proved for every change that the server can make** (src/rules.stet), and checked as each is saved.
+### Every change
+
+These are proved for every change that the server can make, and are also checked as each is saved. They're in src/rules.stet.
 - Only a session's own coach marks a turn, undoes a mark or puts a pair back, and only until it's finished.
 - A turn can't be moved to another session to get round that, and a carried one can only be marked in the next.
 - Putting a pair back adds, drops, marks and changes no turn. It's forgotten once the session is finished, moved or canceled.
@@ -64,7 +100,9 @@ The front turn is taken to be on the ice, so its time may be in the past. Record
 - Once there's a rotation, only finishing a session changes it.
 - Only a coach changes pairs. Only its own coach changes a session, apart from taking it over.
 
-**Proved for one action each** (src/closing.stet, src/marks.stet and src/away.stet).
+### Single actions
+
+Each of these is proved for one action, in src/closing.stet, src/marks.stet or src/away.stet.
 - Finishing carries every turn that's waiting on the list, with its music, and changes no other. A pair that's away keeps the turns that it was owed, and gains no more.
 - Finishing sends each pair that had a turn, whether played or passed, to the back of the rotation, in the order of their last turns on the list. It moves no other pair.
 - Canceling loses no carried turn.
@@ -72,33 +110,49 @@ The front turn is taken to be on the ice, so its time may be in the past. Record
 - "Not ready" is accepted only for the called turn. It puts back all of that pair's waiting turns on the list, and no others.
 - Marking a pair away removes only its own waiting requests in those sessions. Taking that back changes no turn, and adds no carried one.
 
-**Proved about usual turns** (src/top_up.stet). A top-up chooses the usual turns that a pair lacks in the next session, and adds them.
+### Usual turns
+
+A top-up chooses the usual turns that a pair lacks in the next session, and adds them. These are proved of it, in src/top_up.stet.
 - Given the turns that a pair has, it chooses only from its usual ones, and never goes above its usual number of any dance, or above four waiting. It chooses fewer only because of that limit of four.
 - Adding them changes no other turn, and adds none for a pair that's away.
 - Taking them back removes just the session's waiting turns that were recorded as added.
 
 It's only tested that a top-up happens when it should, looks at the right turns, matches the right titles, and then really adds what it chose and records it as added. The same goes for when turns are taken back.
 
-**Proved about who sees what** (src/privacy.stet and src/access.stet).
+### Who sees what
+
+These are proved in src/privacy.stet and src/access.stet.
 - Someone who has joined, but is neither a coach nor in a pair that's still skating, is refused every call about pairs, sessions, turns, usual turns and absences. The refusal doesn't depend on what exists.
 - A skater is refused in the same way if they try to change pairs, run a session or mark a turn.
 
 That covers the calls that src/privacy.stet lists, so add each new one there. It says nothing of how long a call takes, and an open page is told whenever something is saved.
 
-**Checked on every change, but not proved.** The music that's played fits its session. A turn isn't carried twice. Putting a pair back moves no other pair's waiting turn down the list. What a top-up saves doesn't take a pair above its usual number of a dance. Nobody is in two pairs.
+### Checked on every change, but not proved
 
-**Only tested.**
+The music that's played fits its session. A turn isn't carried twice. Putting a pair back moves no other pair's waiting turn down the list. What a top-up saves doesn't take a pair above its usual number of a dance. Nobody is in two pairs.
+
+### Only tested
+
 - Visitors are refused, and only coaches see accounts and email addresses.
 - Requesting, changing, withdrawing and undoing do what was asked, as do posting and editing a session.
-- Which sessions the schedule and the rinkside show, which turns are shown as yours, and which buttons you're offered.
-- The history, the shares, who's shown as away, and how many turns are shown as kept.
+- The schedule and the rinkside show the right sessions, the right turns are shown as yours, and you're offered the right buttons.
+- The history and the shares are right, and so is what's shown of who's away and how many turns are kept for them.
 - A pair that was left unplayed has the same place after an absence.
-- A pair is put back only if another is waiting, and its turns keep their own order.
-- The other rules in NOTES.md, two people acting at once, crashes, and everything on the page.
+- A pair is put back only if another is waiting, and its turns keep their own order on the list.
+
+The other rules in NOTES.md are only tested too, as are two people acting at once, crashes, and everything on the page.
 
 ## The code
 
-Start at src/turn.stet, src/rotation.stet, src/order.stet and src/lineup.stet. src/state.stet has the tables, which are private to it, src/access.stet says who may read them, src/top_up.stet adds usual turns, src/put_back.stet sends a pair's turns to the back, and src/on_ice.stet keeps track of when the front turn can have begun. src/board_claims.stet, src/rotation_claims.stet and src/privacy.stet are only for proofs. The other files in src/ export what the screens in site/src/ call, and share/ has what both sides need. Run `stet accept` after changing a saved type.
+The server is in src/, the page is in site/src/, and share/ has what both need. Read src/turn.stet first, and then follow a session's list through these files:
+
+1. src/next_session.stet says which session is next, and which turn is at its front and being called.
+2. src/session_turns.stet gathers a session's turns, including those that are carried into it.
+3. src/rotation.stet puts them in order of priority, and src/order.stet makes that into rounds.
+4. src/lineup.stet gives them times and draws the line. src/on_ice.stet tells it when the front turn can have begun.
+5. src/board.stet turns all that into what one member sees.
+
+src/state.stet has the tables, which are private to it. src/access.stet says who may read them, and src/rules.stet how they may change. src/top_up.stet adds usual turns, and src/put_back.stet records who was put back. src/board_claims.stet, src/rotation_claims.stet and src/privacy.stet are only for proofs. Most of the other files export what the screens call. AGENTS.md says how to make a change, and where its tests go.
 
 The page uses Stet's look, data table, dialogs, menus, toasts, MultiSelect, icons, and a sortable list for usual turns. It leaves out these parts:
 - The data table, for the running order, which has a line across it and mustn't be re-sorted. The sessions that a pair may miss are a plain list too, since each is one label to tap, in date order.
