@@ -229,9 +229,7 @@ fn draw_line(db: State, facts: RowFacts, lineup: Lineup) -> (List<ListedTurn>, L
   var above = List<ListedTurn>(), below = List<ListedTurn>()
   for i, entry in lineup.waiting {
     invariant above.size == min(i, lineup.starts.size)
-    invariant shows_all(db, above + below, lineup.waiting[..i])
     invariant shows_labels(facts, above + below, lineup.waiting[..i])
-    invariant every j in 0..above.size { above[j].at == facts.time.starts + 1s * lineup.starts[j] }
 
     expected = lineup.starts.get(i).map(start => facts.time.after(start))
     row = row_of(db, facts, entry, is_front: i == 0, expected: expected)

@@ -33,6 +33,13 @@ data Front { session_id: Text, time: MusicTime, listed: List<Entry>, place: Int 
 fn Front.turn(self) -> read Turn { @listed[@place].turn }
 
 fn State.front(self) -> Front? {
+  claim if result is some(front) {
+    @next_session_id() == front.session_id
+      and front.turn().outcome is :waiting
+      and @is_listed_in(front.turn(), front.session_id)
+      and if @is_valid() { @saved_turn(front.turn().id) == front.turn() }
+  }
+
   session_id = try @next_session_id()
   time = (try @sessions.get(session_id)).details.time
   listed = in_rounds(@turns_by_priority(session_id))
