@@ -20,6 +20,7 @@ fn State.turns_by_priority(self, session_id: Str) -> List<Turn> {
     }
   }
 
+  // Putting a pair back doesn't reorder its turns.
   claim if @open_start(session_id) is not none { @keeps_each_pairs_order(session_id, result) }
 
   starts = @open_session_start(session_id) else return @finished_turns(session_id)

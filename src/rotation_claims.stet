@@ -62,8 +62,8 @@ pub spec fn State.has_left_unplayed_first(self, session_id: Str, turns: [Turn]) 
   }
 }
 
-// Putting a pair back doesn't reorder its turns. Whether they were put back together or not at all,
-// the carried ones are first and the late ones last, and otherwise they're as they were asked for.
+// Of a pair's turns that were put back together, or not at all, the carried ones are first and the
+// late ones last. Otherwise they're as they were asked for.
 spec fn State.keeps_each_pairs_order(self, session_id: Str, turns: [Turn]) -> Bool {
   starts = @open_start(session_id) else return false
   every j in 0..turns.size {

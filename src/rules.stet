@@ -1,6 +1,6 @@
 // The rules that every change has to follow, whichever mutation makes it. If one is broken, nothing
-// is saved. A rule that's followed by a `proved require` is also proved for every mutation, and the
-// others are only checked as each change is saved.
+// is saved. A rule that's followed by a `proved require` is also proved for every mutation, and so
+// is what `is_valid` says. The others are only checked as each change is saved.
 //
 // A row is `was` before the change, and `saved` after it. The first is none for a row that's being
 // added, and the second for one that's being removed.
